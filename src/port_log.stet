@@ -1,0 +1,111 @@
+// The port's event log: what happened, which both parties accept.
+import ./port_time { Minute, Time }
+
+// A count of the ship's cranes, or the number of one of them.
+pub type Crane = Int where 1 <= it <= max_cranes
+pub const max_cranes = 10
+
+// The events that happen once in every stay.
+pub table Milestone | title: Str {
+  notice            | "Notice of readiness given"
+  berthed           | "Ship berthed"
+  loading_began     | "Loading began"
+  loading_ended     | "Loading ended"
+}
+
+// `worked` is loading that went on during a holiday or a weekend.
+pub type Cause = rain | holiday | worked | breakdown(Crane)
+
+pub fn Cause.title(self) -> Text {
+  match self {
+    :rain => "Rain"
+    :holiday => "Holiday"
+    :worked => "Day off worked"
+    :breakdown(crane) => "Crane {crane} broken"
+  }
+}
+
+// An event that lasts from `from` up to, but not including, `to`. Spells may overlap.
+pub data Spell { cause: Cause, from: Time, to: Time, remark: Text = "" }
+  where from.minute < to.minute, "must end after it begins"
+
+// The log as far as it has been entered.
+pub data PortLog {
+  notice: Time? = none,
+  berthed: Time? = none,
+  loading_began: Time? = none,
+  loading_ended: Time? = none,
+  spells: List<Spell> = [],
+}
+
+pub fn PortLog.time_of(self, milestone: Milestone) -> Time? {
+  match milestone {
+    :notice => @notice
+    :berthed => @berthed
+    :loading_began => @loading_began
+    :loading_ended => @loading_ended
+  }
+}
+
+pub fn PortLog.set_time(edit self, milestone: Milestone, time: Time?) {
+  match milestone {
+    :notice => @notice = time
+    :berthed => @berthed = time
+    :loading_began => @loading_began = time
+    :loading_ended => @loading_ended = time
+  }
+}
+
+// Adds the spell in order of time, and returns its position.
+pub fn PortLog.add(edit self, take spell: Spell) -> Size {
+  at = @spells.find_where(other => other.from.minute > spell.from.minute) else @spells.size
+  @spells.insert(at, spell)
+  at
+}
+
+// Why the clocks can't run on a log yet.
+pub type Problem =
+  | missing(Milestone)
+  | out_of_order(first: Milestone, second: Milestone)
+  | no_such_crane(Crane)
+
+pub fn Problem.message(self) -> Text {
+  match self {
+    :missing(milestone) => "The log needs a time for “{milestone.title}”."
+    :out_of_order(first, second) => "“{second.title}” can't be before “{first.title}”."
+    :no_such_crane(crane) => "The log has crane {crane}, but the terms give the ship fewer cranes."
+  }
+}
+
+// A log that is complete and in order.
+pub data Stay {
+  notice: Minute,
+  berthed: Minute,
+  loading_began: Minute,
+  loading_ended: Minute,
+  spells: List<Spell>,
+} where berthed <= loading_began <= loading_ended and notice <= loading_ended
+
+// A ship may berth, and even begin loading, before it gives notice.
+pub fn Stay.beginning(self) -> Minute { min(@notice, @berthed) }
+
+pub fn PortLog.stay(self, cranes: Crane) -> Stay {
+  notice = @required(:notice)
+  berthed = @required(:berthed)
+  loading_began = @required(:loading_began)
+  loading_ended = @required(:loading_ended)
+  if loading_began < berthed { fail Problem.out_of_order(:berthed, :loading_began) }
+  if loading_ended < loading_began { fail Problem.out_of_order(:loading_began, :loading_ended) }
+  if loading_ended < notice { fail Problem.out_of_order(:notice, :loading_ended) }
+
+  for spell in @spells {
+    if spell.cause is :breakdown(crane) and crane > cranes { fail Problem.no_such_crane(crane) }
+  }
+
+  Stay { notice, berthed, loading_began, loading_ended, spells: @spells }
+}
+
+fn PortLog.required(self, milestone: Milestone) -> Minute {
+  time = @time_of(milestone) else fail Problem.missing(milestone)
+  time.minute
+}

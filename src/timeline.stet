@@ -1,0 +1,144 @@
+// Cuts a stay into stretches in which nothing changes, so that overlapping spells become one set
+// of facts for each minute. No reading of the contract comes into it.
+import ./port_log { Cause, Crane, Spell, Stay, max_cranes }
+import ./port_time { Minute, Weekday, minutes_per_day, start_of_day, weekday_of }
+
+pub type CranesDown = Int where 0 <= it <= max_cranes
+
+// All that the log and the calendar say about a minute.
+pub data Facts {
+  weekday: Weekday,
+  has_loading_begun: Bool,
+  is_raining: Bool,
+  is_holiday: Bool,
+  is_worked: Bool,
+  cranes_down: CranesDown,
+}
+
+// A stretch never runs past midnight, since a statement goes day by day.
+pub data Stretch { from: Minute, to: Minute, facts: Facts } where from < to
+
+const crane_numbers: [Crane; 10] = [1, 2, 3, 4, 5, 6, 7, 8, 9, 10]
+
+spec fn is_logged(spells: [Spell], cause: Cause, minute: Int) -> Bool {
+  any spell in spells {
+    spell.cause == cause and spell.from.minute <= minute < spell.to.minute
+  }
+}
+
+// A crane that is logged twice is still one crane.
+spec fn logged_cranes(spells: [Spell], minute: Int) -> Int {
+  crane_numbers.count(crane => is_logged(spells, :breakdown(crane), minute))
+}
+
+// What the log says about one minute.
+pub spec fn logged_facts(stay: Stay, minute: Minute) -> Facts {
+  Facts {
+    weekday: weekday_of(minute),
+    has_loading_begun: minute >= stay.loading_began,
+    is_raining: is_logged(stay.spells, :rain, minute),
+    is_holiday: is_logged(stay.spells, :holiday, minute),
+    is_worked: is_logged(stay.spells, :worked, minute),
+    cranes_down: logged_cranes(stay.spells, minute),
+  }
+}
+
+pub type Timeline { pub readonly stay: Stay, pub readonly stretches: List<Stretch> }
+  // The stretches cover the stay from end to end, with no gap and no overlap.
+  claim if @stretches.is_empty() {
+    @stay.beginning() == @stay.loading_ended
+  } else {
+    @stretches[0].from == @stay.beginning()
+      and @stretches[@stretches.size - 1].to == @stay.loading_ended
+  }
+  claim every i in 1..@stretches.size { @stretches[i - 1].to == @stretches[i].from }
+  claim every stretch in @stretches { is_true_to(stretch, @stay) }
+
+pub spec fn is_true_to(stretch: Stretch, stay: Stay) -> Bool {
+  start_of_day(stretch.from) + minutes_per_day >= stretch.to
+    and every minute in stretch.from..stretch.to { stretch.facts == logged_facts(stay, minute) }
+}
+
+pub fn Timeline.new(take stay: Stay) -> Timeline {
+  claim result.stay == stay
+
+  var stretches = List<Stretch>(), from = stay.beginning()
+  while from < stay.loading_ended {
+    stretch = stretch_from(stay, from)
+    from = stretch.to
+    stretches.push(stretch)
+  }
+
+  Timeline { stay, stretches }
+}
+
+fn stretch_from(stay: Stay, from: Minute) -> Stretch {
+  require from < stay.loading_ended
+  claim result.from == from and result.to <= stay.loading_ended
+  claim is_true_to(result, stay)
+
+  to = next_change(stay, from)
+  prove every minute in from..to { logged_facts(stay, minute) == logged_facts(stay, from) } by {
+    facts_last(stay, from, minute)
+  }
+
+  Stretch { from, to, facts: facts_at(stay, from) }
+}
+
+fn next_change(stay: Stay, after: Minute) -> Minute {
+  require after < stay.loading_ended
+  claim after < result <= min(stay.loading_ended, start_of_day(after) + minutes_per_day)
+  claim not after < stay.loading_began < result
+  claim every spell in stay.spells {
+    not after < spell.from.minute < result and not after < spell.to.minute < result
+  }
+
+  var next: Minute = min(stay.loading_ended, start_of_day(after) + minutes_per_day)
+  for milestone in [stay.notice, stay.berthed, stay.loading_began] {
+    if after < milestone < next { next = milestone }
+  }
+
+  for spell in stay.spells {
+    if after < spell.from.minute < next { next = spell.from.minute }
+    if after < spell.to.minute < next { next = spell.to.minute }
+  }
+
+  next
+}
+
+fn facts_at(stay: Stay, minute: Minute) -> Facts {
+  claim result == logged_facts(stay, minute)
+
+  var causes = List<Cause>()
+  for at, spell in stay.spells {
+    invariant every cause: Cause {
+      causes.has(cause) == is_logged(stay.spells[..at], cause, minute)
+    }
+
+    if spell.from.minute <= minute < spell.to.minute { causes.push(spell.cause) }
+  }
+
+  Facts {
+    weekday: weekday_of(minute),
+    has_loading_begun: minute >= stay.loading_began,
+    is_raining: causes.has(:rain),
+    is_holiday: causes.has(:holiday),
+    is_worked: causes.has(:worked),
+    cranes_down: crane_numbers.count(crane => causes.has(:breakdown(crane))),
+  }
+}
+
+// The facts last until the day ends, or something in the log begins or ends.
+proof fn facts_last(stay: Stay, from: Minute, minute: Minute) {
+  require from <= minute < start_of_day(from) + minutes_per_day
+  require not from < stay.loading_began <= minute
+  require every spell in stay.spells {
+    not from < spell.from.minute <= minute and not from < spell.to.minute <= minute
+  }
+
+  claim logged_facts(stay, minute) == logged_facts(stay, from)
+
+  prove every cause: Cause {
+    is_logged(stay.spells, cause, minute) == is_logged(stay.spells, cause, from)
+  }
+}

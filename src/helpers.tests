@@ -13,9 +13,10 @@ pub fn spell(cause: Cause, from: Str, to: Str) -> Spell {
   Spell { cause, from: march(from), to: march(to) }
 }
 
-// A ship that gives notice, berths and begins loading all at once.
+// A ship with four cranes that gives notice, berths and begins loading all at once.
 pub fn prompt_stay(from: Str, to: Str, take spells: List<Spell> = []) -> Stay {
   Stay {
+    cranes: 4,
     notice: at(from),
     berthed: at(from),
     loading_began: at(from),

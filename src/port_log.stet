@@ -79,6 +79,7 @@ pub fn Problem.message(self) -> Text {
 
 // A log that is complete and in order.
 pub data Stay {
+  cranes: Crane,
   notice: Minute,
   berthed: Minute,
   loading_began: Minute,
@@ -102,7 +103,7 @@ pub fn PortLog.stay(self, cranes: Crane) -> Stay {
     if spell.cause is :breakdown(crane) and crane > cranes { fail Problem.no_such_crane(crane) }
   }
 
-  Stay { notice, berthed, loading_began, loading_ended, spells: @spells }
+  Stay { cranes, notice, berthed, loading_began, loading_ended, spells: @spells }
 }
 
 fn PortLog.required(self, milestone: Milestone) -> Minute {

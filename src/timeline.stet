@@ -3,8 +3,6 @@
 import ./port_log { Cause, Crane, Spell, Stay, max_cranes }
 import ./port_time { Minute, Weekday, minutes_per_day, start_of_day, weekday_of }
 
-pub type CranesDown = Int where 0 <= it <= max_cranes
-
 // All that the log and the calendar say about a minute.
 pub data Facts {
   weekday: Weekday,
@@ -12,13 +10,14 @@ pub data Facts {
   is_raining: Bool,
   is_holiday: Bool,
   is_worked: Bool,
-  cranes_down: CranesDown,
-}
+  cranes: Crane,
+  cranes_down: Size,
+} where cranes_down <= cranes
 
 // A stretch never runs past midnight, since a statement goes day by day.
 pub data Stretch { from: Minute, to: Minute, facts: Facts } where from < to
 
-const crane_numbers: [Crane; 10] = [1, 2, 3, 4, 5, 6, 7, 8, 9, 10]
+const crane_numbers: [Crane; max_cranes] = [1, 2, 3, 4, 5, 6, 7, 8, 9, 10]
 
 spec fn is_logged(spells: [Spell], cause: Cause, minute: Int) -> Bool {
   any spell in spells {
@@ -27,8 +26,8 @@ spec fn is_logged(spells: [Spell], cause: Cause, minute: Int) -> Bool {
 }
 
 // A crane that is logged twice is still one crane.
-spec fn logged_cranes(spells: [Spell], minute: Int) -> Int {
-  crane_numbers.count(crane => is_logged(spells, :breakdown(crane), minute))
+spec fn logged_cranes(stay: Stay, minute: Int) -> Int {
+  crane_numbers[..stay.cranes].count(crane => is_logged(stay.spells, :breakdown(crane), minute))
 }
 
 // What the log says about one minute.
@@ -39,7 +38,8 @@ pub spec fn logged_facts(stay: Stay, minute: Minute) -> Facts {
     is_raining: is_logged(stay.spells, :rain, minute),
     is_holiday: is_logged(stay.spells, :holiday, minute),
     is_worked: is_logged(stay.spells, :worked, minute),
-    cranes_down: logged_cranes(stay.spells, minute),
+    cranes: stay.cranes,
+    cranes_down: logged_cranes(stay, minute),
   }
 }
 
@@ -124,7 +124,8 @@ fn facts_at(stay: Stay, minute: Minute) -> Facts {
     is_raining: causes.has(:rain),
     is_holiday: causes.has(:holiday),
     is_worked: causes.has(:worked),
-    cranes_down: crane_numbers.count(crane => causes.has(:breakdown(crane))),
+    cranes: stay.cranes,
+    cranes_down: crane_numbers[..stay.cranes].count(crane => causes.has(:breakdown(crane))),
   }
 }
 

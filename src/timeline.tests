@@ -14,7 +14,7 @@ test "stretches end at midnight" {
 }
 
 test "a crane that is logged twice is down once" {
-  spells = [1, 1, 10].map(crane => spell(:breakdown(crane), "01 00:00", "09 00:00"))
+  spells = [1, 1, 4].map(crane => spell(:breakdown(crane), "01 00:00", "09 00:00"))
   stretches = Timeline(prompt_stay("02 08:00", "02 09:00", spells)).stretches
   expect stretches.map(s => s.facts.cranes_down) == [2]
 }

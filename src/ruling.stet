@@ -1,0 +1,123 @@
+// How much of one minute counts under one reading, and which clause says so.
+import ./contract { Clause, Excuse, Reading, is_weekend }
+import ./timeline { Facts }
+
+// Counted time is kept in parts of a minute. This many parts divide evenly into hundredths, and
+// then among 1 to 10 cranes, so no share is ever rounded.
+pub const whole_minute = 100 * 2520
+pub type Share = Int where 0 <= it <= whole_minute
+
+pub type Phase = not_started | in_allowance | on_demurrage
+
+pub data Ruling { clause: Clause, share: Share }
+
+// Whether an exception covers a minute, and if not, why not.
+pub type Standing = absent | worked | before_loading | lapsed | in_force(Share)
+
+// Whether this reading lets the exception cover a minute with these facts.
+pub spec fn covers(excuse: Excuse, reading: Reading, facts: Facts, phase: Phase) -> Bool {
+  is_day_off = facts.is_holiday or is_weekend(reading.holidays.weekend, facts.weekday)
+  (has_happened, exception) = match excuse {
+    :holidays => (
+      is_day_off and not (reading.holidays.unless_worked and facts.is_worked),
+      reading.holidays.exception,
+    )
+    :rain => (facts.is_raining, reading.rain)
+    :cranes => (facts.cranes_down > 0, reading.cranes.exception)
+  }
+
+  has_happened
+    and (facts.has_loading_begun or exception.applies_before_loading)
+    and (phase != :on_demurrage or exception.still_applies)
+}
+
+// How much of a minute would count if this were the only exception.
+pub spec fn share_alone(excuse: Excuse, reading: Reading, facts: Facts, phase: Phase) -> Int {
+  claim 0 <= result <= whole_minute
+
+  if not covers(excuse, reading, facts, phase) { return whole_minute }
+  match excuse {
+    :holidays => whole_minute * reading.holidays.exception.counts / 100
+    :rain => whole_minute * reading.rain.counts / 100
+    :cranes => {
+      broken = whole_minute * reading.cranes.exception.counts / 100
+      if not reading.cranes.is_pro_rata { return broken }
+      working = facts.cranes - facts.cranes_down
+      (whole_minute * working + broken * facts.cranes_down) / facts.cranes
+    }
+  }
+}
+
+// Overlapping exceptions don't add up or multiply. The one that excuses most decides.
+pub spec fn due_share(reading: Reading, facts: Facts, phase: Phase) -> Int {
+  claim 0 <= result <= whole_minute
+
+  if phase == :not_started { return 0 }
+  min(
+    share_alone(:holidays, reading, facts, phase),
+    min(share_alone(:rain, reading, facts, phase), share_alone(:cranes, reading, facts, phase)),
+  )
+}
+
+// The ruling counts what is due, and cites a clause that accounts for that share.
+pub spec fn is_right(ruling: Ruling, reading: Reading, facts: Facts, phase: Phase) -> Bool {
+  ruling.share == due_share(reading, facts, phase) and match ruling.clause {
+    :notice => phase == :not_started
+    :allowance => phase == :in_allowance and ruling.share == whole_minute
+    :demurrage => phase == :on_demurrage and ruling.share == whole_minute
+    :exception(excuse) => phase != :not_started
+      and ruling.share < whole_minute
+      and ruling.share == share_alone(excuse, reading, facts, phase)
+  }
+}
+
+pub fn rule(reading: Reading, facts: Facts, phase: Phase) -> Ruling {
+  claim is_right(result, reading, facts, phase)
+
+  // Once on demurrage, only an exception that is marked as still applying takes any time off.
+  claim if phase == :on_demurrage and result.share < whole_minute {
+    result.clause is :exception(excuse) and reading.exception(excuse).still_applies
+  }
+
+  var ruling = match phase {
+    :not_started => return Ruling { clause: :notice, share: 0 }
+    :in_allowance => Ruling { clause: :allowance, share: whole_minute }
+    :on_demurrage => Ruling { clause: :demurrage, share: whole_minute }
+  }
+
+  for excuse in Excuse.all {
+    if standing(excuse, reading, facts, phase) is :in_force(share) and share < ruling.share {
+      ruling = Ruling { clause: :exception(excuse), share }
+    }
+  }
+
+  ruling
+}
+
+pub fn is_day_off(reading: Reading, facts: Facts) -> Bool {
+  facts.is_holiday or is_weekend(reading.holidays.weekend, facts.weekday)
+}
+
+pub fn standing(excuse: Excuse, reading: Reading, facts: Facts, phase: Phase) -> Standing {
+  claim (result is :in_force(_)) == covers(excuse, reading, facts, phase)
+  claim if result is :in_force(share) { share == share_alone(excuse, reading, facts, phase) }
+
+  has_happened = match excuse {
+    :holidays => is_day_off(reading, facts)
+    :rain => facts.is_raining
+    :cranes => facts.cranes_down > 0
+  }
+
+  exception = reading.exception(excuse)
+  if not has_happened { return :absent }
+  if excuse == :holidays and reading.holidays.unless_worked and facts.is_worked { return :worked }
+  if not facts.has_loading_begun and not exception.applies_before_loading { return :before_loading }
+  if phase == :on_demurrage and not exception.still_applies { return :lapsed }
+
+  lost = whole_minute / 100 * (100 - exception.counts)
+  if excuse == :cranes and reading.cranes.is_pro_rata {
+    :in_force(whole_minute - lost / facts.cranes * facts.cranes_down)
+  } else {
+    :in_force(whole_minute - lost)
+  }
+}

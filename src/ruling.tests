@@ -1,0 +1,68 @@
+import ./contract { CraneTerms, Exception, HolidayTerms }
+
+const fine_day = Facts {
+  weekday: :tuesday,
+  has_loading_begun: true,
+  is_raining: false,
+  is_holiday: false,
+  is_worked: false,
+  cranes: 4,
+  cranes_down: 0,
+}
+
+const wet_holiday = Facts { ..fine_day, is_raining: true, is_holiday: true }
+const half = Exception { counts: 50 }
+
+fn excused_by(excuse: Excuse, percent_counted: Int = 0) -> Ruling {
+  Ruling { clause: :exception(excuse), share: whole_minute * percent_counted / 100 }
+}
+
+test "rain on a holiday is excused once, by the clause that excuses more" {
+  expect rule(Reading {}, wet_holiday, :in_allowance) == excused_by(:holidays)
+
+  half_holidays = Reading { holidays: HolidayTerms { exception: half } }
+  expect rule(half_holidays, wet_holiday, :in_allowance) == excused_by(:rain)
+  expect rule(Reading { ..half_holidays, rain: half }, wet_holiday, :in_allowance)
+    == excused_by(:holidays, 50)
+}
+
+test "on demurrage, an exception that still applies takes over from one that has lapsed" {
+  expect rule(Reading {}, wet_holiday, :on_demurrage)
+    == Ruling { clause: :demurrage, share: whole_minute }
+
+  reading = Reading { rain: Exception { counts: 50, still_applies: true } }
+  expect rule(reading, wet_holiday, :on_demurrage) == excused_by(:rain, 50)
+}
+
+test "a broken crane loses its share of the time, or all of it" {
+  facts = Facts { ..fine_day, cranes_down: 1 }
+  expect rule(Reading {}, facts, :in_allowance) == excused_by(:cranes, 75)
+  expect rule(Reading { cranes: CraneTerms { is_pro_rata: false } }, facts, :in_allowance)
+    == excused_by(:cranes)
+}
+
+test "a crane's share is exact, however many there are" {
+  cranes = each(1..=10)
+  reading = Reading { cranes: CraneTerms { exception: Exception { counts: 99 } } }
+  ruling = rule(reading, Facts { ..fine_day, cranes, cranes_down: 1 }, :in_allowance)
+  expect (whole_minute - ruling.share) * cranes * 100 == whole_minute
+}
+
+test "a weekend that was worked counts only under an unless-worked reading" {
+  facts = Facts { ..fine_day, weekday: :sunday, is_worked: true }
+  var reading = Reading { holidays: HolidayTerms { weekend: :sunday } }
+  expect rule(reading, facts, :in_allowance) == excused_by(:holidays)
+  reading.holidays.unless_worked = true
+  expect rule(reading, facts, :in_allowance).clause == :allowance
+}
+
+test "rain before loading counts under a reading that needs it to stop work" {
+  facts = Facts { ..fine_day, is_raining: true, has_loading_begun: false }
+  reading = Reading { rain: Exception { applies_before_loading: false } }
+  expect rule(reading, facts, :in_allowance).clause == :allowance
+  expect rule(Reading {}, facts, :in_allowance) == excused_by(:rain)
+}
+
+test "nothing counts before the clock starts" (reading: Reading, facts: Facts) {
+  expect rule(reading, facts, :not_started) == Ruling { clause: :notice, share: 0 }
+}

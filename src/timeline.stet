@@ -54,8 +54,13 @@ pub type Timeline { pub readonly stay: Stay, pub readonly stretches: List<Stretc
   claim every i in 1..@stretches.size { @stretches[i - 1].to == @stretches[i].from }
   claim every stretch in @stretches { is_true_to(stretch, @stay) }
 
+// The time that the first `count` stretches lead up to.
+pub spec fn Timeline.reached(self, count: Int) -> Int {
+  if 0 < count <= @stretches.size { @stretches[count - 1].to } else { @stay.beginning() }
+}
+
 pub spec fn is_true_to(stretch: Stretch, stay: Stay) -> Bool {
-  start_of_day(stretch.from) + minutes_per_day >= stretch.to
+  stretch.to <= min(stay.loading_ended, start_of_day(stretch.from) + minutes_per_day)
     and every minute in stretch.from..stretch.to { stretch.facts == logged_facts(stay, minute) }
 }
 
@@ -74,7 +79,7 @@ pub fn Timeline.new(take stay: Stay) -> Timeline {
 
 fn stretch_from(stay: Stay, from: Minute) -> Stretch {
   require from < stay.loading_ended
-  claim result.from == from and result.to <= stay.loading_ended
+  claim result.from == from
   claim is_true_to(result, stay)
 
   to = next_change(stay, from)

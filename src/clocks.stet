@@ -1,0 +1,199 @@
+// Runs two clocks side by side through a stay, one for each party's reading.
+//
+// The clocks jump from one change to the next. The claims say that this gives just what ruling on
+// each minute in turn would.
+import ./contract { Party, Reading }
+import ./notice
+import ./port_log { Stay }
+import ./port_time { Minute, last_minute }
+import ./ruling { Phase, Ruling, due_share, is_right, rule, whole_minute }
+import ./timeline { Facts, Stretch, Timeline, is_true_to, logged_facts }
+
+// Counted time, in parts of a minute.
+pub type Counted = Int where 0 <= it <= last_minute * whole_minute
+
+// All that decides how one clock runs. `start` is none if the clock never starts.
+pub data Setting { reading: Reading, allowance: Minute, start: Minute? }
+
+// What one clock does in a period. `used` is what it shows when the period ends.
+pub data Entry { phase: Phase, ruling: Ruling, used: Counted }
+
+// A time in which neither the facts nor either clock's ruling changes.
+pub data Period { from: Minute, to: Minute, facts: Facts, owner: Entry, charterer: Entry }
+  where from < to
+
+pub fn Period.entry(self, party: Party) -> Entry {
+  if party == :owner { @owner } else { @charterer }
+}
+
+// How much more of the period the owner counts than the charterer does.
+pub fn Period.disputed(self) -> Int {
+  (@owner.ruling.share - @charterer.ruling.share) * (@to - @from)
+}
+
+pub data Clocks { periods: List<Period>, owner_used: Counted, charterer_used: Counted }
+
+pub fn Setting.new(timeline: Timeline, reading: Reading, allowance: Minute) -> Setting {
+  Setting { reading, allowance, start: notice.clock_start(timeline, reading) }
+}
+
+// A minute's phase goes by what the clock shows as that minute begins.
+pub spec fn phase_of(setting: Setting, minute: Int, used: Int) -> Phase {
+  if setting.start is some(start) and minute >= start {
+    if used < setting.allowance * whole_minute { :in_allowance } else { :on_demurrage }
+  } else {
+    :not_started
+  }
+}
+
+// What a clock shows at `time`, after ruling on each earlier minute of the stay once.
+pub spec fn used_by(stay: Stay, setting: Setting, time: Int) -> Int {
+  claim 0 <= result <= max(time - stay.beginning(), 0) * whole_minute
+
+  if time <= stay.beginning() or time > stay.loading_ended { return 0 }
+  before = used_by(stay, setting, time - 1)
+  phase = phase_of(setting, time - 1, before)
+  before + due_share(setting.reading, logged_facts(stay, time - 1), phase)
+}
+
+// The entry is right for every minute from `from` to `to`.
+pub spec fn is_faithful(
+  entry: Entry,
+  from: Minute,
+  to: Minute,
+  stay: Stay,
+  setting: Setting,
+) -> Bool {
+  entry.used == used_by(stay, setting, to) and every minute in from..to {
+    entry.phase == phase_of(setting, minute, used_by(stay, setting, minute))
+      and is_right(entry.ruling, setting.reading, logged_facts(stay, minute), entry.phase)
+  }
+}
+
+// The periods lead from `from` to `to`, with no gap and no overlap.
+pub spec fn tiles(periods: [Period], from: Int, to: Int) -> Bool {
+  if periods.size == 0 { return from == to }
+  periods[0].from == from
+    and periods[periods.size - 1].to == to
+    and every i in 1..periods.size { periods[i - 1].to == periods[i].from }
+}
+
+pub spec fn are_faithful(
+  periods: [Period],
+  stay: Stay,
+  owner: Setting,
+  charterer: Setting,
+) -> Bool {
+  every period in periods {
+    is_faithful(period.owner, period.from, period.to, stay, owner)
+      and is_faithful(period.charterer, period.from, period.to, stay, charterer)
+  }
+}
+
+pub fn run(timeline: Timeline, owner: Setting, charterer: Setting) -> Clocks {
+  claim tiles(result.periods, timeline.stay.beginning(), timeline.stay.loading_ended)
+  claim are_faithful(result.periods, timeline.stay, owner, charterer)
+  claim result.owner_used == used_by(timeline.stay, owner, timeline.stay.loading_ended)
+  claim result.charterer_used == used_by(timeline.stay, charterer, timeline.stay.loading_ended)
+
+  spec stay = timeline.stay
+  var periods = List<Period>(), owner_used: Counted = 0, charterer_used: Counted = 0
+  for at, stretch in timeline.stretches {
+    invariant tiles(periods, stay.beginning(), timeline.reached(at))
+    invariant are_faithful(periods, stay, owner, charterer)
+    invariant owner_used == used_by(stay, owner, timeline.reached(at))
+    invariant charterer_used == used_by(stay, charterer, timeline.reached(at))
+
+    // A clock may start or go on demurrage partway through a stretch.
+    var from = stretch.from
+    while from < stretch.to {
+      invariant stretch.from <= from <= stretch.to and tiles(periods, stay.beginning(), from)
+      invariant are_faithful(periods, stay, owner, charterer)
+      invariant owner_used == used_by(stay, owner, from)
+      invariant charterer_used == used_by(stay, charterer, from)
+
+      rest = Stretch { ..stretch, from }
+      to = min(owner.phase_end(rest, owner_used), charterer.phase_end(rest, charterer_used))
+      part = Stretch { ..rest, to }
+      period = Period {
+        from,
+        to,
+        facts: stretch.facts,
+        owner: owner.advance(timeline.stay, part, owner_used),
+        charterer: charterer.advance(timeline.stay, part, charterer_used),
+      }
+
+      (from, owner_used, charterer_used) = (to, period.owner.used, period.charterer.used)
+      periods.push(period)
+    }
+  }
+
+  Clocks { periods, owner_used, charterer_used }
+}
+
+fn Setting.phase(self, minute: Minute, used: Counted) -> Phase {
+  claim result == phase_of(self, minute, used)
+
+  start = @start else return :not_started
+  if minute < start { return :not_started }
+  if used >= @allowance * whole_minute { :on_demurrage } else { :in_allowance }
+}
+
+// A clock that shows `used` when the stretch begins keeps its phase until `to`.
+spec fn keeps_phase(setting: Setting, from: Int, to: Int, facts: Facts, used: Int) -> Bool {
+  phase = phase_of(setting, from, used)
+  share = due_share(setting.reading, facts, phase)
+  every minute in from..to {
+    phase_of(setting, minute, used + share * (minute - from)) == phase
+  }
+}
+
+// Returns when the clock starts or its allowance runs out, or else the end of the stretch.
+fn Setting.phase_end(self, stretch: Stretch, used: Counted) -> Minute {
+  claim stretch.from < result <= stretch.to
+  claim keeps_phase(self, stretch.from, result, stretch.facts, used)
+
+  match @phase(stretch.from, used) {
+    :not_started => if @start is some(start) { min(start, stretch.to) } else { stretch.to }
+    :on_demurrage => stretch.to
+    :in_allowance => {
+      share = rule(@reading, stretch.facts, :in_allowance).share
+      if share == 0 { return stretch.to }
+      minutes_left = (@allowance * whole_minute - used).ceil_div(share)
+      min(stretch.from + minutes_left, stretch.to)
+    }
+  }
+}
+
+fn Setting.advance(self, stay: Stay, stretch: Stretch, used: Counted) -> Entry {
+  proved require is_true_to(stretch, stay) and stretch.from >= stay.beginning()
+  proved require used == used_by(stay, self, stretch.from)
+  proved require keeps_phase(self, stretch.from, stretch.to, stretch.facts, used)
+  claim is_faithful(result, stretch.from, stretch.to, stay, self)
+
+  prove every time in stretch.from..=stretch.to {
+    used_by(stay, self, time)
+      == used
+        + due_share(@reading, stretch.facts, phase_of(self, stretch.from, used))
+          * (time - stretch.from)
+  } by {
+    runs_evenly(stay, self, stretch, time)
+  }
+
+  phase = @phase(stretch.from, used)
+  ruling = rule(@reading, stretch.facts, phase)
+  Entry { phase, ruling, used: used + ruling.share * (stretch.to - stretch.from) }
+}
+
+// While the facts and the phase last, each minute adds the same share.
+proof fn runs_evenly(stay: Stay, setting: Setting, stretch: Stretch, time: Int) {
+  spec used = used_by(stay, setting, stretch.from)
+  spec share = due_share(setting.reading, stretch.facts, phase_of(setting, stretch.from, used))
+
+  require is_true_to(stretch, stay) and stay.beginning() <= stretch.from <= time <= stretch.to
+  require keeps_phase(setting, stretch.from, stretch.to, stretch.facts, used)
+
+  claim used_by(stay, setting, time) == used + share * (time - stretch.from)
+
+  if time > stretch.from { runs_evenly(stay, setting, stretch, time - 1) }
+}

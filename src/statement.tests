@@ -1,0 +1,50 @@
+import ./contract { Exception, NoticeTerms }
+import ./helpers { march, spell }
+import ./port_log { PortLog }
+import ./port_time { last_minute }
+
+// A day and a half, with one day allowed, at 100 an hour. It rains for the last ten hours.
+fn wet_voyage(owner: Reading, charterer: Reading) -> Voyage {
+  start = march("02 00:00")
+  Voyage {
+    terms: Terms { allowance: 1440, daily_rate: 2400 },
+    owner,
+    charterer,
+    log: PortLog {
+      notice: start,
+      berthed: start,
+      loading_began: start,
+      loading_ended: march("03 12:00"),
+      spells: [spell(:rain, "03 02:00", "03 12:00")],
+    },
+  }
+}
+
+const late_start = Reading { notice: NoticeTerms { turn_time: 180 } }
+
+test "a late start is worth more than its hours if it keeps the rain inside the allowance" {
+  statement = for_voyage(wet_voyage(Reading {}, late_start))
+  expect statement.owner.bill == 1200 and statement.charterer.bill == 0
+  expect statement.disputes.map(dispute => dispute.in_turn.text())
+    == ["1200.00", "0.00", "0.00", "0.00"]
+}
+
+test "a clause can be worth something alone and nothing in turn" {
+  charterer = Reading { ..late_start, rain: Exception { still_applies: true } }
+  expect for_voyage(wet_voyage(Reading {}, charterer)).disputes[2]
+    == Dispute { clause: :exception(:rain), alone: 1000, in_turn: 0 }
+}
+
+test "the gap is negative if the charterer's reading is the harsher one" {
+  expect for_voyage(wet_voyage(late_start, Reading {})).gap() == -1200
+}
+
+test "half a cent is rounded up" {
+  terms = Terms { allowance: 0, daily_rate: 0.01 }
+  expect price(terms, whole_day / 2) == 0.01 and price(terms, whole_day / 2 - 1) == 0
+}
+
+test "the largest bill can be worked out" {
+  terms = Terms { allowance: 0, daily_rate: 100_000_000_000 }
+  expect price(terms, last_minute * whole_minute).text() == "8400599930555555.56"
+}

@@ -1,6 +1,10 @@
 // Checks whole statements against a slow model, which works from SPEC.md's and README.md's words a
 // minute at a time, and calls none of the program's rules.
-import ./contract { Clause, DailyRate, Exception, OfficeHours, Party, Reading, Terms }
+import random { Rng }
+import ./contract {
+  Clause, CraneTerms, Exception, HolidayTerms, Money, NoticeTerms, OfficeHours, Party, Reading,
+  Terms, Weekend,
+}
 import ./helpers { at }
 import ./port_log { Cause, PortLog, Spell }
 import ./port_time { Time }
@@ -8,55 +12,74 @@ import ./ruling { whole_minute }
 import ./statement
 import ./voyage { Voyage }
 
-// Stays last a few days, and times fall on a coarse grid, so that events often overlap and tie.
+// Times fall on a coarse grid, so that events often overlap and tie.
 const step = 233
-type Steps = Int where 0 <= it <= 12
-type SmallCount = Int where 1 <= it <= 7
 
-data SpellSketch { cause: Cause, from: Steps, length: SmallCount }
-data ReadingSketch { reading: Reading, turn_time: Steps }
-
-data Sketch {
-  first_day: SmallCount,
-  notice: Steps,
-  berthed: Steps,
-  wait_to_load: Steps,
-  loading: Steps,
-  spells: [SpellSketch; 6],
-  cranes: SmallCount,
-  allowance: Steps,
-  daily_rate: DailyRate,
-  owner: ReadingSketch,
-  charterer: ReadingSketch,
+fn random_exception(edit rng: Rng) -> Exception {
+  Exception {
+    counts: [0, 0, 33, 50, 50, 100][rng.below(6)],
+    applies_before_loading: toss(edit rng),
+    still_applies: toss(edit rng),
+  }
 }
 
-fn ReadingSketch.build(self) -> Reading {
-  var reading = @reading
-  reading.notice.turn_time = @turn_time * 60
-  reading
+fn random_reading(edit rng: Rng) -> Reading {
+  opens = rng.below(12) * 60
+  office_hours = OfficeHours { opens, closes: opens + 60 + rng.below(13) * 60 }
+  Reading {
+    notice: NoticeTerms {
+      needs_berth: toss(edit rng),
+      office_hours: if toss(edit rng) { office_hours } else { none },
+      turn_time: rng.below(13) * 60,
+      starts_with_loading: toss(edit rng),
+    },
+    holidays: HolidayTerms {
+      exception: random_exception(edit rng),
+      weekend: Weekend.all[rng.below(Weekend.all.size)],
+      unless_worked: toss(edit rng),
+    },
+    rain: random_exception(edit rng),
+    cranes: CraneTerms { exception: random_exception(edit rng), is_pro_rata: toss(edit rng) },
+  }
 }
 
-fn Sketch.time(self, steps: Int) -> Time {
-  Time { minute: at("0{@first_day} 00:00") + steps * step }
-}
+fn toss(edit rng: Rng) -> Bool { rng.below(2) == 0 }
 
-fn Sketch.build(self) -> Voyage {
-  began = @berthed + @wait_to_load
-  spells = @spells.map(drawn => Spell {
-    cause: if drawn.cause is :breakdown(n) { :breakdown(n % @cranes + 1) } else { drawn.cause },
-    from: @time(2 * drawn.from),
-    to: @time(2 * drawn.from + drawn.length),
-  })
+// The values are drawn evenly, since generated ones lean toward quiet stays with no overlaps.
+fn random_voyage(seed: u32) -> Voyage {
+  var rng = random.new(seed)
+  first_day = at("01 00:00") + rng.below(7) * 1440
+  notice = first_day + rng.below(5) * step
+  berthed = first_day + rng.below(8) * step
+  began = berthed + rng.below(4) * step
+  cranes = 1 + rng.below(10)
+
+  var spells = List<Spell>()
+  for _ in 0..rng.below(14) {
+    crane = 1 + rng.below(cranes)
+    causes: [Cause; 5] = [:rain, :holiday, :worked, :breakdown(crane), :breakdown(crane)]
+    from = first_day + (rng.below(24) - 2) * step
+    to = from + (1 + rng.below(8)) * step
+    spells.push(Spell {
+      cause: causes[rng.below(5)],
+      from: Time { minute: from },
+      to: Time { minute: to },
+    })
+  }
 
   Voyage {
-    terms: Terms { cranes: @cranes, allowance: @allowance * step, daily_rate: @daily_rate },
-    owner: @owner.build(),
-    charterer: @charterer.build(),
+    terms: Terms {
+      cranes,
+      allowance: rng.below(12) * step,
+      daily_rate: Money.units(rng.below(5_000_000)),
+    },
+    owner: random_reading(edit rng),
+    charterer: random_reading(edit rng),
     log: PortLog {
-      notice: @time(@notice),
-      berthed: @time(@berthed),
-      loading_began: @time(began),
-      loading_ended: @time(max(began, @notice) + @loading),
+      notice: Time { minute: notice },
+      berthed: Time { minute: berthed },
+      loading_began: Time { minute: began },
+      loading_ended: Time { minute: max(began, notice) + rng.below(20) * step },
       spells,
     },
   }
@@ -69,7 +92,7 @@ fn is_during(voyage: Voyage, cause: Cause, minute: Int) -> Bool {
 }
 
 fn is_day_off(voyage: Voyage, reading: Reading, minute: Int) -> Bool {
-  day = (minute - at_first_monday) / 1440 % 7
+  day = (minute - first_monday) / 1440 % 7
   is_during(voyage, :holiday, minute) or match reading.holidays.weekend {
     :no_days => false
     :sunday => day == 6
@@ -79,7 +102,7 @@ fn is_day_off(voyage: Voyage, reading: Reading, minute: Int) -> Bool {
   }
 }
 
-const at_first_monday = 4 * 1440
+const first_monday = 4 * 1440
 
 fn accepts_notice(voyage: Voyage, reading: Reading, minute: Int) -> Bool {
   if minute < minute_of(voyage.log.notice) { return false }
@@ -140,16 +163,16 @@ fn model_cents(voyage: Voyage, reading: Reading) -> Int {
   Int((i128(max(over, 0)) * voyage.terms.daily_rate.units + 720 * scale) / (1440 * scale))
 }
 
-test "every minute and both bills match the model" (sketch: Sketch) {
+test "every minute and both bills match the model" (seed: u32) {
   set_time_limit(120s)
-  voyage = sketch.build()
+  voyage = random_voyage(seed)
   actual = statement.for_voyage(voyage)
   for party in Party.all {
     var minutes = List<(Clause, Int)>()
     for period in actual.periods {
       ruling = period.entry(party).ruling
-      expect ruling.share * 100 * sketch.cranes % whole_minute == 0
-      share = ruling.share * 100 * sketch.cranes / whole_minute
+      expect ruling.share * 100 * voyage.terms.cranes % whole_minute == 0
+      share = ruling.share * 100 * voyage.terms.cranes / whole_minute
       minutes.grow_by(period.to - period.from, (ruling.clause, share))
     }
 
@@ -158,9 +181,9 @@ test "every minute and both bills match the model" (sketch: Sketch) {
   }
 }
 
-test "each clause's price matches the model" (sketch: Sketch) {
+test "each clause's price matches the model" (seed: u32) {
   set_time_limit(120s)
-  voyage = sketch.build()
+  voyage = random_voyage(seed)
   Voyage { owner, charterer, .. } = voyage
   alone = [
     Reading { ..owner, notice: charterer.notice },

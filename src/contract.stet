@@ -1,4 +1,5 @@
 // The contract: the terms that both parties accept, and each party's reading of the rest.
+import json { Json }
 import ./port_log { Crane }
 import ./port_time { Minute, Weekday, minutes_per_day }
 
@@ -64,6 +65,8 @@ pub data Terms {
   citations: Citations = Citations {},
 }
 
+pub Terms is Json { allowance as "allowance_minutes" }
+
 // In minutes since midnight.
 pub data OfficeHours { opens: Int, closes: Int }
   where 0 <= opens < closes <= minutes_per_day, "must close after they open, within one day"
@@ -78,6 +81,8 @@ pub data NoticeTerms {
   // Loading starts the clock, if the notice hasn't yet.
   starts_with_loading: Bool = false,
 }
+
+pub NoticeTerms is Json { turn_time as "turn_time_minutes" }
 
 pub data Exception {
   // How much of the time still counts: 0 stops the clock, and 100 makes the exception void.

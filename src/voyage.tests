@@ -1,0 +1,21 @@
+test "a voyage reads back as it was saved" (voyage: Voyage) {
+  expect Voyage.from_file(voyage.to_file()) == voyage
+}
+
+test "the example has a whole stay" {
+  example = Voyage.example()
+  expect example.log.stay(example.terms.cranes).spells.size == 10
+}
+
+test "a file with an impossible value or an unknown field is refused" {
+  (good, bad) = each(
+    (`"cranes": 4`, `"cranes": 0`),
+    (`"counts": 0`, `"counts": 101`),
+    (`18500.00`, `-1`),
+    (`"closes": 1020`, `"closes": 480`),
+    (`2027-03-25 13:30`, `2027-03-25 10:00`),
+    (`2027-03-25 13:30`, `2027-03-32 13:30`),
+    (`"ship"`, `"vessel"`),
+  )
+  expect Voyage.from_file(Voyage.example().to_file().replace(good, bad)) fails json.Error { .. }
+}

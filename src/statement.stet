@@ -1,6 +1,7 @@
 // Turns the two clocks into two bills, and puts a price on each clause that the parties dispute.
 import ./clocks { Counted, Period, Setting, are_faithful, tiles, used_by }
 import ./contract { Clause, Money, Party, Reading, Terms }
+import ./notice
 import ./port_time { Minute, minutes_per_day }
 import ./ruling { whole_minute }
 import ./timeline { Timeline }
@@ -9,7 +10,7 @@ import ./voyage { Voyage }
 const whole_day = minutes_per_day * whole_minute
 
 // One party's result.
-pub data Account { setting: Setting, used: Counted, bill: Money }
+pub data Account { setting: Setting, notice_good: Minute?, used: Counted, bill: Money }
 
 // What the owner's bill would fall by if the charterer's reading of one clause won.
 pub data Dispute {
@@ -33,6 +34,18 @@ pub fn Statement.account(self, party: Party) -> read Account {
 
 // The price of the disagreement. It's negative if the charterer's reading gives the larger bill.
 pub fn Statement.gap(self) -> Money { @owner.bill - @charterer.bill }
+
+// When the party's clock reaches the allowance, or none if it never does.
+pub fn Statement.runs_out(self, party: Party) -> Minute? {
+  allowance = @account(party).setting.allowance * whole_minute
+  for period in @periods {
+    entry = period.entry(party)
+    if entry.phase == :on_demurrage { return period.from }
+    if entry.phase == :in_allowance and entry.used >= allowance { return period.to }
+  }
+
+  none
+}
 
 pub fn time_over(terms: Terms, used: Counted) -> Counted {
   max(used - terms.allowance * whole_minute, 0)
@@ -99,7 +112,12 @@ fn account_under(timeline: Timeline, terms: Terms, reading: Reading) -> Account 
 
   setting = Setting(timeline, reading, terms.allowance)
   used = clocks.run(timeline, setting, setting).owner_used
-  Account { setting, used, bill: price(terms, used) }
+  Account {
+    setting,
+    notice_good: notice.takes_effect(timeline, reading),
+    used,
+    bill: price(terms, used),
+  }
 }
 
 const disputable: [Clause; 4] = [

@@ -39,6 +39,16 @@ test "the gap is negative if the charterer's reading is the harsher one" {
   expect for_voyage(wet_voyage(late_start, Reading {})).gap() == -1200
 }
 
+test "the allowance runs out when the clock reaches it, even as loading ends" {
+  var voyage = wet_voyage(Reading {}, late_start)
+  expect for_voyage(voyage).runs_out(:owner) == march("03 00:00").minute
+  expect for_voyage(voyage).runs_out(:charterer) is none
+  voyage.log.loading_ended = march("03 00:00")
+  expect for_voyage(voyage).runs_out(:owner) == march("03 00:00").minute
+  voyage.terms.allowance = 0
+  expect for_voyage(voyage).runs_out(:charterer) == march("02 03:00").minute
+}
+
 test "half a cent is rounded up" {
   terms = Terms { allowance: 0, daily_rate: 0.01 }
   expect price(terms, whole_day / 2) == 0.01 and price(terms, whole_day / 2 - 1) == 0

@@ -1,0 +1,115 @@
+// The statement as text. Its tables replace any control characters in what the analyst entered.
+import unicode
+import ./clocks { Entry }
+import ./contract { Party, Terms, clause_title }
+import ./fields
+import ./port_time { Minute, length_text, long_text }
+import ./statement { Statement, time_over }
+import ./voyage { Voyage }
+import ./wording { counted_text, difference_text, facts_text, money_text, period_text, share_text }
+
+pub data Section { title: Text, body: Text }
+
+// The whole statement, to print or to send to the other party.
+pub fn full_text(voyage: Voyage, result: Statement) -> Text {
+  sections = [heading(voyage.terms)]
+    + summary(voyage, result)
+    + [time_sheet(voyage.terms, result), readings(voyage)]
+  sections.map(section => "{section.title.upper_ascii()}\n{section.body.trim_end()}\n").join("\n")
+}
+
+pub fn summary(voyage: Voyage, result: Statement) -> List<Section> {
+  [bills(voyage.terms, result), disputes(voyage.terms, result)]
+}
+
+fn heading(terms: Terms) -> Section {
+  rows: List<List<Text>> = [["Ship", terms.ship], ["Port", terms.port]]
+  Section { title: "Statement of time in port", body: unicode.format_table(rows, []) }
+}
+
+fn bills(terms: Terms, result: Statement) -> Section {
+  rows: List<List<Text>> = [
+    ["", "Owner", "Charterer"],
+    row_for_both("Notice takes effect", party => time_text(result.account(party).notice_good)),
+    row_for_both("Clock starts", party => time_text(result.account(party).setting.start)),
+    row_for_both("Allowance runs out", party => time_text(result.runs_out(party))),
+    row_for_both("Time counted", party => counted_text(result.account(party).used)),
+    row_for_both("Time allowed", _ => length_text(terms.allowance)),
+    row_for_both("Time over", party => counted_text(time_over(terms, result.account(party).used))),
+    row_for_both("Daily rate", _ => money_text(terms.daily_rate, terms)),
+    row_for_both("Demurrage", party => money_text(result.account(party).bill, terms)),
+  ]
+
+  Section { title: "The two bills", body: unicode.format_table(rows, [:left, :right, :right]) }
+}
+
+fn row_for_both(title: Str, cell: fn(Party) -> Text) -> List<Text> {
+  [title, cell(:owner), cell(:charterer)]
+}
+
+fn time_text(time: Minute?) -> Text {
+  if time is some(minute) { long_text(minute) } else { "not in this stay" }
+}
+
+fn disputes(terms: Terms, result: Statement) -> Section {
+  var rows: List<List<Text>> = [["If the owner concedes", "This alone", "Each in turn"]]
+  for dispute in result.disputes {
+    rows.push([
+      terms.citations.cite(dispute.clause),
+      money_text(dispute.alone, terms),
+      money_text(dispute.in_turn, terms),
+    ])
+  }
+
+  rows.push(["Owner's bill less charterer's", "", money_text(result.gap(), terms)])
+  Section {
+    title: "The price of the disagreement",
+    body: unicode.format_table(rows, [:left, :right, :right]),
+  }
+}
+
+fn time_sheet(terms: Terms, result: Statement) -> Section {
+  var rows: List<List<Text>> = [
+    ["Period", "In port", "Owner", "Counts", "Clock", "Charterer", "Counts", "Clock", "Disputed"],
+  ]
+
+  for period in result.periods {
+    var row: List<Text> = [period_text(period), facts_text(period.facts)]
+    for party in Party.all { row.append(entry_cells(terms, period.entry(party))) }
+    row.push(difference_text(period.disputed()))
+    rows.push(row)
+  }
+
+  alignments: [unicode.Align; 9] = [
+    :left,
+    :left,
+    :left,
+    :right,
+    :right,
+    :left,
+    :right,
+    :right,
+    :right,
+  ]
+  Section { title: "Time sheet", body: unicode.format_table(rows, alignments) }
+}
+
+fn entry_cells(terms: Terms, entry: Entry) -> List<Text> {
+  [
+    terms.citations.cite(entry.ruling.clause),
+    share_text(entry.ruling.share),
+    counted_text(entry.used),
+  ]
+}
+
+fn readings(voyage: Voyage) -> Section {
+  var rows: List<List<Text>> = [["", "Owner", "Charterer"]]
+  for field in fields.all {
+    rows.push(match field {
+      :agreed(term) => row_for_both(field.title(), _ => term.value(voyage.terms))
+      :read(point) => row_for_both(field.title(), party => point.value(voyage.reading(party)))
+    })
+  }
+
+  Section { title: "Terms and readings", body: unicode.format_table(rows, []) }
+}

@@ -1,0 +1,20 @@
+// The two bills, and the price of each disputed clause.
+import extra/term_ui as ui
+import extra/tui { Style }
+import ./report
+import ./statement { Statement }
+import ./voyage { Voyage }
+
+pub fn show(voyage: Voyage, result: Statement) {
+  ui.scroll("statement", () => {
+    for section in report.summary(voyage, result) {
+      ui.panel(section.title, padding: (1, 0), () => {
+        // A table begins with its headings, and ends with its result.
+        lines = section.body.lines()
+        for i, line in lines {
+          ui.label(line, style: Style { dim: i == 0, bold: i == lines.size - 1 })
+        }
+      })
+    }
+  })
+}

@@ -56,6 +56,11 @@ pub fn day_text(minute: Minute) -> Text {
   "{weekday_of(minute).short_name} {date.day.zero_pad(2)} {month}"
 }
 
+// As in "Thu 04 Mar 08:30".
+pub fn short_text(minute: Minute) -> Text {
+  "{day_text(minute)} {clock_text(minute % minutes_per_day)}"
+}
+
 // As in "Thu 04 Mar 2027 08:30".
 pub fn long_text(minute: Minute) -> Text {
   "{day_text(minute)} {date_of(minute).year} {clock_text(minute % minutes_per_day)}"

@@ -1,7 +1,63 @@
 // The state of the interface. This module knows nothing about keys or drawing.
+import ./clocks { Period }
 import ./voyage { Voyage }
 import ./workbook { Workbook }
 
-pub data App { book: Workbook }
+pub table Screen | title: Str {
+  clocks         | "Clocks"
+  statement      | "Statement"
+}
+
+pub data App {
+  book: Workbook,
+  screen: Screen = :clocks,
+  // The clocks show the end of this period.
+  period: Size = 0,
+  is_playing: Bool = false,
+  // This is shown until the next key.
+  message: Text = "",
+}
 
 pub fn App.new(take voyage: Voyage) -> App { App { book: Workbook(voyage) } }
+
+pub fn App.open(edit self, screen: Screen) {
+  @screen = screen
+  @is_playing = false
+}
+
+fn App.periods(self) -> [Period] {
+  match @book.outcome.value {
+    :ready(result) => result.periods[..]
+    :incomplete(_) => []
+  }
+}
+
+// Moving by hand stops the clocks from playing.
+pub fn App.go_to(edit self, period: Int) {
+  @is_playing = false
+  if 0 <= period < @periods().size { @period = period }
+}
+
+pub fn App.next_dispute(edit self) {
+  later = @periods()[@period + 1..].find_where(period => period.disputed() != 0)
+  if later is some(offset) { return @go_to(@period + 1 + offset) }
+  @message = "The parties count every later period alike."
+}
+
+pub fn App.previous_dispute(edit self) {
+  earlier = @periods()[..@period].find_last_where(period => period.disputed() != 0)
+  if earlier is some(period) { return @go_to(period) }
+  @message = "The parties count every earlier period alike."
+}
+
+pub fn App.play_or_pause(edit self) {
+  @is_playing = not @is_playing
+  if @is_playing and @is_at_end() { @period = 0 }
+}
+
+pub fn App.play_step(edit self) {
+  if not @is_at_end() { @period += 1 }
+  @is_playing = not @is_at_end()
+}
+
+fn App.is_at_end(self) -> Bool { @period + 1 >= @periods().size }

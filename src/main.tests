@@ -16,7 +16,7 @@ test "q quits, and the terminal is put back" {
   run_as_written()
   Stdin.after(2s, "q")
   expect main() == 0 and Terminal.mode is :normal
-  expect Stdout.out.contains("33,338.54")
+  expect Stdout.out.contains("Not started")
 }
 
 test "Ctrl-C isn't a success" {

@@ -1,16 +1,57 @@
 // The frame around the screens, and the keys that work on all of them.
 import extra/term_ui as ui
-import ./app { App }
+import extra/tui { Style }
+import ./app { App, Screen }
+import ./clocks_screen
+import ./look
+import ./statement { Statement }
 import ./statement_screen
+import ./workbook { Outcome }
 
 // This runs again after every key or timer, so change the state only inside a handler, such as
 // `if ui.is_pressed(…)` or `if ui.every(…)`.
 pub fn show(edit app: App) {
-  ui.column(height: :fill, () => match app.book.outcome.value {
-    :ready(result) => statement_screen.show(app.book.voyage.value, result)
-    :incomplete(problem) => ui.text(problem.message())
+  ui.intercept_keys(_ => {
+    app.message.clear()
+    false
   })
 
+  title_bar(edit app)
+  ui.column(height: :fill, () => current_screen(edit app))
   if ui.is_pressed(:char('q'), help: "quit") { ui.quit() }
-  ui.key_help()
+  if app.message.is_empty() { ui.key_help() } else { ui.label(app.message, style: look.disputed) }
+}
+
+fn title_bar(edit app: App) {
+  ui.row(() => {
+    for i, screen in Screen.all {
+      is_open = screen == app.screen
+      ui.row(() => {
+        ui.label(" {i + 1} {screen.title} ", style: Style { reverse: is_open, bold: is_open })
+        if ui.is_clicked() or ui.is_pressed(:char(Char(u8('1' + i)))) { app.open(screen) }
+      })
+    }
+
+    terms = app.book.voyage.value.terms
+    names = [terms.ship, terms.port].filter(name => not name.is_empty())
+    ui.label(names.join(", ") + " ", style: look.muted, align: :right, width: :fill)
+  })
+}
+
+fn current_screen(edit app: App) {
+  // These are shared, so that a screen can read them while it changes the app.
+  voyage = copy app.book.voyage
+  outcome = copy app.book.outcome
+  match app.screen {
+    :clocks =>
+      if_ready(outcome.value, result => clocks_screen.show(edit app, voyage.value.terms, result))
+    :statement => if_ready(outcome.value, result => statement_screen.show(voyage.value, result))
+  }
+}
+
+fn if_ready(outcome: Outcome, screen: fn(Statement)) {
+  match outcome {
+    :ready(result) => screen(result)
+    :incomplete(problem) => ui.panel("Not ready", padding: (1, 0), () => ui.text(problem.message()))
+  }
 }

@@ -1,0 +1,138 @@
+// The two clocks, above the list of periods that they step through.
+import extra/term_ui as ui
+import extra/tui { Frame }
+import ./app { App }
+import ./clocks { Counted, Entry, Period }
+import ./contract { Party, Terms }
+import ./explain
+import ./look
+import ./port_time { length_text }
+import ./ruling { whole_minute }
+import ./statement { Statement, price }
+import ./wording { counted_text, difference_text, facts_text, money_text, period_text, share_text }
+
+const play_interval = 700ms
+
+const period_columns = [
+  ui.TableColumn { title: "Period", width: :fixed(22) },
+  ui.TableColumn { title: "Owner counts" },
+  ui.TableColumn { title: "Charterer counts" },
+  ui.TableColumn { title: "Disputed", width: :fit, align: :right },
+]
+
+pub fn show(edit app: App, terms: Terms, result: Statement) {
+  if result.periods.is_empty() {
+    return ui.text("The stay took no time, so neither clock moves.")
+  }
+
+  period = result.periods[app.period]
+  headline(terms, period)
+  ui.row(
+    height: :fixed(9),
+    () => for party in Party.all { clock_panel(terms, result, period, party) },
+  )
+
+  selected = ui.table_list(
+    "periods",
+    period_columns,
+    result.periods.size,
+    app.period,
+    (row, column) => period_cell(terms, result.periods[row], column),
+  )
+  if selected != app.period { app.go_to(selected) }
+
+  if ui.is_pressed(:right) { app.go_to(app.period + 1) }
+  if ui.is_pressed(:left) { app.go_to(app.period - 1) }
+  if ui.is_pressed(:char(' '), help: if app.is_playing { "pause" } else { "play" }) {
+    app.play_or_pause()
+  }
+
+  if ui.is_pressed(:char('n'), help: "next dispute") { app.next_dispute() }
+  if ui.is_pressed(:char('p'), help: "previous") { app.previous_dispute() }
+  if app.is_playing and ui.every("play", play_interval) { app.play_step() }
+}
+
+fn headline(terms: Terms, period: Period) {
+  gap = price(terms, period.owner.used) - price(terms, period.charterer.used)
+  ui.row(gap: 1, padding: (1, 0), () => {
+    ui.label(period_text(period), style: look.strong)
+    ui.label(facts_text(period.facts), style: look.excused, width: :fill)
+    ui.label(
+      "Gap {money_text(gap, terms)}",
+      style: if gap == 0 { look.muted } else { look.disputed },
+    )
+  })
+}
+
+fn clock_panel(terms: Terms, result: Statement, period: Period, party: Party) {
+  entry = period.entry(party)
+  border = if period.disputed() == 0 { look.plain } else { look.disputed }
+  ui.panel(party.title, width: :fill, padding: (1, 0), border_style: border, () => {
+    ui.row(gap: 1, () => {
+      ui.label(counted_text(entry.used), style: look.strong)
+      ui.label("of {length_text(terms.allowance)} allowed", style: look.muted)
+    })
+
+    // Both bars have one scale, so that they can be compared.
+    allowed = terms.allowance * whole_minute
+    longest = max(allowed, max(result.owner.used, result.charterer.used))
+    ui.canvas(height: :fixed(1), (edit frame) => draw_bar(edit frame, entry.used, allowed, longest))
+
+    owed = price(terms, entry.used)
+    ui.label(
+      "Owed so far: {money_text(owed, terms)}",
+      style: if owed == 0 { look.muted } else { look.strong },
+    )
+    ui.label(
+      "{verdict(entry)}: {terms.citations.cite(entry.ruling.clause)}",
+      style: look.of_entry(entry),
+    )
+    for note in explain.notes(result.account(party), period, party) { ui.label(note) }
+  })
+}
+
+fn verdict(entry: Entry) -> Text {
+  if entry.phase == :not_started { return "Not started" }
+  if entry.ruling.share == 0 { return "Excused" }
+  if entry.ruling.share == whole_minute {
+    "Counts"
+  } else {
+    "Counts {share_text(entry.ruling.share)}"
+  }
+}
+
+// A mark divides the allowance from demurrage.
+fn draw_bar(edit frame: Frame, used: Counted, allowed: Counted, longest: Counted) {
+  if longest == 0 { return }
+  cells = frame.columns - 1
+  mark = allowed * cells / longest
+  filled = used * cells / longest
+  frame.put(mark, 0, "┃", look.strong)
+  for cell in 0..cells {
+    (column, style) = if cell < mark {
+      (cell, look.in_allowance)
+    } else {
+      (cell + 1, look.on_demurrage)
+    }
+
+    if cell < filled {
+      frame.put(column, 0, "█", style)
+    } else {
+      frame.put(column, 0, "░", look.muted)
+    }
+  }
+}
+
+fn period_cell(terms: Terms, period: Period, column: Size) {
+  match column {
+    0 => ui.label(period_text(period))
+    1 => ruling_cell(terms, period.owner)
+    2 => ruling_cell(terms, period.charterer)
+    else => ui.label(difference_text(period.disputed()), style: look.disputed, align: :right)
+  }
+}
+
+fn ruling_cell(terms: Terms, entry: Entry) {
+  share = share_text(entry.ruling.share).pad_start(4)
+  ui.label("{share} {terms.citations.cite(entry.ruling.clause)}", style: look.of_entry(entry))
+}

@@ -1,0 +1,38 @@
+// Runs the view with no terminal.
+import extra/term_ui as ui
+import ./app { App }
+import ./view
+import ./voyage { Voyage }
+
+pub const up = "\x1b[A"
+pub const down = "\x1b[B"
+pub const right = "\x1b[C"
+pub const left = "\x1b[D"
+pub const end = "\x1b[F"
+pub const escape = "\x1b"
+
+pub data Driver { app: App, session: ui.Session }
+
+pub fn Driver.new(take voyage: Voyage = Voyage.example()) -> Driver {
+  Driver { app: App(voyage), session: ui.Session.new((80, 24)) }
+}
+
+pub fn Driver.screen(edit self) -> Text {
+  @session.render((edit provider) => with ui.View = edit provider { view.show(edit @app) }).text()
+}
+
+// Types the keys, and returns the text on the screen.
+pub fn Driver.press(edit self, keys: Str) -> Text {
+  @session.send_keys(keys)
+  @screen()
+}
+
+pub fn Driver.wait(edit self, time: Duration) -> Text {
+  @session.advance(time)
+  @screen()
+}
+
+pub fn screen_after(keys: Str) -> Text {
+  var driver = Driver()
+  driver.press(keys)
+}

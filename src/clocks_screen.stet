@@ -2,6 +2,7 @@
 import extra/term_ui as ui
 import extra/tui { Frame }
 import ./app { App }
+import ./chart
 import ./clocks { Counted, Entry, Period }
 import ./contract { Party, Terms }
 import ./explain
@@ -12,6 +13,9 @@ import ./statement { Statement, price }
 import ./wording { counted_text, difference_text, facts_text, money_text, period_text, share_text }
 
 const play_interval = 700ms
+
+// On a short screen, the chart gives way to the list.
+const min_list_rows = 4
 
 const period_columns = [
   ui.TableColumn { title: "Period", width: :fixed(22) },
@@ -32,14 +36,16 @@ pub fn show(edit app: App, terms: Terms, result: Statement) {
     () => for party in Party.all { clock_panel(terms, result, period, party) },
   )
 
-  selected = ui.table_list(
-    "periods",
-    period_columns,
-    result.periods.size,
-    app.period,
-    (row, column) => period_cell(terms, result.periods[row], column),
-  )
-  if selected != app.period { app.go_to(selected) }
+  ui.with_size((_, rows) => {
+    if rows >= chart.height + min_list_rows {
+      ui.canvas(
+        height: :fixed(chart.height),
+        (edit frame) => chart.draw(edit frame, result.periods, app.period),
+      )
+    }
+
+    period_list(edit app, terms, result.periods)
+  })
 
   if ui.is_pressed(:right) { app.go_to(app.period + 1) }
   if ui.is_pressed(:left) { app.go_to(app.period - 1) }
@@ -121,6 +127,14 @@ fn draw_bar(edit frame: Frame, used: Counted, allowed: Counted, longest: Counted
       frame.put(column, 0, "░", look.muted)
     }
   }
+}
+
+fn period_list(edit app: App, terms: Terms, periods: [Period]) {
+  selected = ui.table_list("periods", period_columns, periods.size, app.period, (row, column) => {
+    period_cell(terms, periods[row], column)
+  })
+
+  if selected != app.period { app.go_to(selected) }
 }
 
 fn period_cell(terms: Terms, period: Period, column: Size) {

@@ -1,9 +1,13 @@
 // The state of the interface. This module knows nothing about keys or drawing.
 import ./clocks { Period }
+import ./contract { Party }
+import ./fields
+import ./form { Form }
 import ./voyage { Voyage }
 import ./workbook { Workbook }
 
 pub table Screen | title: Str {
+  terms          | "Terms"
   clocks         | "Clocks"
   statement      | "Statement"
 }
@@ -11,6 +15,10 @@ pub table Screen | title: Str {
 pub data App {
   book: Workbook,
   screen: Screen = :clocks,
+  // The cursor on the terms screen.
+  field: Size = 0,
+  party: Party = :owner,
+  form: Form? = none,
   // The clocks show the end of this period.
   period: Size = 0,
   is_playing: Bool = false,
@@ -23,6 +31,45 @@ pub fn App.new(take voyage: Voyage) -> App { App { book: Workbook(voyage) } }
 pub fn App.open(edit self, screen: Screen) {
   @screen = screen
   @is_playing = false
+}
+
+pub fn App.voyage(self) -> read Voyage { @book.voyage.value }
+
+fn App.change(edit self, take voyage: Voyage) {
+  @book.replace(voyage)
+  @keep_cursors_in_range()
+}
+
+pub fn App.undo(edit self) {
+  @message = if @book.undo() { "Undone." } else { "There's nothing to undo." }
+  @keep_cursors_in_range()
+}
+
+fn App.keep_cursors_in_range(edit self) { @period = min(@period, max(@periods().size - 1, 0)) }
+
+// Steps the selected field to its next value, or opens a form if it has to be typed.
+pub fn App.change_field(edit self) {
+  match fields.all[@field] {
+    :agreed(term) => @form = form.for_term(@voyage(), term)
+    :read(point) if point.is_typed() => @form = form.for_point(@voyage(), @party, point)
+    :read(point) => {
+      var voyage = copy @voyage()
+      point.step(edit voyage.reading(@party))
+      @change(voyage)
+    }
+  }
+}
+
+// A form that is refused stays open, to be corrected.
+pub fn App.submit_form(edit self) {
+  edit filled = @form else return
+  voyage = filled.apply(@book.voyage.value) catch refusal {
+    filled.refusal = refusal.message
+    return
+  }
+
+  @form = none
+  @change(voyage)
 }
 
 fn App.periods(self) -> [Period] {

@@ -64,7 +64,7 @@ fn headline(terms: Terms, period: Period) {
     ui.label(period_text(period), style: look.strong)
     ui.label(facts_text(period.facts), style: look.excused, width: :fill)
     ui.label(
-      "Gap {money_text(gap, terms)}",
+      "Gap so far {money_text(gap, terms)}",
       style: if gap == 0 { look.muted } else { look.disputed },
     )
   })

@@ -30,7 +30,7 @@ test "each clock cites its clause, and says what is owed so far" {
       "3d 10h 45m of 3d allowed",
       "Counts 75%: Cranes cl. 9",
       "Cranes: still applies on demurrage",
-      "Gap USD 33,338.54",
+      "Gap so far USD 33,338.54",
     )
   )
 }

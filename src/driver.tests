@@ -9,6 +9,7 @@ pub const down = "\x1b[B"
 pub const right = "\x1b[C"
 pub const left = "\x1b[D"
 pub const end = "\x1b[F"
+pub const clear = "\x15"
 pub const escape = "\x1b"
 
 pub data Driver { app: App, session: ui.Session }
@@ -16,6 +17,8 @@ pub data Driver { app: App, session: ui.Session }
 pub fn Driver.new(take voyage: Voyage = Voyage.example()) -> Driver {
   Driver { app: App(voyage), session: ui.Session.new((80, 24)) }
 }
+
+pub fn Driver.voyage(self) -> Voyage { @app.voyage() }
 
 pub fn Driver.screen(edit self) -> Text {
   @session.render((edit provider) => with ui.View = edit provider { view.show(edit @app) }).text()

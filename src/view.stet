@@ -3,9 +3,12 @@ import extra/term_ui as ui
 import extra/tui { Style }
 import ./app { App, Screen }
 import ./clocks_screen
+import ./form_dialog
 import ./look
 import ./statement { Statement }
 import ./statement_screen
+import ./terms_screen
+import ./wording { money_text }
 import ./workbook { Outcome }
 
 // This runs again after every key or timer, so change the state only inside a handler, such as
@@ -18,8 +21,10 @@ pub fn show(edit app: App) {
 
   title_bar(edit app)
   ui.column(height: :fill, () => current_screen(edit app))
+  if ui.is_pressed(:char('u'), help: "undo") { app.undo() }
   if ui.is_pressed(:char('q'), help: "quit") { ui.quit() }
   if app.message.is_empty() { ui.key_help() } else { ui.label(app.message, style: look.disputed) }
+  form_dialog.show(edit app)
 }
 
 fn title_bar(edit app: App) {
@@ -32,9 +37,11 @@ fn title_bar(edit app: App) {
       })
     }
 
-    terms = app.book.voyage.value.terms
-    names = [terms.ship, terms.port].filter(name => not name.is_empty())
-    ui.label(names.join(", ") + " ", style: look.muted, align: :right, width: :fill)
+    terms = app.voyage().terms
+    ui.label(terms.ship, style: look.muted, align: :center, width: :fill)
+    if app.book.outcome.value is :ready(result) {
+      ui.label("Gap {money_text(result.gap(), terms)} ", style: look.strong)
+    }
   })
 }
 
@@ -43,6 +50,7 @@ fn current_screen(edit app: App) {
   voyage = copy app.book.voyage
   outcome = copy app.book.outcome
   match app.screen {
+    :terms => terms_screen.show(edit app, voyage.value)
     :clocks =>
       if_ready(outcome.value, result => clocks_screen.show(edit app, voyage.value.terms, result))
     :statement => if_ready(outcome.value, result => statement_screen.show(voyage.value, result))

@@ -1,0 +1,30 @@
+// Draws the open form, and takes its keys.
+import extra/term_ui as ui
+import ./app { App }
+import ./look
+
+pub fn show(edit app: App) {
+  edit form = app.form else return
+  var is_submitted = false, is_canceled = false
+  ui.dialog("form", copy form.title, width: :fixed(68), () => {
+    count = form.inputs.size
+    for i in 0..count {
+      ui.row(() => {
+        ui.label(form.inputs[i].label, style: look.strong, width: :fixed(11))
+        placeholder = copy form.inputs[i].placeholder
+        if ui.text_input("input {i}", edit form.inputs[i].text, placeholder: placeholder) {
+          if i + 1 < count { ui.focus("input {i + 1}") } else { is_submitted = true }
+        }
+      })
+    }
+
+    ui.separator()
+    if not form.hint.is_empty() { ui.text(form.hint, style: look.muted) }
+    if not form.refusal.is_empty() { ui.text(form.refusal, style: look.warning) }
+    ui.label("enter accept  ctrl-u clear  esc cancel", style: look.muted)
+    if ui.is_pressed(:escape) { is_canceled = true }
+  })
+
+  if is_submitted { app.submit_form() }
+  if is_canceled { app.form = none }
+}

@@ -1,0 +1,47 @@
+import ./driver { Driver, clear, down, end, escape, right }
+
+// Opens the terms, and selects a field.
+fn at_field(field: Field) -> Driver {
+  var tester = Driver()
+  tester.app.open(:terms)
+  _ = tester.press(down.repeat(fields.all.find(field) else panic("every field is listed")))
+  tester
+}
+
+test "a new rate reprices the disagreement at once" {
+  var tester = at_field(:agreed(:daily_rate))
+  expect tester.press("\r{clear}37000\r").contains("[37,000.00]")
+  expect tester.screen().contains("Gap USD 66,677.09")
+}
+
+test "Enter flips a yes or no for the chosen party alone" {
+  var tester = at_field(:read(:still_applies(:rain)))
+  _ = tester.press("{right}\r")
+  expect tester.voyage().charterer.rain.still_applies
+  expect tester.voyage().owner == Voyage.example().owner
+}
+
+test "a value that is refused stays in the form, and Esc drops it" {
+  var tester = at_field(:read(:counts(:rain)))
+  expect tester.press("\r{clear}150q\r").contains(each("150q", "percentage from 0 to 100"))
+  _ = tester.press(escape)
+  expect tester.app.form is none and tester.voyage() == Voyage.example()
+  expect not tester.session.has_quit()
+}
+
+test "u undoes one change at a time" {
+  var tester = at_field(:read(:weekend))
+  _ = tester.press("  u")
+  expect tester.voyage().owner.holidays.weekend == :saturday_and_sunday
+  expect tester.press("uu").contains("nothing to undo") and tester.voyage() == Voyage.example()
+}
+
+test "the clocks stay inside the stay when a change leaves fewer periods" {
+  var tester = at_field(:read(:turn_time))
+  tester.app.open(:clocks)
+  _ = tester.press(end)
+  tester.app.open(:terms)
+  _ = tester.press("\r{clear}0h\r")
+  tester.app.open(:clocks)
+  expect tester.screen().lines()[1].contains("Wed 31 Mar 01:00-11:20")
+}

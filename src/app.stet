@@ -3,18 +3,25 @@ import ./clocks { Period }
 import ./contract { Party }
 import ./fields
 import ./form { Form }
+import ./port_log { Cause, Milestone }
+import ./port_time { Time }
 import ./voyage { Voyage }
 import ./workbook { Workbook }
 
 pub table Screen | title: Str {
+  log            | "Log"
   terms          | "Terms"
   clocks         | "Clocks"
   statement      | "Statement"
 }
 
+// The log screen lists the milestones, and then the spells.
+pub type LogRow = milestone(Milestone) | spell(Size)
+
 pub data App {
   book: Workbook,
-  screen: Screen = :clocks,
+  screen: Screen,
+  log_row: Size = 0,
   // The cursor on the terms screen.
   field: Size = 0,
   party: Party = :owner,
@@ -26,7 +33,10 @@ pub data App {
   message: Text = "",
 }
 
-pub fn App.new(take voyage: Voyage) -> App { App { book: Workbook(voyage) } }
+pub fn App.new(take voyage: Voyage) -> App {
+  book = Workbook(voyage)
+  App { screen: if book.outcome.value is :ready(_) { :clocks } else { :log }, book }
+}
 
 pub fn App.open(edit self, screen: Screen) {
   @screen = screen
@@ -45,7 +55,56 @@ pub fn App.undo(edit self) {
   @keep_cursors_in_range()
 }
 
-fn App.keep_cursors_in_range(edit self) { @period = min(@period, max(@periods().size - 1, 0)) }
+fn App.keep_cursors_in_range(edit self) {
+  @log_row = min(@log_row, @log_row_count() - 1)
+  @period = min(@period, max(@periods().size - 1, 0))
+}
+
+pub fn App.log_row_count(self) -> Size { Milestone.all.size + @voyage().log.spells.size }
+
+pub fn log_row_at(row: Size) -> LogRow {
+  if row < Milestone.all.size {
+    :milestone(Milestone.all[row])
+  } else {
+    :spell(row - Milestone.all.size)
+  }
+}
+
+// The time on the selected row of the log, or else on the nearest row above it that has one.
+fn App.nearby_time(self) -> Time? {
+  log = @voyage().log
+  for row in reverse 0..=@log_row {
+    time = match log_row_at(row) {
+      :milestone(milestone) => log.time_of(milestone)
+      :spell(position) => log.spells[position].from
+    }
+
+    if time is not none { return time }
+  }
+
+  none
+}
+
+pub fn App.add_spell(edit self, cause: Cause) { @form = form.for_new_spell(cause, @nearby_time()) }
+
+pub fn App.change_log_row(edit self) {
+  @form = match log_row_at(@log_row) {
+    :milestone(milestone) => form.for_milestone(@voyage().log, milestone, @nearby_time())
+    :spell(position) => form.for_spell(@voyage().log, position)
+  }
+}
+
+pub fn App.delete_log_row(edit self) {
+  var voyage = copy @voyage()
+  match log_row_at(@log_row) {
+    :milestone(milestone) if voyage.log.time_of(milestone) is none => return
+    :milestone(milestone) => voyage.log.set_time(milestone, none)
+    :spell(position) => _ = voyage.log.spells.remove(position)
+  }
+
+  @change(voyage)
+  @message = "Deleted. Press u to undo that."
+}
 
 // Steps the selected field to its next value, or opens a form if it has to be typed.
 pub fn App.change_field(edit self) {
@@ -63,9 +122,17 @@ pub fn App.change_field(edit self) {
 // A form that is refused stays open, to be corrected.
 pub fn App.submit_form(edit self) {
   edit filled = @form else return
-  voyage = filled.apply(@book.voyage.value) catch refusal {
+  var voyage = copy @book.voyage.value
+  logged = filled.apply(edit voyage) catch refusal {
     filled.refusal = refusal.message
     return
+  }
+
+  // The cursor follows a spell, or goes on to the next milestone that is still missing.
+  if logged is some(position) { @log_row = Milestone.all.size + position }
+  if filled.target is :milestone(_) {
+    @log_row =
+      Milestone.all.find_where(milestone => voyage.log.time_of(milestone) is none) else @log_row
   }
 
   @form = none

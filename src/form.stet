@@ -1,9 +1,17 @@
 // A few lines of text that the analyst fills in to change a voyage.
+import unicode
 import ./contract { Party }
-import ./fields { Field, Point, Term }
+import ./fields { Field, Point, Refusal, Term, parse_crane }
+import ./port_log { Cause, Milestone, PortLog, Spell }
+import ./port_time { Time, date_of, parse_time }
 import ./voyage { Voyage }
 
-pub type Target = term(Term) | point(Party, Point)
+pub type Target =
+  | term(Term)
+  | point(Party, Point)
+  | milestone(Milestone)
+  // `replaces` is the spell's position in the log, or none for a new one.
+  | spell(Cause, replaces: Size?)
 
 pub data Input { label: Text, text: Text, placeholder: Text = "" }
 
@@ -12,6 +20,8 @@ pub data Form {
   target: Target,
   inputs: List<Input>,
   hint: Text = "",
+  // A time that is typed without its whole date is taken to be near this one.
+  nearby: Time? = none,
   // Why the form was last refused.
   refusal: Text = "",
 }
@@ -42,12 +52,107 @@ pub fn for_point(voyage: Voyage, party: Party, point: Point) -> Form {
   }
 }
 
-// Returns the voyage with this change made, or fails with a Refusal.
-pub fn Form.apply(self, take voyage: Voyage) -> Voyage {
+pub fn for_milestone(log: PortLog, milestone: Milestone, nearby: Time?) -> Form {
+  text = if log.time_of(milestone) is some(time) { "{time}" } else { "" }
+  Form {
+    title: milestone.title,
+    target: :milestone(milestone),
+    inputs: [Input { label: "At", text }],
+    hint: time_hint(nearby),
+    nearby,
+  }
+}
+
+pub fn for_new_spell(cause: Cause, nearby: Time?) -> Form {
+  var inputs: List<Input> = [
+    Input { label: "From", text: "" },
+    Input { label: "To", text: "", placeholder: "a time alone is on the same day as From" },
+    Input { label: "Remark", text: "", placeholder: "optional" },
+  ]
+
+  if cause is :breakdown(_) {
+    inputs.insert(0, Input { label: "Crane", text: "", placeholder: "its number" })
+  }
+
+  Form {
+    title: if cause is :breakdown(_) { "Broken crane" } else { cause.title() },
+    target: :spell(cause, none),
+    inputs,
+    hint: time_hint(nearby),
+    nearby,
+  }
+}
+
+pub fn for_spell(log: PortLog, position: Size) -> Form {
+  spell = log.spells[position]
+  var form = Form {
+    ..for_new_spell(spell.cause, spell.from),
+    target: :spell(spell.cause, position),
+  }
+
+  var texts: List<Text> = ["{spell.from}", "{spell.to}", spell.remark]
+  if spell.cause is :breakdown(crane) { texts.insert(0, "{crane}") }
+  for i, text in texts { form.inputs[i].text = text }
+  form
+}
+
+fn time_hint(nearby: Time?) -> Text {
+  time = nearby else return "Type a date and time, such as 2027-03-04 08:30."
+  date = date_of(time.minute)
+  "{date} 08:30, {date.day} 08:30 and 08:30 all mean the same."
+}
+
+// Makes the change, or fails with a Refusal and changes nothing. Returns the position of the spell
+// that it logged, if any.
+pub fn Form.apply(self, edit voyage: Voyage) -> Size? {
   match @target {
     :term(term) => term.set(edit voyage.terms, @inputs[0].text)
     :point(party, point) => point.set(edit voyage.reading(party), @inputs[0].text)
+    :milestone(milestone) => voyage.log.set_time(milestone, @inputs[0].time(@nearby))
+    :spell(cause, replaces) => {
+      spell = @spell(cause, voyage.terms.cranes)
+      if replaces is some(position) {
+        // A spell that keeps its start keeps its place, among others that start then too.
+        if voyage.log.spells[position].from == spell.from {
+          voyage.log.spells[position] = spell
+          return position
+        }
+
+        _ = voyage.log.spells.remove(position)
+      }
+
+      return voyage.log.add(spell)
+    }
   }
 
-  voyage
+  none
+}
+
+fn Form.spell(self, kind: Cause, cranes: Int) -> Spell {
+  var cause = kind
+  if kind is :breakdown(_) {
+    crane = parse_crane(@inputs[0].text)
+    if crane > cranes {
+      fail Refusal {
+        message: "The terms give the ship only {cranes.with_noun("crane", "cranes")}.",
+      }
+    }
+
+    cause = :breakdown(crane)
+  }
+
+  [start, finish, remark] = @inputs.last_items(3) else panic("a spell's form ends with these")
+  from = start.time(@nearby)
+  to = finish.time(from)
+  if to.minute <= from.minute {
+    fail Refusal { message: "To has to be after From. If it's on a later day, give that day." }
+  }
+
+  Spell { cause, from, to, remark: unicode.trim(remark.text) }
+}
+
+fn Input.time(self, nearby: Time?) -> Time {
+  parse_time(@text, nearby) else fail Refusal {
+    message: "{@label} needs a time such as 2027-03-04 08:30, from 1970 to 2199.",
+  }
 }

@@ -7,7 +7,7 @@ pub const max_cranes = 10
 
 // The events that happen once in every stay.
 pub table Milestone | title: Str {
-  notice            | "Notice of readiness given"
+  notice            | "Notice given"
   berthed           | "Ship berthed"
   loading_began     | "Loading began"
   loading_ended     | "Loading ended"

@@ -88,15 +88,29 @@ pub fn parse_clock(text: Str) -> Int? {
   if minute < 60 and total <= minutes_per_day { total } else { none }
 }
 
-// Reads "2027-03-04 08:30". A time with no date is taken to be on the same day as `nearby`.
+// Reads "2027-03-04 08:30". Given a nearby time, it also reads "08:30" as on the same day, and
+// "4 08:30" as on the nearest 4th of a month.
 pub fn parse_time(text: Str, nearby: Time?) -> Time? {
-  (midnight, clock) = match text.words().list() {
-    [date, clock] => (Int((try time.Date.parse(date)).day_number()) * minutes_per_day, clock)
-    [clock] => (Int(start_of_day((try nearby).minute)), clock)
+  (date, clock) = match text.words().list() {
+    [day, clock] if day.size <= 2 => (try nearest_date(day, date_of((try nearby).minute)), clock)
+    [date, clock] => (try time.Date.parse(date), clock)
+    [clock] => (date_of((try nearby).minute), clock)
     else => return none
   }
 
-  Time { minute: try Minute.of(midnight + try parse_clock(clock)) }
+  Time { minute: try Minute.of(Int(date.day_number()) * minutes_per_day + try parse_clock(clock)) }
+}
+
+// The date has to be within half a month, so that the 31st of a short month is refused.
+fn nearest_date(day_of_month: Str, nearby: time.Date) -> time.Date? {
+  day = try u8.of(try day_of_month.parse_digits(10))
+  for distance in 0..=15 {
+    for offset in [distance, -distance] {
+      if nearby.plus_days(offset) is some(date) and date.day == day { return date }
+    }
+  }
+
+  none
 }
 
 // Reads "72h", "2d 4h 30m" or "2d4h". A number needs its unit, since 3 could be days or hours.

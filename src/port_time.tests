@@ -24,6 +24,12 @@ test "a time with no date is on the nearby day" {
   expect parse_time("06:15", none) is none
 }
 
+test "a day with no month is the nearest such day" {
+  expect parse_time("1 06:15", Time.read("2027-12-30 22:00")) == Time.read("2028-01-01 06:15")
+  expect parse_time("28 06:15", Time.read("2027-03-02 22:00")) == Time.read("2027-02-28 06:15")
+  expect parse_time("31 06:15", Time.read("2027-04-29 22:00")) is none
+}
+
 test "impossible times are refused" {
   clock = each("24:01", "08:60", "8:5", "830", "-1:00", "+8:00", "é30", "")
   expect read_back("2027-03-04 {clock}") is none

@@ -4,6 +4,7 @@ import extra/tui { Style }
 import ./app { App, Screen }
 import ./clocks_screen
 import ./form_dialog
+import ./log_screen
 import ./look
 import ./statement { Statement }
 import ./statement_screen
@@ -50,6 +51,7 @@ fn current_screen(edit app: App) {
   voyage = copy app.book.voyage
   outcome = copy app.book.outcome
   match app.screen {
+    :log => log_screen.show(edit app, voyage.value.log, outcome.value)
     :terms => terms_screen.show(edit app, voyage.value)
     :clocks =>
       if_ready(outcome.value, result => clocks_screen.show(edit app, voyage.value.terms, result))

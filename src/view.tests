@@ -2,10 +2,10 @@ import ./driver { Driver, screen_after }
 import ./voyage { Voyage }
 
 test "the statement has both bills and the price of the disagreement" {
-  expect screen_after("3").contains(each("51,902.78", "18,564.24", "33,338.54"))
+  expect screen_after("4").contains(each("51,902.78", "18,564.24", "33,338.54"))
 }
 
 test "an incomplete log says what it needs" {
   var tester = Driver(Voyage {})
-  expect tester.press(each("2", "3")).contains("needs a time for “Notice of readiness given”")
+  expect tester.press(each("1", "3", "4")).contains("needs a time for “Notice given”")
 }

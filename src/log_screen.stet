@@ -1,0 +1,64 @@
+// The port's event log.
+import extra/term_ui as ui
+import ./app { App, log_row_at }
+import ./look
+import ./port_log { PortLog, Spell }
+import ./port_time { length_text, long_text, short_text }
+import ./workbook { Outcome }
+
+const columns = [
+  ui.TableColumn { title: "Event", width: :fixed(15) },
+  ui.TableColumn { title: "From", width: :fixed(21) },
+  ui.TableColumn { title: "To", width: :fixed(16) },
+  ui.TableColumn { title: "Remark" },
+]
+
+pub fn show(edit app: App, log: PortLog, outcome: Outcome) {
+  app.log_row = ui.table_list("log", columns, app.log_row_count(), app.log_row, (row, column) => {
+    match log_row_at(row) {
+      :milestone(milestone) => match (column, log.time_of(milestone)) {
+        (0, _) => ui.label(milestone.title, style: look.strong)
+        (1, some(time)) => ui.label(long_text(time.minute))
+        (1, none) => ui.label("not entered yet", style: look.muted)
+        else => ui.label("")
+      }
+      :spell(position) => spell_cell(log.spells[position], column, outcome)
+    }
+  })
+
+  match (outcome, log_row_at(app.log_row)) {
+    (:incomplete(problem), _) => ui.text(problem.message(), style: look.disputed)
+    (_, :spell(position)) => {
+      spell = log.spells[position]
+      ui.text(
+        "Lasts {length_text(spell.to.minute - spell.from.minute)}. {spell.remark}",
+        style: look.muted,
+      )
+    }
+    else => ui.label("")
+  }
+
+  if ui.is_pressed(:char('r'), help: "rain") { app.add_spell(:rain) }
+  if ui.is_pressed(:char('h'), help: "holiday") { app.add_spell(:holiday) }
+  if ui.is_pressed(:char('c'), help: "crane") { app.add_spell(:breakdown(1)) }
+  if ui.is_pressed(:char('w'), help: "worked") { app.add_spell(:worked) }
+  if ui.is_pressed(:enter, help: "edit") { app.change_log_row() }
+  if ui.is_pressed(:char('d'), help: "delete") or ui.is_pressed(:delete) { app.delete_log_row() }
+}
+
+fn spell_cell(spell: Spell, column: Size, outcome: Outcome) {
+  match column {
+    0 => ui.label(spell.cause.title())
+    1 => ui.label(long_text(spell.from.minute))
+    2 => ui.label(short_text(spell.to.minute))
+    _ if is_outside_stay(spell, outcome) => ui.label("outside the stay", style: look.warning)
+    else => ui.label(spell.remark)
+  }
+}
+
+// Such a spell changes nothing, and most likely has a mistyped date.
+fn is_outside_stay(spell: Spell, outcome: Outcome) -> Bool {
+  :ready(result) = outcome else return false
+  (some(first), some(last)) = (result.periods.first(), result.periods.last()) else return true
+  spell.to.minute <= first.from or spell.from.minute >= last.to
+}

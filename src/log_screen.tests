@@ -1,0 +1,77 @@
+import ./driver { Driver, clear, down, end, escape }
+import ./helpers { march, spell }
+import ./voyage { Voyage }
+
+// Types the four milestones into a new voyage, for a stay from the 1st to the 5th.
+fn with_milestones() -> Driver {
+  var tester = Driver(Voyage {})
+  _ = tester.press("\r2027-03-01 08:00\r\r0900\r\r10:00\r\r5 12:00\r")
+  tester
+}
+
+test "a new log is typed in from the top, with short dates after the first" {
+  expect with_milestones().voyage().log == PortLog {
+    notice: march("01 08:00"),
+    berthed: march("01 09:00"),
+    loading_began: march("01 10:00"),
+    loading_ended: march("05 12:00"),
+  }
+}
+
+test "one key begins each kind of spell, and spells are listed in order" {
+  var tester = with_milestones()
+  _ = tester.press(
+    "r3 22:00\r4 02:00\r\rh2 00:00\r24:00\r\rw0800\r1600\r\rc3\r09:00\r10:00\rWire\r"
+  )
+  expect tester.voyage().log.spells == [
+    spell(:holiday, "02 00:00", "03 00:00"),
+    spell(:worked, "02 08:00", "02 16:00"),
+    Spell { ..spell(:breakdown(3), "02 09:00", "02 10:00"), remark: "Wire" },
+    spell(:rain, "03 22:00", "04 02:00"),
+  ]
+}
+
+test "a spell that can't have happened is refused" {
+  (keys, reason) = each(
+    ("r22:00\r02:00\r\r", "To has to be after From"),
+    ("r22:00\r22:00\r\r", "To has to be after From"),
+    ("rsoon\r02:00\r\r", "From needs a time"),
+    ("c5\r01:00\r02:00\r\r", "only 4 cranes"),
+  )
+
+  var tester = with_milestones()
+  expect tester.press(keys).contains(reason)
+  _ = tester.press(escape)
+  expect tester.voyage() == with_milestones().voyage()
+}
+
+test "editing a spell moves it to its new place, and the cursor follows" {
+  var tester = Driver()
+  _ = tester.press("1{end}\r{clear}23 20:00\r{clear}21:00\r\r")
+  expect tester.voyage().log.spells.size == 10 and tester.app.log_row == 4
+  expect tester.voyage().log.spells[0]
+    == Spell { ..spell(:rain, "23 20:00", "23 21:00"), remark: "Hatches closed" }
+}
+
+test "accepting a row's form as it opens changes nothing" {
+  row = each(0..14)
+  var tester = Driver()
+  _ = tester.press("1{down.repeat(row)}\r")
+  while tester.app.form is not none { _ = tester.press("\r") }
+  expect tester.press("u").contains("nothing to undo")
+}
+
+test "d deletes a row, and u brings it back" {
+  var tester = Driver()
+  _ = tester.press("1{end}d")
+  expect tester.voyage().log.spells == Voyage.example().log.spells[..9]
+  expect tester.press("d".repeat(10)).contains("needs a time for “Loading ended”")
+  _ = tester.press("u".repeat(11))
+  expect tester.voyage() == Voyage.example()
+}
+
+test "a spell outside the stay is pointed out" {
+  var tester = with_milestones()
+  expect not tester.press("r5 11:00\r13:00\r\r").contains("outside the stay")
+  expect tester.press("r5 12:00\r13:00\r\r").contains("outside the stay")
+}

@@ -45,8 +45,59 @@ test "--statement prints a file's statement, with no terminal" {
 }
 
 test "--statement says why a file has none" {
-  (contents, reason) = each(("\{}", "The log needs a time"), ("a list", "doesn't hold a voyage"))
+  (contents, reason) = each(("\{}", "The log needs a time"), ("a list", "can't read the voyage"))
   Env.arguments = ["voyage.json", "--statement"]
   Fs.files["voyage.json"] = copy contents.bytes
   expect main() == 1 and Log.lines.any(line => line.contains(reason))
+}
+
+fn start_with_example_file() {
+  run_as_written()
+  Env.arguments = ["voyage.json"]
+  Fs.files["voyage.json"] = Voyage.example().to_file().into_bytes()
+}
+
+fn saved_ship() -> Text { Voyage.from_file(Fs.files["voyage.json"]).terms.ship }
+
+// Opens the terms, and renames the ship.
+const rename = "2\r\x15Tern\r"
+
+test "a new file is created at the first change, and not before" {
+  run_as_written()
+  Env.arguments = ["voyage.json"]
+  Stdin.after(1s, "q")
+  expect main() == 0 and not Fs.files.has("voyage.json")
+  Stdin.after(1s, rename + "q")
+  expect main() == 0 and saved_ship() == "Tern"
+}
+
+test "a change is saved when a signal comes at once" {
+  start_with_example_file()
+  Stdin.after(1s, rename)
+  Signals.after(1001ms, :term)
+  _ = main()
+  expect saved_ship() == "Tern"
+}
+
+test "a voyage that can't be saved is printed at the end" {
+  start_with_example_file()
+  Fs.free_bytes = 0
+  Stdin.after(1s, rename)
+  Stdin.after(2s, "q")
+  expect main() == 1 and saved_ship() == "MV Alder Bay"
+  expect Stdout.out.contains("Not saved") and Stdout.out.contains(`"ship": "Tern"`)
+}
+
+test "a file that isn't a voyage is left alone" {
+  start_with_example_file()
+  Fs.files["voyage.json"] = copy "shopping list".bytes
+  Stdin.after(1s, rename + "q")
+  expect main() == 1 and Fs.files["voyage.json"] == "shopping list"
+}
+
+test "a change to the example is said not to be saved" {
+  run_as_written()
+  Stdin.after(1s, rename)
+  Stdin.after(2s, "q")
+  expect main() == 0 and Stdout.out.contains("aren't saved") and Fs.files.is_empty()
 }

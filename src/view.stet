@@ -28,6 +28,9 @@ pub fn show(edit app: App) {
   form_dialog.show(edit app)
 }
 
+// Adds a line below the view.
+pub fn show_warning(warning: Str) { ui.label(warning, style: look.warning) }
+
 fn title_bar(edit app: App) {
   ui.row(() => {
     for i, screen in Screen.all {

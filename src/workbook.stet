@@ -31,6 +31,8 @@ pub fn Workbook.replace(edit self, take voyage: Voyage) {
   @voyage = Frozen.of(voyage)
 }
 
+pub fn Workbook.has_changes(self) -> Bool { not @earlier.is_empty() }
+
 // Returns false if there is nothing to undo.
 pub fn Workbook.undo(edit self) -> Bool {
   @voyage = @earlier.pop() else return false

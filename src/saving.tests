@@ -1,0 +1,78 @@
+// These tests run whole copies of the program on a simulated machine.
+import extra/tui
+import server/scenarios {
+  HostProcess, becomes_true, power_loss, read_file, set_disk_fault, start_command, wait, write_file,
+}
+import ./main
+import ./voyage { Voyage }
+
+// Opens the terms, and renames the ship.
+const rename = "2\r\x15Tern\r"
+
+fn screen(process: HostProcess) -> Text {
+  var pane = tui.Pane.new(80, 24, 0)
+  _ = pane.push(process.terminal_output().bytes)
+  pane.frame(0).text()
+}
+
+fn start_on_file() -> HostProcess {
+  process = start_command("voyage.json", has_terminal: true)
+  expect becomes_true(1s, () => screen(process).contains("Statement"))
+  process
+}
+
+fn ship_on_disk() -> Text {
+  Voyage.from_file(read_file("voyage.json") else "").terms.ship
+}
+
+test "of two copies that change one file at once, one saves and the other says so" with scenarios {
+  scenarios.run(main.main, autostart: false, () => {
+    write_file("voyage.json", Voyage.example().to_file())
+    tern = start_on_file()
+    gull = start_on_file()
+    tern.type_text(rename)
+    gull.type_text(rename.replace("Tern", "Gull"))
+    wait(5s)
+
+    (winner, loser, lost) = if ship_on_disk() == "Tern" {
+      (tern, gull, "Gull")
+    } else {
+      (gull, tern, "Tern")
+    }
+
+    expect screen(loser).contains("Not saved: another program has changed the file")
+    winner.type_text("q")
+    loser.type_text("q")
+    expect winner.wait_for_exit(1s) == 0 and loser.wait_for_exit(1s) == 1
+    expect loser.terminal_output().contains(`"ship": "` + lost)
+    expect ship_on_disk() == if lost == "Gull" { "Tern" } else { "Gull" }
+  })
+}
+
+test "a change is saved once a bad disk recovers, and outlasts a power cut" with scenarios {
+  scenarios.run(main.main, autostart: false, () => {
+    write_file("voyage.json", Voyage.example().to_file())
+    process = start_on_file()
+    set_disk_fault(each(:full, :error, :error_after(1)))
+    process.type_text(rename)
+    expect becomes_true(1s, () => screen(process).contains("Not saved"))
+    set_disk_fault(:ok)
+    expect becomes_true(5s, () => not screen(process).contains("Not saved"))
+    power_loss()
+    expect ship_on_disk() == "Tern"
+  })
+}
+
+test "whatever fails during a save, the file holds the old voyage or the new" with scenarios {
+  scenarios.run(main.main, autostart: false, () => {
+    write_file("voyage.json", Voyage.example().to_file())
+    process = start_on_file()
+    simulate(() => {
+      process.type_text(rename)
+      wait(100ms)
+    })
+
+    power_loss()
+    expect ship_on_disk() is "MV Alder Bay" | "Tern"
+  })
+}

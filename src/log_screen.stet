@@ -43,7 +43,7 @@ pub fn show(edit app: App, log: PortLog, outcome: Outcome) {
   if ui.is_pressed(:char('c'), help: "crane") { app.add_spell(:breakdown(1)) }
   if ui.is_pressed(:char('w'), help: "worked") { app.add_spell(:worked) }
   if ui.is_pressed(:enter, help: "edit") { app.change_log_row() }
-  if ui.is_pressed(:char('d'), help: "delete") or ui.is_pressed(:delete) { app.delete_log_row() }
+  if ui.is_pressed(:char('d'), help: "del") or ui.is_pressed(:delete) { app.delete_log_row() }
 }
 
 fn spell_cell(spell: Spell, column: Size, outcome: Outcome) {

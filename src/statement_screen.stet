@@ -1,6 +1,7 @@
 // The two bills, and the price of each disputed clause.
 import extra/term_ui as ui
 import extra/tui { Style }
+import ./look
 import ./report
 import ./statement { Statement }
 import ./voyage { Voyage }
@@ -16,5 +17,13 @@ pub fn show(voyage: Voyage, result: Statement) {
         }
       })
     }
+
+    ui.column(
+      padding: (2, 0),
+      () => ui.text(
+        "Clauses affect each other, since a later start can keep a shower inside the allowance. So only the second column adds up. Run with --statement to print all of this and the time sheet.",
+        style: look.muted,
+      ),
+    )
   })
 }

@@ -4,6 +4,7 @@ import extra/tui { Style }
 import ./app { App, Screen }
 import ./clocks_screen
 import ./form_dialog
+import ./help
 import ./log_screen
 import ./look
 import ./statement { Statement }
@@ -23,9 +24,11 @@ pub fn show(edit app: App) {
   title_bar(edit app)
   ui.column(height: :fill, () => current_screen(edit app))
   if ui.is_pressed(:char('u'), help: "undo") { app.undo() }
+  if ui.is_pressed(:char('?'), help: "help") { app.is_help_open = true }
   if ui.is_pressed(:char('q'), help: "quit") { ui.quit() }
   if app.message.is_empty() { ui.key_help() } else { ui.label(app.message, style: look.disputed) }
   form_dialog.show(edit app)
+  help.show(edit app)
 }
 
 // Adds a line below the view.

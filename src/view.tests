@@ -1,4 +1,5 @@
-import ./driver { Driver, screen_after }
+import random
+import ./driver { Driver, clear, down, end, escape, left, right, screen_after, up }
 import ./voyage { Voyage }
 
 test "the statement has both bills and the price of the disagreement" {
@@ -8,4 +9,58 @@ test "the statement has both bills and the price of the disagreement" {
 test "an incomplete log says what it needs" {
   var tester = Driver(Voyage {})
   expect tester.press(each("1", "3", "4")).contains("needs a time for “Notice given”")
+}
+
+test "? opens the help, and Esc closes it" {
+  var tester = Driver()
+  expect tester.press("?").contains("partly counted")
+  expect not tester.press(escape).contains("partly counted")
+}
+
+test "every screen's keys fit on the bottom line" {
+  expect screen_after(each("1", "2", "3", "4")).lines()[23].trim_end().ends_with("? help  q quit")
+}
+
+// Single keys, and whole entries that get past the forms.
+const moves: List<Text> = [
+  "1",
+  "2",
+  "3",
+  "4",
+  "n",
+  "p",
+  " ",
+  "d",
+  "u",
+  "?",
+  "\t",
+  "\r",
+  "é",
+  up,
+  down,
+  left,
+  right,
+  end,
+  escape,
+  down.repeat(5),
+  "\r{clear}1\r",
+  "\r{clear}0h\r",
+  "\r{clear}27 12:00\r",
+  "r01:00\r23:00\r\r",
+  "h00:00\r24:00\r\r",
+  "c4\r03:00\r03:01\r\r",
+]
+
+test "no keys break the interface at any size, and undo always leads back" (seed: u32) {
+  set_time_limit(120s)
+  var tester = Driver(), rng = random.new(seed)
+  for _ in 0..60 {
+    if rng.below(10) == 0 { tester.session.resize((rng.below(100), rng.below(30))) }
+    _ = tester.press(moves[rng.below(moves.size)])
+    _ = tester.wait(1s)
+    expect Voyage.from_file(tester.voyage().to_file()) == tester.voyage()
+  }
+
+  while tester.app.book.undo() {}
+  expect tester.voyage() == Voyage.example()
 }

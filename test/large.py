@@ -1,0 +1,41 @@
+#!/usr/bin/env python3
+"""Prints the statement of the longest stay that dates allow, with a very long log."""
+import json
+import os
+import subprocess
+from datetime import datetime, timedelta
+
+SHOWERS = 2000
+first, last = datetime(1970, 1, 1), datetime(2199, 12, 31, 23, 59)
+
+
+def text(time):
+    return time.strftime("%Y-%m-%d %H:%M")
+
+
+def shower(number):
+    start = first + timedelta(days=40 * number, hours=6)
+    return {"cause": "rain", "from": text(start), "to": text(start + timedelta(hours=18))}
+
+
+voyage = {
+    "terms": {"allowance_minutes": 0, "daily_rate": 100_000_000_000},
+    "charterer": {"rain": {"still_applies": True}},
+    "log": {
+        "notice": text(first),
+        "berthed": text(first),
+        "loading_began": text(first),
+        "loading_ended": text(last),
+        "spells": [shower(number) for number in range(SHOWERS)],
+    },
+}
+with open("large.json", "w") as file:
+    json.dump(voyage, file)
+
+command = [os.environ["PROGRAM"], "large.json", "--statement"]
+statement = subprocess.run(command, check=True, capture_output=True, timeout=120).stdout.decode()
+
+# The owner counts every minute, and the charterer excuses 1,500 days of rain.
+assert "USD 8,400,599,930,555,555.56" in statement
+assert "USD 150,000,000,000,000.00" in statement
+assert statement.count("+18h") == SHOWERS

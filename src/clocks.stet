@@ -34,6 +34,9 @@ pub fn Period.disputed(self) -> Int {
 pub data Clocks { periods: List<Period>, owner_used: Counted, charterer_used: Counted }
 
 pub fn Setting.new(timeline: Timeline, reading: Reading, allowance: Minute) -> Setting {
+  claim result.reading == reading and result.allowance == allowance
+  claim result.start == notice.clock_start(timeline, reading)
+
   Setting { reading, allowance, start: notice.clock_start(timeline, reading) }
 }
 

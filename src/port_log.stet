@@ -91,6 +91,16 @@ pub data Stay {
 pub fn Stay.beginning(self) -> Minute { min(@notice, @berthed) }
 
 pub fn PortLog.stay(self, cranes: Crane) -> Stay {
+  // The stay has all that the log says, and nothing else.
+  claim if succeeds {
+    result.spells == @spells
+      and result.cranes == cranes
+      and @notice?.minute == result.notice
+      and @berthed?.minute == result.berthed
+      and @loading_began?.minute == result.loading_began
+      and @loading_ended?.minute == result.loading_ended
+  }
+
   notice = @required(:notice)
   berthed = @required(:berthed)
   loading_began = @required(:loading_began)

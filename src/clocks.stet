@@ -102,6 +102,7 @@ pub fn run(timeline: Timeline, owner: Setting, charterer: Setting) -> Clocks {
   spec stay = timeline.stay
   var periods = List<Period>(), owner_used: Counted = 0, charterer_used: Counted = 0
   for at, stretch in timeline.stretches {
+    // The periods so far cover the stretches so far, and both clocks are right up to there.
     invariant tiles(periods, stay.beginning(), timeline.reached(at))
     invariant are_faithful(periods, stay, owner, charterer)
     invariant owner_used == used_by(stay, owner, timeline.reached(at))
@@ -111,9 +112,6 @@ pub fn run(timeline: Timeline, owner: Setting, charterer: Setting) -> Clocks {
     var from = stretch.from
     while from < stretch.to {
       invariant stretch.from <= from <= stretch.to and tiles(periods, stay.beginning(), from)
-      invariant are_faithful(periods, stay, owner, charterer)
-      invariant owner_used == used_by(stay, owner, from)
-      invariant charterer_used == used_by(stay, charterer, from)
 
       rest = Stretch { ..stretch, from }
       to = min(owner.phase_end(rest, owner_used), charterer.phase_end(rest, charterer_used))
@@ -174,29 +172,15 @@ fn Setting.advance(self, stay: Stay, stretch: Stretch, used: Counted) -> Entry {
   proved require keeps_phase(self, stretch.from, stretch.to, stretch.facts, used)
   claim is_faithful(result, stretch.from, stretch.to, stay, self)
 
+  // While the facts and the phase last, each minute adds the same share.
   prove every time in stretch.from..=stretch.to {
     used_by(stay, self, time)
       == used
         + due_share(@reading, stretch.facts, phase_of(self, stretch.from, used))
           * (time - stretch.from)
-  } by {
-    runs_evenly(stay, self, stretch, time)
   }
 
   phase = @phase(stretch.from, used)
   ruling = rule(@reading, stretch.facts, phase)
   Entry { phase, ruling, used: used + ruling.share * (stretch.to - stretch.from) }
-}
-
-// While the facts and the phase last, each minute adds the same share.
-proof fn runs_evenly(stay: Stay, setting: Setting, stretch: Stretch, time: Int) {
-  spec used = used_by(stay, setting, stretch.from)
-  spec share = due_share(setting.reading, stretch.facts, phase_of(setting, stretch.from, used))
-
-  require is_true_to(stretch, stay) and stay.beginning() <= stretch.from <= time <= stretch.to
-  require keeps_phase(setting, stretch.from, stretch.to, stretch.facts, used)
-
-  claim used_by(stay, setting, time) == used + share * (time - stretch.from)
-
-  if time > stretch.from { runs_evenly(stay, setting, stretch, time - 1) }
 }

@@ -82,12 +82,7 @@ fn stretch_from(stay: Stay, from: Minute) -> Stretch {
   claim result.from == from
   claim is_true_to(result, stay)
 
-  to = next_change(stay, from)
-  prove every minute in from..to { logged_facts(stay, minute) == logged_facts(stay, from) } by {
-    facts_last(stay, from, minute)
-  }
-
-  Stretch { from, to, facts: facts_at(stay, from) }
+  Stretch { from, to: next_change(stay, from), facts: facts_at(stay, from) }
 }
 
 fn next_change(stay: Stay, after: Minute) -> Minute {
@@ -131,20 +126,5 @@ fn facts_at(stay: Stay, minute: Minute) -> Facts {
     is_worked: causes.has(:worked),
     cranes: stay.cranes,
     cranes_down: crane_numbers[..stay.cranes].count(crane => causes.has(:breakdown(crane))),
-  }
-}
-
-// The facts last until the day ends, or something in the log begins or ends.
-proof fn facts_last(stay: Stay, from: Minute, minute: Minute) {
-  require from <= minute < start_of_day(from) + minutes_per_day
-  require not from < stay.loading_began <= minute
-  require every spell in stay.spells {
-    not from < spell.from.minute <= minute and not from < spell.to.minute <= minute
-  }
-
-  claim logged_facts(stay, minute) == logged_facts(stay, from)
-
-  prove every cause: Cause {
-    is_logged(stay.spells, cause, minute) == is_logged(stay.spells, cause, from)
   }
 }

@@ -14,3 +14,18 @@ SPEC.md is a brief, so these were decided here. Each one can change a bill.
 4. Nobody pays for time inside the allowance, and time beyond it is paid at the daily rate, to the nearest cent.
 5. The price of the disagreement is the difference between the two bills, and its parts add up to it.
 6. The analyst's entries are never lost without a word, and a file that can't be read is never overwritten.
+
+## Other rules
+- A stay runs from the notice or the berthing, whichever is first, to the end of loading. It has one notice. The clocks don't run until the notice, the berthing and both ends of loading are entered, in a possible order.
+- A spell covers its first minute and not its last, so 10:00 to 10:30 is 30 minutes. What lies outside the stay is ignored, and the log points out a spell that lies wholly outside it.
+- A crane that is logged twice for the same minute is one broken crane. A crane that the ship doesn't have is refused.
+- A notice given outside office hours takes effect when the office next opens. It's closed on logged holidays and on that reading's weekend, so conceding the holidays clause can move the start too.
+- The wait after the notice runs through rain, holidays and weekends.
+- An exception that counts 100% excuses nothing, and is never cited.
+- Counted time is exact, and is shown to a hundredth of a minute. Each bill is rounded once, with half a cent rounded up.
+- The gap is the owner's bill less the charterer's, so it's negative if the charterer's reading is the harsher one.
+- Dates are from 1970 to 2199, a ship has 1 to 10 cranes, shares are whole percentages, and the daily rate is at most 100 billion. These keep the arithmetic exact.
+- A new voyage starts with 4 cranes, 3 days allowed and a rate of 0 USD. Its file is created at the first change.
+- If a save fails, the screen says so, and it's tried again every 2 seconds. A file that another program has changed is never overwritten. What's still unsaved at exit is printed as JSON, and the exit code is 1.
+- A file with an unknown field is refused, since saving it would erase that field.
+- Undo goes back to the start of the session.

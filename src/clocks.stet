@@ -33,7 +33,12 @@ pub fn Period.disputed(self) -> Int {
 
 pub data Clocks { periods: List<Period>, owner_used: Counted, charterer_used: Counted }
 
+pub spec fn due_setting(stay: Stay, reading: Reading, allowance: Minute) -> Setting {
+  Setting { reading, allowance, start: notice.due_start(stay, reading) }
+}
+
 pub fn Setting.new(timeline: Timeline, reading: Reading, allowance: Minute) -> Setting {
+  claim result == due_setting(timeline.stay, reading, allowance)
   claim result.reading == reading and result.allowance == allowance
   claim result.start == notice.clock_start(timeline, reading)
 

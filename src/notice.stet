@@ -19,8 +19,40 @@ spec fn can_take_effect(stay: Stay, reading: Reading, minute: Minute) -> Bool {
     and is_office_open
 }
 
+// Tries each minute of the stay in turn, beginning at `from`.
+spec fn search(stay: Stay, reading: Reading, from: Minute) -> Minute? {
+  claim if result is some(minute) {
+    from <= minute < stay.loading_ended and can_take_effect(stay, reading, minute)
+  }
+
+  claim every minute in from..(result else stay.loading_ended) {
+    not can_take_effect(stay, reading, minute)
+  }
+
+  decreases stay.loading_ended - from
+
+  if from >= stay.loading_ended { return none }
+  if can_take_effect(stay, reading, from) { from } else { search(stay, reading, from + 1) }
+}
+
+// When the notice is good, by the log and the reading alone.
+pub spec fn due_notice(stay: Stay, reading: Reading) -> Minute? {
+  search(stay, reading, stay.beginning())
+}
+
+// When the clock starts, by the log and the reading alone.
+pub spec fn due_start(stay: Stay, reading: Reading) -> Minute? {
+  latest = if reading.notice.starts_with_loading { stay.loading_began } else { stay.loading_ended }
+  if due_notice(stay, reading) is some(good) and good + reading.notice.turn_time < latest {
+    return good + reading.notice.turn_time
+  }
+
+  if latest < stay.loading_ended { latest } else { none }
+}
+
 // Returns the first minute in which the notice is good, or none if loading ends before that.
 pub fn takes_effect(timeline: Timeline, reading: Reading) -> Minute? {
+  claim result == due_notice(timeline.stay, reading)
   claim if result is some(minute) {
     minute < timeline.stay.loading_ended and can_take_effect(timeline.stay, reading, minute)
   }
@@ -64,6 +96,8 @@ fn first_good_minute(stay: Stay, reading: Reading, stretch: Stretch) -> Minute? 
 
 // Returns the first minute on the clock, or none if loading ends before the clock starts.
 pub fn clock_start(timeline: Timeline, reading: Reading) -> Minute? {
+  claim result == due_start(timeline.stay, reading)
+
   // The clock starts when the turn time is up, or with loading under a reading that says so.
   claim every minute in 0..timeline.stay.loading_ended {
     (result is some(start) and start <= minute)

@@ -90,7 +90,29 @@ pub data Stay {
 // A ship may berth, and even begin loading, before it gives notice.
 pub fn Stay.beginning(self) -> Minute { min(@notice, @berthed) }
 
+// The stay that a log describes, or none if the clocks can't run on it.
+pub spec fn logged_stay(log: PortLog, cranes: Crane) -> Stay? {
+  notice = (try log.notice).minute
+  berthed = (try log.berthed).minute
+  loading_began = (try log.loading_began).minute
+  loading_ended = (try log.loading_ended).minute
+  is_in_order = berthed <= loading_began <= loading_ended and notice <= loading_ended
+  has_every_crane = every spell in log.spells {
+    if spell.cause is :breakdown(crane) { crane <= cranes }
+  }
+
+  if not (is_in_order and has_every_crane) { return none }
+  Stay { cranes, notice, berthed, loading_began, loading_ended, spells: log.spells }
+}
+
 pub fn PortLog.stay(self, cranes: Crane) -> Stay {
+  // A log is refused only if it's incomplete or impossible.
+  claim if succeeds {
+    logged_stay(self, cranes) == result
+  } else {
+    logged_stay(self, cranes) is none
+  }
+
   // The stay has all that the log says, and nothing else.
   claim if succeeds {
     result.spells == @spells

@@ -1,7 +1,8 @@
 // Turns the two clocks into two bills, and puts a price on each clause that the parties dispute.
-import ./clocks { Counted, Period, Setting, are_faithful, tiles, used_by }
+import ./clocks { Counted, Period, Setting, are_faithful, due_setting, tiles, used_by }
 import ./contract { Clause, Money, Party, Reading, Terms }
 import ./notice
+import ./port_log { Stay, logged_stay }
 import ./port_time { Minute, minutes_per_day }
 import ./ruling { whole_minute }
 import ./timeline { Timeline }
@@ -69,31 +70,39 @@ pub fn price(terms: Terms, used: Counted) -> Money {
   Money.units(cents)
 }
 
-spec fn is_right(account: Account, timeline: Timeline, terms: Terms) -> Bool {
-  account.used == used_by(timeline.stay, account.setting, timeline.stay.loading_ended)
+// The account is what this reading makes of the stay.
+spec fn is_right(account: Account, stay: Stay, terms: Terms, reading: Reading) -> Bool {
+  account.setting == due_setting(stay, reading, terms.allowance)
+    and account.notice_good == notice.due_notice(stay, reading)
+    and account.used == used_by(stay, account.setting, stay.loading_ended)
     and is_price(account.bill, terms, account.used)
 }
 
 // Fails with a Problem if the log isn't complete and in order.
 pub fn for_voyage(voyage: Voyage) -> Statement {
-  timeline = Timeline(voyage.log.stay(voyage.terms.cranes))
-  draw_up(timeline, voyage.terms, voyage.owner, voyage.charterer)
-}
+  spec logged = logged_stay(voyage.log, voyage.terms.cranes)
+  claim succeeds == (logged is not none)
 
-fn draw_up(timeline: Timeline, terms: Terms, owner: Reading, charterer: Reading) -> Statement {
-  claim result.owner.setting == Setting(timeline, owner, terms.allowance)
-  claim result.charterer.setting == Setting(timeline, charterer, terms.allowance)
-  claim tiles(result.periods, timeline.stay.beginning(), timeline.stay.loading_ended)
-  claim are_faithful(result.periods, timeline.stay, result.owner.setting, result.charterer.setting)
-  claim is_right(result.owner, timeline, terms) and is_right(result.charterer, timeline, terms)
-  claim result.disputes.sum(dispute => dispute.in_turn.units)
-    == result.owner.bill.units - result.charterer.bill.units
+  // Each party gets the account of its own reading, and a clock that covers the whole stay.
+  claim if succeeds and logged is some(stay) {
+    is_right(result.owner, stay, voyage.terms, voyage.owner)
+      and is_right(result.charterer, stay, voyage.terms, voyage.charterer)
+      and tiles(result.periods, stay.beginning(), stay.loading_ended)
+      and are_faithful(result.periods, stay, result.owner.setting, result.charterer.setting)
+  }
+
+  claim if succeeds {
+    result.disputes.sum(dispute => dispute.in_turn.units) == result.gap().units
+      and result.gap().units == result.owner.bill.units - result.charterer.bill.units
+  }
 
   // Parties who agree are never told that money is in dispute.
-  claim if owner == charterer {
+  claim if succeeds and voyage.owner == voyage.charterer {
     every dispute in result.disputes { dispute.alone == 0 and dispute.in_turn == 0 }
   }
 
+  Voyage { terms, owner, charterer, log } = voyage
+  timeline = Timeline(log.stay(terms.cranes))
   Statement {
     periods: clocks.run(
       timeline,
@@ -107,8 +116,7 @@ fn draw_up(timeline: Timeline, terms: Terms, owner: Reading, charterer: Reading)
 }
 
 fn account_under(timeline: Timeline, terms: Terms, reading: Reading) -> Account {
-  claim result.setting == Setting(timeline, reading, terms.allowance)
-  claim is_right(result, timeline, terms)
+  claim is_right(result, timeline.stay, terms, reading)
 
   setting = Setting(timeline, reading, terms.allowance)
   used = clocks.run(timeline, setting, setting).owner_used

@@ -78,6 +78,49 @@ spec fn is_right(account: Account, stay: Stay, terms: Terms, reading: Reading) -
     and is_price(account.bill, terms, account.used)
 }
 
+// What the stay would cost under any one reading, in cents.
+pub spec fn due_cents(stay: Stay, terms: Terms, reading: Reading) -> Int {
+  used = used_by(stay, due_setting(stay, reading, terms.allowance), stay.loading_ended)
+  over = max(used - terms.allowance * whole_minute, 0)
+  (over * terms.daily_rate.units + whole_day / 2) / whole_day
+}
+
+// The four clauses are listed in order, each with what the owner would lose by conceding it.
+spec fn are_priced(disputes: [Dispute], stay: Stay, voyage: Voyage) -> Bool {
+  Voyage { terms, owner, charterer, .. } = voyage
+  alone = [
+    Reading { ..owner, notice: charterer.notice },
+    Reading { ..owner, holidays: charterer.holidays },
+    Reading { ..owner, rain: charterer.rain },
+    Reading { ..owner, cranes: charterer.cranes },
+  ]
+  in_turn = [
+    owner,
+    Reading { ..owner, notice: charterer.notice },
+    Reading { ..charterer, rain: owner.rain, cranes: owner.cranes },
+    Reading { ..charterer, cranes: owner.cranes },
+    charterer,
+  ]
+
+  disputes.map(dispute => dispute.clause)
+      == [:notice, :exception(:holidays), :exception(:rain), :exception(:cranes)]
+    and every i in 0..4 {
+      disputes[i].alone.units == due_cents(stay, terms, owner) - due_cents(stay, terms, alone[i])
+        and disputes[i].in_turn.units
+          == due_cents(stay, terms, in_turn[i]) - due_cents(stay, terms, in_turn[i + 1])
+    }
+}
+
+spec fn is_agreed(clause: Clause, owner: Reading, charterer: Reading) -> Bool {
+  match clause {
+    :allowance | :demurrage => true
+    :notice => owner.notice == charterer.notice
+    :exception(:holidays) => owner.holidays == charterer.holidays
+    :exception(:rain) => owner.rain == charterer.rain
+    :exception(:cranes) => owner.cranes == charterer.cranes
+  }
+}
+
 // Fails with a Problem if the log isn't complete and in order.
 pub fn for_voyage(voyage: Voyage) -> Statement {
   spec logged = logged_stay(voyage.log, voyage.terms.cranes)
@@ -91,6 +134,7 @@ pub fn for_voyage(voyage: Voyage) -> Statement {
       and are_faithful(result.periods, stay, result.owner.setting, result.charterer.setting)
   }
 
+  claim if succeeds and logged is some(stay) { are_priced(result.disputes, stay, voyage) }
   claim if succeeds {
     result.disputes.sum(dispute => dispute.in_turn.units) == result.gap().units
       and result.gap().units == result.owner.bill.units - result.charterer.bill.units
@@ -99,6 +143,15 @@ pub fn for_voyage(voyage: Voyage) -> Statement {
   // Parties who agree are never told that money is in dispute.
   claim if succeeds and voyage.owner == voyage.charterer {
     every dispute in result.disputes { dispute.alone == 0 and dispute.in_turn == 0 }
+  }
+
+  // Money is never put on a clause that the parties read alike.
+  claim if succeeds {
+    every dispute in result.disputes {
+      if is_agreed(dispute.clause, voyage.owner, voyage.charterer) {
+        dispute.alone == 0 and dispute.in_turn == 0
+      }
+    }
   }
 
   Voyage { terms, owner, charterer, log } = voyage
@@ -117,6 +170,7 @@ pub fn for_voyage(voyage: Voyage) -> Statement {
 
 fn account_under(timeline: Timeline, terms: Terms, reading: Reading) -> Account {
   claim is_right(result, timeline.stay, terms, reading)
+  claim result.bill.units == due_cents(timeline.stay, terms, reading)
 
   setting = Setting(timeline, reading, terms.allowance)
   used = clocks.run(timeline, setting, setting).owner_used

@@ -1,9 +1,12 @@
-// What must never happen to either party, whatever the log and the reading. These are said of
-// `used_by`, which `clocks.run` is proved to follow.
+// What must never happen to either party, whatever the log and the reading. The first few are
+// said of `used_by`, which `clocks.run` is proved to follow, and the rest of a voyage's statement.
 import ./clocks { Setting, phase_of, used_by }
-import ./port_log { Stay }
+import ./contract { Party }
+import ./port_log { Stay, logged_stay }
 import ./ruling { whole_minute }
+import ./statement { for_voyage }
 import ./timeline { Facts, logged_facts }
+import ./voyage { Voyage }
 
 // A minute is never charged twice, and never credited twice: over any part of the stay, a clock
 // neither runs faster than real time nor goes backward.
@@ -13,6 +16,12 @@ pub proof fn never_gains_or_rewinds(stay: Stay, setting: Setting, from: Int, to:
   decreases to - from
 
   if from < to { never_gains_or_rewinds(stay, setting, from, to - 1) }
+}
+
+// A charterer is never charged for time before the clock starts.
+pub proof fn nothing_counts_before_the_start(stay: Stay, setting: Setting, time: Int) {
+  require if setting.start is some(start) { time <= start }
+  claim used_by(stay, setting, time) == 0
 }
 
 // With no exception marked as still applying, an owner is paid for every minute from the one in
@@ -40,5 +49,53 @@ pub proof fn more_rain_never_adds_time(dry: Stay, wet: Stay, setting: Setting, t
 
   if dry.beginning() < time <= dry.loading_ended {
     more_rain_never_adds_time(dry, wet, setting, time - 1)
+  }
+}
+
+// From the moment that the statement gives as "Allowance runs out", an owner loses time only to an
+// exception that this party's own reading marks as still applying.
+pub proof fn only_marked_exceptions_outlast_the_allowance(voyage: Voyage, party: Party) {
+  claim if for_voyage(voyage) returns shown and shown.runs_out(party) is some(moment) {
+    every period in shown.periods {
+      ruling = period.entry(party).ruling
+      if period.to > moment and ruling.share < whole_minute {
+        ruling.clause is :exception(excuse)
+          and voyage.reading(party).exception(excuse).still_applies
+      }
+    }
+  }
+
+  if for_voyage(voyage) returns shown
+      and shown.runs_out(party) is some(moment)
+      and logged_stay(voyage.log, voyage.terms.cranes) is some(stay) {
+    setting = shown.account(party).setting
+    prove every time in moment..stay.loading_ended {
+      phase_of(setting, time, used_by(stay, setting, time)) == :on_demurrage
+    } by {
+      never_gains_or_rewinds(stay, setting, moment, time)
+    }
+
+    prove every period in shown.periods {
+      if period.to > moment {
+        period.to <= stay.loading_ended
+          and period.entry(party).phase
+            == phase_of(setting, period.to - 1, used_by(stay, setting, period.to - 1))
+      }
+    }
+  }
+}
+
+// A charterer is never billed by a statement which says that the allowance didn't run out.
+pub proof fn no_bill_until_the_allowance_runs_out(voyage: Voyage, party: Party) {
+  claim if for_voyage(voyage) returns shown and shown.runs_out(party) is none {
+    shown.account(party).bill == 0
+  }
+
+  if for_voyage(voyage) returns shown
+      and logged_stay(voyage.log, voyage.terms.cranes) is some(stay) {
+    setting = shown.account(party).setting
+    if setting.start is none {
+      nothing_counts_before_the_start(stay, setting, stay.loading_ended)
+    }
   }
 }

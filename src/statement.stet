@@ -36,10 +36,53 @@ pub fn Statement.account(self, party: Party) -> read Account {
 // The price of the disagreement. It's negative if the charterer's reading gives the larger bill.
 pub fn Statement.gap(self) -> Money { @owner.bill - @charterer.bill }
 
+// The periods cover the stay, and follow each party's clock through every minute of it.
+spec fn has_clocks_for(statement: Statement, stay: Stay) -> Bool {
+  tiles(statement.periods, stay.beginning(), stay.loading_ended)
+    and are_faithful(statement.periods, stay, statement.owner.setting, statement.charterer.setting)
+}
+
+// Whether the clock has started by this time, and shows the whole allowance.
+spec fn has_run_out(stay: Stay, setting: Setting, time: Int) -> Bool {
+  setting.start is some(start)
+    and time >= start
+    and used_by(stay, setting, time) >= setting.allowance * whole_minute
+}
+
+spec fn lasts_until(stay: Stay, setting: Setting, end: Int) -> Bool {
+  every time in stay.beginning()..end { not has_run_out(stay, setting, time) }
+}
+
+// `moment` is the first time at which the allowance has run out, which may be as loading ends.
+spec fn is_running_out(moment: Minute?, stay: Stay, setting: Setting) -> Bool {
+  time = moment else return lasts_until(stay, setting, stay.loading_ended + 1)
+  stay.beginning() <= time <= stay.loading_ended
+    and lasts_until(stay, setting, time)
+    and has_run_out(stay, setting, time)
+}
+
 // When the party's clock reaches the allowance, or none if it never does.
 pub fn Statement.runs_out(self, party: Party) -> Minute? {
+  spec setting = @account(party).setting
+  claim every stay: Stay {
+    starts_within = if setting.start is some(start) {
+      stay.beginning() <= start < stay.loading_ended
+    }
+
+    if has_clocks_for(self, stay) and starts_within { is_running_out(result, stay, setting) }
+  }
+
   allowance = @account(party).setting.allowance * whole_minute
-  for period in @periods {
+  for at, period in @periods {
+    invariant every stay: Stay {
+      if has_clocks_for(self, stay) and at > 0 {
+        previous = @periods[at - 1]
+        lasts_until(stay, setting, previous.to)
+          and (previous.entry(party).phase == :not_started
+            or previous.entry(party).used < allowance)
+      }
+    }
+
     entry = period.entry(party)
     if entry.phase == :on_demurrage { return period.from }
     if entry.phase == :in_allowance and entry.used >= allowance { return period.to }
@@ -79,15 +122,20 @@ spec fn is_right(account: Account, stay: Stay, terms: Terms, reading: Reading) -
 }
 
 // What the stay would cost under any one reading, in cents.
-pub spec fn due_cents(stay: Stay, terms: Terms, reading: Reading) -> Int {
+spec fn due_cents(stay: Stay, terms: Terms, reading: Reading) -> Int {
   used = used_by(stay, due_setting(stay, reading, terms.allowance), stay.loading_ended)
   over = max(used - terms.allowance * whole_minute, 0)
   (over * terms.daily_rate.units + whole_day / 2) / whole_day
 }
 
 // The four clauses are listed in order, each with what the owner would lose by conceding it.
-spec fn are_priced(disputes: [Dispute], stay: Stay, voyage: Voyage) -> Bool {
-  Voyage { terms, owner, charterer, .. } = voyage
+spec fn are_priced(
+  disputes: [Dispute],
+  stay: Stay,
+  terms: Terms,
+  owner: Reading,
+  charterer: Reading,
+) -> Bool {
   alone = [
     Reading { ..owner, notice: charterer.notice },
     Reading { ..owner, holidays: charterer.holidays },
@@ -130,11 +178,18 @@ pub fn for_voyage(voyage: Voyage) -> Statement {
   claim if succeeds and logged is some(stay) {
     is_right(result.owner, stay, voyage.terms, voyage.owner)
       and is_right(result.charterer, stay, voyage.terms, voyage.charterer)
-      and tiles(result.periods, stay.beginning(), stay.loading_ended)
-      and are_faithful(result.periods, stay, result.owner.setting, result.charterer.setting)
+      and has_clocks_for(result, stay)
   }
 
-  claim if succeeds and logged is some(stay) { are_priced(result.disputes, stay, voyage) }
+  claim if succeeds and logged is some(stay) {
+    is_running_out(result.runs_out(:owner), stay, result.owner.setting)
+      and is_running_out(result.runs_out(:charterer), stay, result.charterer.setting)
+  }
+
+  claim if succeeds and logged is some(stay) {
+    are_priced(result.disputes, stay, voyage.terms, voyage.owner, voyage.charterer)
+  }
+
   claim if succeeds {
     result.disputes.sum(dispute => dispute.in_turn.units) == result.gap().units
       and result.gap().units == result.owner.bill.units - result.charterer.bill.units
@@ -196,6 +251,8 @@ fn price_disputes(
   owner: Reading,
   charterer: Reading,
 ) -> List<Dispute> {
+  claim are_priced(result, timeline.stay, terms, owner, charterer)
+
   claimed = account_under(timeline, terms, owner).bill
   var disputes = List<Dispute>(), reading = owner, remaining = claimed
   for clause in disputable {

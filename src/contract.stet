@@ -107,6 +107,14 @@ pub table is_weekend(weekend: Weekend, day: Weekday) -> Bool {
   _                               | _                      => false
 }
 
+claim every day: Weekday {
+  not is_weekend(:no_days, day)
+    and is_weekend(:sunday, day) == (day is :sunday)
+    and is_weekend(:saturday_and_sunday, day) == (day is :saturday | :sunday)
+    and is_weekend(:friday, day) == (day is :friday)
+    and is_weekend(:friday_and_saturday, day) == (day is :friday | :saturday)
+}
+
 pub data HolidayTerms {
   exception: Exception = Exception {},
   // These days are holidays too.

@@ -88,7 +88,11 @@ pub data Stay {
 } where berthed <= loading_began <= loading_ended and notice <= loading_ended
 
 // A ship may berth, and even begin loading, before it gives notice.
-pub fn Stay.beginning(self) -> Minute { min(@notice, @berthed) }
+pub fn Stay.beginning(self) -> Minute {
+  claim result <= @notice and result <= @berthed and (result == @notice or result == @berthed)
+
+  min(@notice, @berthed)
+}
 
 // The stay that a log describes, or none if the clocks can't run on it.
 pub spec fn logged_stay(log: PortLog, cranes: Crane) -> Stay? {

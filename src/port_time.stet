@@ -28,6 +28,9 @@ pub table Weekday | short_name: Str {
 }
 
 pub fn weekday_of(minute: Minute) -> Weekday {
+  // This counts the days from a Monday, 5 January 1970.
+  claim Int(result) == (minute / minutes_per_day - 4).floor_mod(7)
+
   // 1970 began on a Thursday.
   match minute / minutes_per_day % 7 {
     0 => :thursday
@@ -40,7 +43,11 @@ pub fn weekday_of(minute: Minute) -> Weekday {
   }
 }
 
-pub fn start_of_day(minute: Minute) -> Minute { minute / minutes_per_day * minutes_per_day }
+pub fn start_of_day(minute: Minute) -> Minute {
+  claim result % minutes_per_day == 0 and result <= minute < result + minutes_per_day
+
+  minute / minutes_per_day * minutes_per_day
+}
 
 pub fn date_of(minute: Minute) -> time.Date { time.Date.from_day_number(minute / minutes_per_day) }
 

@@ -79,6 +79,15 @@ pub fn rule(reading: Reading, facts: Facts, phase: Phase) -> Ruling {
     result.clause is :exception(excuse) and reading.exception(excuse).still_applies
   }
 
+  // In a tie, the holiday is cited before rain, and rain before the cranes.
+  claim if result.clause is :exception(:rain) | :exception(:cranes) {
+    result.share < share_alone(:holidays, reading, facts, phase)
+  }
+
+  claim if result.clause is :exception(:cranes) {
+    result.share < share_alone(:rain, reading, facts, phase)
+  }
+
   var ruling = match phase {
     :not_started => return Ruling { clause: :notice, share: 0 }
     :in_allowance => Ruling { clause: :allowance, share: whole_minute }

@@ -1,6 +1,7 @@
 // Checks whole statements against a slow model, which works from SPEC.md's and README.md's words a
 // minute at a time, and calls none of the program's rules.
 import random { Rng }
+import ./clocks { Entry }
 import ./contract {
   Clause, CraneTerms, Exception, HolidayTerms, Money, NoticeTerms, OfficeHours, Party, Reading,
   Terms, Weekend,
@@ -111,96 +112,161 @@ fn accepts_notice(voyage: Voyage, reading: Reading, minute: Int) -> Bool {
   opens <= minute % 1440 < closes and not is_day_off(voyage, reading, minute)
 }
 
-// Returns each minute's clause and share, where a whole minute is 100 for each crane.
-fn model_minutes(voyage: Voyage, reading: Reading) -> List<(Clause, Int)> {
-  log = voyage.log
+// One minute on one clock. `share` and `used` are in parts, of which a whole minute has 100 for
+// each crane. `used` is what the clock shows when the minute ends.
+pub data ModelMinute { clause: Clause, share: Int, used: Int, is_on_demurrage: Bool }
+
+pub data ModelClock {
+  beginning: Int,
+  minutes: List<ModelMinute> = [],
+  notice_good: Int? = none,
+  start: Int? = none,
+  runs_out: Int? = none,
+  used: Int = 0,
+}
+
+pub fn ModelClock.at(self, minute: Int) -> ModelMinute { @minutes[minute - @beginning] }
+
+pub fn parts_per_minute(voyage: Voyage) -> Int { 100 * voyage.terms.cranes }
+
+pub fn broken_cranes(voyage: Voyage, minute: Int) -> Int {
+  var broken = 0
+  for crane in 1..=voyage.terms.cranes {
+    if is_during(voyage, :breakdown(crane), minute) { broken += 1 }
+  }
+
+  broken
+}
+
+// Returns the clause and share of a minute in which the clock is running.
+fn model_ruling(voyage: Voyage, reading: Reading, minute: Int, has_run_out: Bool) -> (Clause, Int) {
   cranes = voyage.terms.cranes
-  var minutes = List<(Clause, Int)>(), used = 0, since_notice = 0
-  for minute in min(minute_of(log.notice), minute_of(log.berthed))..minute_of(log.loading_ended) {
-    if since_notice > 0 or accepts_notice(voyage, reading, minute) { since_notice += 1 }
+  is_loading = minute >= minute_of(voyage.log.loading_began)
+  var broken = broken_cranes(voyage, minute)
+  if broken > 0 and not reading.cranes.is_pro_rata { broken = cranes }
+  is_rest = is_day_off(voyage, reading, minute)
+    and not (reading.holidays.unless_worked and is_during(voyage, :worked, minute))
+
+  // Each exception, with the number of cranes that it idles.
+  candidates: [(Clause, Exception, Int); 3] = [
+    (:exception(:holidays), reading.holidays.exception, if is_rest { cranes } else { 0 }),
+    (:exception(:rain), reading.rain, if is_during(voyage, :rain, minute) { cranes } else { 0 }),
+    (:exception(:cranes), reading.cranes.exception, broken),
+  ]
+
+  var best: (Clause, Int) = (if has_run_out { :demurrage } else { :allowance }, 100 * cranes)
+  for (clause, exception, idle) in candidates {
+    if has_run_out and not exception.still_applies { continue }
+    if not is_loading and not exception.applies_before_loading { continue }
+    share = 100 * (cranes - idle) + exception.counts * idle
+    if share < best.1 { best = (clause, share) }
+  }
+
+  best
+}
+
+pub fn model_clock(voyage: Voyage, reading: Reading) -> ModelClock {
+  log = voyage.log
+  allowed = voyage.terms.allowance * parts_per_minute(voyage)
+  var clock = ModelClock { beginning: min(minute_of(log.notice), minute_of(log.berthed)) }
+  for minute in clock.beginning..minute_of(log.loading_ended) {
+    if clock.notice_good is none and accepts_notice(voyage, reading, minute) {
+      clock.notice_good = minute
+    }
+
+    has_waited = clock.notice_good is some(good) and minute - good >= reading.notice.turn_time
     is_loading = minute >= minute_of(log.loading_began)
-    if since_notice <= reading.notice.turn_time
-        and not (is_loading and reading.notice.starts_with_loading) {
-      minutes.push((:notice, 0))
+    if not has_waited and not (is_loading and reading.notice.starts_with_loading) {
+      clock.minutes.push(ModelMinute { clause: :notice, share: 0, used: 0, is_on_demurrage: false })
       continue
     }
 
-    var broken = 0
-    for crane in 1..=cranes {
-      if is_during(voyage, :breakdown(crane), minute) { broken += 1 }
-    }
-
-    if broken > 0 and not reading.cranes.is_pro_rata { broken = cranes }
-    is_rest = is_day_off(voyage, reading, minute)
-      and not (reading.holidays.unless_worked and is_during(voyage, :worked, minute))
-
-    // Each exception, with the number of cranes that it idles.
-    candidates: [(Clause, Exception, Int); 3] = [
-      (:exception(:holidays), reading.holidays.exception, if is_rest { cranes } else { 0 }),
-      (:exception(:rain), reading.rain, if is_during(voyage, :rain, minute) { cranes } else { 0 }),
-      (:exception(:cranes), reading.cranes.exception, broken),
-    ]
-
-    has_run_out = used >= voyage.terms.allowance * 100 * cranes
-    var best: (Clause, Int) = (if has_run_out { :demurrage } else { :allowance }, 100 * cranes)
-    for (clause, exception, idle) in candidates {
-      if has_run_out and not exception.still_applies { continue }
-      if not is_loading and not exception.applies_before_loading { continue }
-      share = 100 * (cranes - idle) + exception.counts * idle
-      if share < best.1 { best = (clause, share) }
-    }
-
-    used += best.1
-    minutes.push(best)
+    if clock.start is none { clock.start = minute }
+    is_on_demurrage = clock.used >= allowed
+    if clock.runs_out is none and is_on_demurrage { clock.runs_out = minute }
+    (clause, share) = model_ruling(voyage, reading, minute, is_on_demurrage)
+    clock.used += share
+    clock.minutes.push(ModelMinute { clause, share, used: clock.used, is_on_demurrage })
+    if clock.runs_out is none and clock.used >= allowed { clock.runs_out = minute + 1 }
   }
 
-  minutes
+  clock
 }
 
-fn model_cents(voyage: Voyage, reading: Reading) -> Int {
-  scale = 100 * voyage.terms.cranes
-  over = model_minutes(voyage, reading).sum(minute => minute.1) - voyage.terms.allowance * scale
-  Int((i128(max(over, 0)) * voyage.terms.daily_rate.units + 720 * scale) / (1440 * scale))
+// The owner's clock, and then the charterer's.
+pub fn model_clocks(voyage: Voyage) -> [ModelClock; 2] {
+  [model_clock(voyage, voyage.owner), model_clock(voyage, voyage.charterer)]
 }
 
-test "every minute and both bills match the model" (seed: u32) {
-  set_time_limit(120s)
-  voyage = random_voyage(seed)
-  actual = statement.for_voyage(voyage)
-  for party in Party.all {
-    var minutes = List<(Clause, Int)>()
-    for period in actual.periods {
-      ruling = period.entry(party).ruling
-      expect ruling.share * 100 * voyage.terms.cranes % whole_minute == 0
-      share = ruling.share * 100 * voyage.terms.cranes / whole_minute
-      minutes.grow_by(period.to - period.from, (ruling.clause, share))
-    }
-
-    expect minutes == model_minutes(voyage, voyage.reading(party))
-    expect actual.account(party).bill.units == model_cents(voyage, voyage.reading(party))
-  }
+pub fn model_over(voyage: Voyage, used: Int) -> Int {
+  max(used - voyage.terms.allowance * parts_per_minute(voyage), 0)
 }
 
-test "each clause's price matches the model" (seed: u32) {
-  set_time_limit(120s)
-  voyage = random_voyage(seed)
+pub fn model_cents(voyage: Voyage, used: Int) -> Int {
+  day = 1440 * parts_per_minute(voyage)
+  Int((i128(model_over(voyage, used)) * voyage.terms.daily_rate.units + day / 2) / day)
+}
+
+// Each clause, with its price in cents alone and in turn.
+pub fn model_prices(voyage: Voyage) -> List<(Clause, Int, Int)> {
   Voyage { owner, charterer, .. } = voyage
   alone = [
     Reading { ..owner, notice: charterer.notice },
     Reading { ..owner, holidays: charterer.holidays },
     Reading { ..owner, rain: charterer.rain },
     Reading { ..owner, cranes: charterer.cranes },
-  ].map(reading => model_cents(voyage, reading))
+  ].map(reading => model_cents(voyage, model_clock(voyage, reading).used))
   in_turn = [
     owner,
     Reading { ..owner, notice: charterer.notice },
     Reading { ..charterer, rain: owner.rain, cranes: owner.cranes },
     Reading { ..charterer, cranes: owner.cranes },
     charterer,
-  ].map(reading => model_cents(voyage, reading))
+  ].map(reading => model_cents(voyage, model_clock(voyage, reading).used))
 
-  for i, dispute in statement.for_voyage(voyage).disputes {
-    expect dispute.alone.units == in_turn[0] - alone[i]
-    expect dispute.in_turn.units == in_turn[i] - in_turn[i + 1]
+  clauses: [Clause; 4] = [:notice, :exception(:holidays), :exception(:rain), :exception(:cranes)]
+  List.filled_by(4, i => (clauses[i], in_turn[0] - alone[i], in_turn[i] - in_turn[i + 1]))
+}
+
+// Converts the program's counted time to the model's parts, which has to leave nothing over.
+fn in_parts(voyage: Voyage, counted: Int) -> Int {
+  expect counted * parts_per_minute(voyage) % whole_minute == 0
+  counted * parts_per_minute(voyage) / whole_minute
+}
+
+test "every minute, both accounts and the gap match the model" (seed: u32) {
+  set_time_limit(120s)
+  voyage = random_voyage(seed)
+  actual = statement.for_voyage(voyage)
+  clocks = model_clocks(voyage)
+  for i, party in [Party.owner, :charterer] {
+    clock = clocks[i]
+    var minutes = List<(Clause, Int, Bool)>()
+    for period in actual.periods {
+      Entry { phase, ruling, used } = period.entry(party)
+      share = in_parts(voyage, ruling.share)
+      minutes.grow_by(period.to - period.from, (ruling.clause, share, phase == :on_demurrage))
+      expect in_parts(voyage, used) == clock.at(period.to - 1).used
+    }
+
+    expect minutes
+      == clock.minutes.map(minute => (minute.clause, minute.share, minute.is_on_demurrage))
+
+    account = actual.account(party)
+    expect account.notice_good == clock.notice_good and account.setting.start == clock.start
+    expect actual.runs_out(party) == clock.runs_out
+    expect in_parts(voyage, account.used) == clock.used
+    expect account.bill.units == model_cents(voyage, clock.used)
   }
+
+  expect actual.gap().units
+    == model_cents(voyage, clocks[0].used) - model_cents(voyage, clocks[1].used)
+}
+
+test "each clause's price matches the model" (seed: u32) {
+  set_time_limit(120s)
+  voyage = random_voyage(seed)
+  expect statement.for_voyage(voyage).disputes
+      .map(dispute => (dispute.clause, dispute.alone.units, dispute.in_turn.units))
+    == model_prices(voyage)
 }

@@ -47,7 +47,7 @@ fn random_reading(edit rng: Rng) -> Reading {
 fn toss(edit rng: Rng) -> Bool { rng.below(2) == 0 }
 
 // The values are drawn evenly, since generated ones lean toward quiet stays with no overlaps.
-fn random_voyage(seed: u32) -> Voyage {
+pub fn random_voyage(seed: u32) -> Voyage {
   var rng = random.new(seed)
   first_day = at("01 00:00") + rng.below(7) * 1440
   notice = first_day + rng.below(5) * step
@@ -70,6 +70,8 @@ fn random_voyage(seed: u32) -> Voyage {
 
   Voyage {
     terms: Terms {
+      ..Voyage.example().terms,
+      currency: "EUR",
       cranes,
       allowance: rng.below(12) * step,
       daily_rate: Money.units(rng.below(5_000_000)),
@@ -86,9 +88,9 @@ fn random_voyage(seed: u32) -> Voyage {
   }
 }
 
-fn minute_of(time: Time?) -> Int { time?.minute else panic("the log is complete") }
+pub fn minute_of(time: Time?) -> Int { time?.minute else panic("the log is complete") }
 
-fn is_during(voyage: Voyage, cause: Cause, minute: Int) -> Bool {
+pub fn is_during(voyage: Voyage, cause: Cause, minute: Int) -> Bool {
   voyage.log.spells.any(s => s.cause == cause and s.from.minute <= minute < s.to.minute)
 }
 
@@ -196,6 +198,16 @@ pub fn model_clock(voyage: Voyage, reading: Reading) -> ModelClock {
 // The owner's clock, and then the charterer's.
 pub fn model_clocks(voyage: Voyage) -> [ModelClock; 2] {
   [model_clock(voyage, voyage.owner), model_clock(voyage, voyage.charterer)]
+}
+
+// How much more the owner counts between two times.
+pub fn disputed(clocks: [ModelClock; 2], from: Int, to: Int) -> Int {
+  var total = 0
+  for minute in from..to {
+    total += clocks[0].at(minute).share - clocks[1].at(minute).share
+  }
+
+  total
 }
 
 pub fn model_over(voyage: Voyage, used: Int) -> Int {

@@ -1,8 +1,11 @@
+import ./model { model_clocks, random_voyage }
+import ./model_words as words { squeezed }
+
 fn text_for(voyage: Voyage) -> Text { full_text(voyage, statement.for_voyage(voyage)) }
 
 // Whether a line of the example's statement has just these words, however they're spaced.
 fn has_line(expected: Str) -> Bool {
-  text_for(Voyage.example()).lines().any(line => line.words().list().join(" ") == expected)
+  text_for(Voyage.example()).lines().any(line => squeezed(line) == expected)
 }
 
 // The owner has 4,040 minutes over and the charterer 1,445, each at 18,500 for 1,440.
@@ -34,4 +37,59 @@ test "text from a file can't send commands to the terminal" {
   voyage.terms.currency = "\x1b[2J"
   voyage.terms.citations.rain = "\x1b[2J"
   expect not text_for(voyage).contains("\x1b")
+}
+
+// The program chooses where its periods end, and the model says what each one has to show.
+fn time_sheet_lines(voyage: Voyage) -> List<Text> {
+  clocks = model_clocks(voyage)
+  var lines: List<Text> = ["Period In port Owner Counts Clock Charterer Counts Clock Disputed"]
+  for period in statement.for_voyage(voyage).periods {
+    last = period.to - 1
+    var cells: List<Text> = [
+      words.period_words(period.from, period.to),
+      words.facts_words(voyage, last),
+    ]
+    for clock in clocks {
+      cells.push(words.clause_words(voyage, clock.at(last).clause))
+      cells.push(words.share_words(voyage, clock.at(last)))
+      cells.push(words.counted_words(voyage, clock.at(last).used))
+    }
+
+    cells.push(words.disputed_words(voyage, model.disputed(clocks, period.from, period.to)))
+    lines.push(squeezed(cells.join(" ")))
+  }
+
+  lines
+}
+
+fn expect_statement_of_model(voyage: Voyage) {
+  sections: List<(Text, List<Text>)> = [
+    ("STATEMENT OF TIME IN PORT", ["Ship {voyage.terms.ship}", "Port {voyage.terms.port}"]),
+    ("THE TWO BILLS", words.bills_lines(voyage)),
+    ("THE PRICE OF THE DISAGREEMENT", words.prices_lines(voyage)),
+    ("TIME SHEET", time_sheet_lines(voyage)),
+    ("TERMS AND READINGS", ["Owner Charterer"] + words.terms_rows(voyage).map(row => row.line())),
+  ]
+
+  expect text_for(voyage).lines().map(squeezed).join("\n")
+    == sections.map(((title, lines)) => "{title}\n{lines.join("\n")}").join("\n\n")
+}
+
+test "every word of the statement matches the model" (seed: u32) {
+  set_time_limit(120s)
+  expect_statement_of_model(random_voyage(seed))
+}
+
+test "the example's statement matches the model, whichever party has the harsher reading" {
+  var voyage = Voyage.example()
+  expect_statement_of_model(voyage)
+  swap(edit voyage.owner, edit voyage.charterer)
+  expect_statement_of_model(voyage)
+  expect text_for(voyage).contains("USD -33,338.54")
+}
+
+test "the gap stands under the column that adds up to it" {
+  lines = disputes(Voyage.example().terms, statement.for_voyage(Voyage.example())).body.lines()
+  expect lines[0] == "If the owner concedes             This alone   Each in turn"
+  expect lines[5] == "Owner's bill less charterer's                 USD 33,338.54"
 }

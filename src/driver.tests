@@ -1,6 +1,7 @@
 // Runs the view with no terminal.
 import extra/term_ui as ui
-import ./app { App }
+import ./app { App, Screen }
+import ./model_words { squeezed }
 import ./view
 import ./voyage { Voyage }
 
@@ -38,4 +39,18 @@ pub fn Driver.wait(edit self, time: Duration) -> Text {
 pub fn screen_after(keys: Str) -> Text {
   var driver = Driver()
   driver.press(keys)
+}
+
+// Opens a screen on a terminal that is large enough to show all of it.
+pub fn Driver.large(take voyage: Voyage, screen: Screen) -> Driver {
+  var driver = Driver { app: App(voyage), session: ui.Session.new((120, 72)) }
+  driver.app.open(screen)
+  driver
+}
+
+// The words on each line of a screen, without the borders and the spacing.
+pub fn words_on(screen: Str) -> List<Text> {
+  var text = Text(screen)
+  for border in ["╭", "─", "╮", "│", "╰", "╯"] { text = text.replace(border, " ") }
+  text.lines().map(squeezed)
 }

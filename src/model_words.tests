@@ -87,12 +87,14 @@ pub fn facts_words(voyage: Voyage, minute: Int) -> Text {
   facts.filter(fact => fact.0).map(fact => fact.1).join(", ")
 }
 
-// A row's title, with the owner's cell and the charterer's.
-pub data Row { title: Text, owner: Text, charterer: Text }
+// A row's title, with the owner's cell and the charterer's. An agreed term is entered once.
+pub data Row { title: Text, owner: Text, charterer: Text, is_agreed: Bool = false }
 
 pub fn Row.line(self) -> Text { squeezed("{@title} {@owner} {@charterer}") }
 
-fn agreed(title: Str, value: Str) -> Row { Row { title, owner: value, charterer: value } }
+fn agreed(title: Str, value: Str) -> Row {
+  Row { title, owner: value, charterer: value, is_agreed: true }
+}
 
 fn point(voyage: Voyage, title: Str, value: fn(Reading) -> Text) -> Row {
   Row { title, owner: value(voyage.owner), charterer: value(voyage.charterer) }

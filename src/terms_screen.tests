@@ -1,4 +1,6 @@
-import ./driver { Driver, clear, down, end, escape, right }
+import ./driver { Driver, clear, down, end, escape, right, words_on }
+import ./model { random_voyage }
+import ./model_words { terms_rows }
 
 // Opens the terms, and selects a field.
 fn at_field(field: Field) -> Driver {
@@ -44,4 +46,26 @@ test "the clocks stay inside the stay when a change leaves fewer periods" {
   _ = tester.press("\r{clear}0h\r")
   tester.app.open(:clocks)
   expect tester.screen().lines()[1].contains("Wed 31 Mar 01:00-11:20")
+}
+
+test "each term is shown under its title and its party, and marked if it's disputed" (seed: u32) {
+  set_time_limit(120s)
+  voyage = random_voyage(seed)
+  var expected: List<Text> = ["Term Owner Charterer"]
+  for row in terms_rows(voyage) {
+    expected.push(
+      if row.is_agreed {
+        "{row.title} {row.owner}"
+      } else if row.owner == row.charterer {
+        row.line()
+      } else {
+        "{row.line()} ≠"
+      }
+    )
+  }
+
+  // The cursor is on the first term.
+  expected[1] = "Ship [{voyage.terms.ship}]"
+  var tester = Driver.large(voyage, :terms)
+  expect words_on(tester.screen())[1..=expected.size] == expected
 }

@@ -1,0 +1,21 @@
+import ./driver { Driver, words_on }
+import ./model { model_clocks, random_voyage }
+import ./model_words as words
+
+test "the statement screen and the gap above it match the model" (seed: u32) {
+  set_time_limit(120s)
+  voyage = random_voyage(seed)
+  [owner, charterer] = model_clocks(voyage)
+  gap = words.gap_words(voyage, owner.used, charterer.used)
+  var expected: List<Text> = [
+    "1 Log 2 Terms 3 Clocks 4 Statement {voyage.terms.ship} Gap {gap}",
+    "The two bills",
+  ]
+
+  expected.append(words.bills_lines(voyage))
+  expected.append(["", "The price of the disagreement"])
+  expected.append(words.prices_lines(voyage))
+
+  var tester = Driver.large(voyage, :statement)
+  expect words_on(tester.screen()).first_items(expected.size) == expected
+}

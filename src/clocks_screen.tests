@@ -1,5 +1,10 @@
-import ./driver { Driver, down, end, left, right, screen_after }
+import ./contract { Clause, Exception, Reading }
+import ./driver { Driver, down, end, left, right, screen_after, words_on }
 import ./helpers { march }
+import ./model {
+  ModelClock, ModelMinute, is_during, minute_of, model_clocks, parts_per_minute, random_voyage,
+}
+import ./model_words as words { squeezed }
 import ./port_log { Milestone }
 import ./voyage { Voyage }
 
@@ -55,4 +60,131 @@ test "a stay that took no time has no clocks to step through" {
   for milestone in Milestone.all { voyage.log.set_time(milestone, march("01 00:00")) }
   var player = Driver(voyage)
   expect player.press("np " + right).contains("took no time")
+}
+
+// What a clock's panel should say of each exception that happened in this minute.
+fn model_notes(voyage: Voyage, reading: Reading, clock: ModelClock, minute: Int) -> List<Text> {
+  now = clock.at(minute)
+  if now.clause == :notice {
+    return [
+      "Notice is good: {words.time_words(clock.notice_good, year: "")}",
+      "Clock starts: {words.time_words(clock.start, year: "")}",
+    ]
+  }
+
+  is_loading = minute >= minute_of(voyage.log.loading_began)
+  is_day_off = model.is_day_off(voyage, reading, minute)
+  is_worked = reading.holidays.unless_worked and is_during(voyage, :worked, minute)
+  exceptions: List<(Text, Clause, Exception, Bool)> = [
+    ("Day off", :exception(:holidays), reading.holidays.exception, is_day_off),
+    ("Rain", :exception(:rain), reading.rain, is_during(voyage, :rain, minute)),
+    (
+      "Cranes",
+      :exception(:cranes),
+      reading.cranes.exception,
+      model.broken_cranes(voyage, minute) > 0,
+    ),
+  ]
+
+  var notes = List<Text>()
+  for (subject, clause, exception, has_happened) in exceptions {
+    // The first reason that holds is given.
+    reasons: List<(Bool, Text)> = [
+      (clause == :exception(:holidays) and is_worked, "worked, so not excused"),
+      (not is_loading and not exception.applies_before_loading, "not excused before loading"),
+      (now.is_on_demurrage and not exception.still_applies, "not excused on demurrage"),
+      (exception.counts == 100, "never excused"),
+      (now.clause != clause, "overlaps, not excused twice"),
+      (now.is_on_demurrage, "still applies on demurrage"),
+    ]
+
+    if has_happened and reasons.first_where(reason => reason.0) is some(reason) {
+      notes.push("{subject}: {reason.1}")
+    }
+  }
+
+  notes
+}
+
+// A bar has 55 cells on the large screen, and a mark where the allowance ends.
+fn model_bar(used: Int, allowed: Int, longest: Int) -> Text {
+  if longest == 0 { return "" }
+  var cells: List<Text> =
+    List.filled_by(55, i => if (i + 1) * longest <= used * 55 { "█" } else { "░" })
+  cells.insert(allowed * 55 / longest, "┃")
+  cells.join("")
+}
+
+// The seven lines of one party's panel, when this minute has ended.
+fn model_panel(
+  voyage: Voyage,
+  reading: Reading,
+  clock: ModelClock,
+  longest: Int,
+  minute: Int,
+) -> List<Text> {
+  now = clock.at(minute)
+  verdict: Text = match words.share_words(voyage, now) {
+    _ if now.clause == :notice => "Not started"
+    "0%" => "Excused"
+    "100%" => "Counts"
+    share => "Counts {share}"
+  }
+
+  allowance = voyage.terms.allowance
+  var lines: List<Text> = [
+    "{words.counted_words(voyage, now.used)} of {words.length_words(allowance)} allowed",
+    model_bar(now.used, allowance * parts_per_minute(voyage), longest),
+    "Owed so far: {words.money_words(voyage, model.model_cents(voyage, now.used))}",
+    "{verdict}: {words.clause_words(voyage, now.clause)}",
+  ]
+
+  lines.append(model_notes(voyage, reading, clock, minute))
+  lines.grow_to(7, "")
+  lines
+}
+
+// The headline and the two panels, when the clocks have reached the end of a period.
+fn model_clock_lines(voyage: Voyage, clocks: [ModelClock; 2], period: Period) -> List<Text> {
+  [owner, charterer] = clocks
+  last = period.to - 1
+  gap = words.gap_words(voyage, owner.at(last).used, charterer.at(last).used)
+  var lines: List<Text> = [
+    "{words.period_words(period.from, period.to)} {words.facts_words(voyage, last)} Gap so far {gap}",
+    "Owner Charterer",
+  ]
+
+  longest = max(voyage.terms.allowance * parts_per_minute(voyage), max(owner.used, charterer.used))
+  charterer_panel = model_panel(voyage, voyage.charterer, charterer, longest, last)
+  for i, line in model_panel(voyage, voyage.owner, owner, longest, last) {
+    lines.push("{line} {charterer_panel[i]}")
+  }
+
+  lines.map(squeezed)
+}
+
+fn model_list_row(voyage: Voyage, clocks: [ModelClock; 2], period: Period) -> Text {
+  var row = words.period_words(period.from, period.to)
+  for clock in clocks {
+    minute = clock.at(period.from)
+    row.add(" {words.share_words(voyage, minute)} {words.clause_words(voyage, minute.clause)}")
+  }
+
+  squeezed("{row} {words.disputed_words(voyage, model.disputed(clocks, period.from, period.to))}")
+}
+
+test "at every step, both clocks and the list of periods match the model" (seed: u32) {
+  set_time_limit(120s)
+  voyage = random_voyage(seed)
+  clocks = model_clocks(voyage)
+  periods = statement.for_voyage(voyage).periods
+  rows = periods.map(period => model_list_row(voyage, clocks, period))
+  var tester = Driver.large(voyage, :clocks)
+  for period in periods {
+    lines = words_on(tester.screen())
+    expect lines[1..10] == model_clock_lines(voyage, clocks, period)
+    expect lines[16] == "Period Owner counts Charterer counts Disputed"
+    expect lines[17..].first_items(rows.size) == rows
+    _ = tester.press(right)
+  }
 }

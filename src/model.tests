@@ -94,7 +94,7 @@ pub fn is_during(voyage: Voyage, cause: Cause, minute: Int) -> Bool {
   voyage.log.spells.any(s => s.cause == cause and s.from.minute <= minute < s.to.minute)
 }
 
-fn is_day_off(voyage: Voyage, reading: Reading, minute: Int) -> Bool {
+pub fn is_day_off(voyage: Voyage, reading: Reading, minute: Int) -> Bool {
   day = (minute - first_monday) / 1440 % 7
   is_during(voyage, :holiday, minute) or match reading.holidays.weekend {
     :no_days => false

@@ -153,13 +153,37 @@ pub fn App.go_to(edit self, period: Int) {
   if 0 <= period < @periods().size { @period = period }
 }
 
+// Whichever party counts more, the period is in dispute.
+spec fn is_disputed(period: Period) -> Bool {
+  period.owner.ruling.share != period.charterer.ruling.share
+}
+
 pub fn App.next_dispute(edit self) {
+  // It goes to the nearest later dispute, and stays put only if there is none.
+  spec periods = old @periods()
+  claim if @period == old @period {
+    every i in @period + 1..periods.size { not is_disputed(periods[i]) }
+  } else {
+    old @period < @period < periods.size
+      and is_disputed(periods[@period])
+      and every i in old @period + 1..@period { not is_disputed(periods[i]) }
+  }
+
   later = @periods()[@period + 1..].find_where(period => period.disputed() != 0)
   if later is some(offset) { return @go_to(@period + 1 + offset) }
   @message = "The parties count every later period alike."
 }
 
 pub fn App.previous_dispute(edit self) {
+  spec periods = old @periods()
+  claim if @period == old @period {
+    every period in periods.first_items(@period) { not is_disputed(period) }
+  } else {
+    @period < old @period <= periods.size
+      and is_disputed(periods[@period])
+      and every i in @period + 1..old @period { not is_disputed(periods[i]) }
+  }
+
   earlier = @periods()[..@period].find_last_where(period => period.disputed() != 0)
   if earlier is some(period) { return @go_to(period) }
   @message = "The parties count every earlier period alike."

@@ -188,3 +188,29 @@ test "at every step, both clocks and the list of periods match the model" (seed:
     _ = tester.press(right)
   }
 }
+
+test "n and p stop at every disputed period, whichever party counts more" (seed: u32) {
+  set_time_limit(120s)
+  voyage = random_voyage(seed)
+  clocks = model_clocks(voyage)
+  periods = statement.for_voyage(voyage).periods
+  titles = periods.map(period => words.period_words(period.from, period.to))
+  var stops = List<Size>()
+  for i, period in periods {
+    if model.disputed(clocks, period.from, period.to) != 0 { stops.push(i) }
+  }
+
+  if periods.is_empty() { return }
+  var tester = Driver(voyage)
+  for stop in stops {
+    if stop > 0 { expect reached(tester.press("n")) == titles[stop] }
+  }
+
+  expect tester.press("n").contains("every later period alike")
+  _ = tester.press(end)
+  for stop in reverse stops {
+    if stop < periods.size - 1 { expect reached(tester.press("p")) == titles[stop] }
+  }
+
+  expect tester.press("p").contains("every earlier period alike")
+}

@@ -1,5 +1,7 @@
-import ./driver { Driver, clear, down, end, escape }
+import ./driver { Driver, clear, down, end, escape, words_on }
 import ./helpers { march, spell }
+import ./model { minute_of, random_voyage }
+import ./model_words { length_words, time_words }
 import ./voyage { Voyage }
 
 // Types the four milestones into a new voyage, for a stay from the 1st to the 5th.
@@ -74,4 +76,55 @@ test "a spell outside the stay is pointed out" {
   var tester = with_milestones()
   expect not tester.press("r5 11:00\r13:00\r\r").contains("outside the stay")
   expect tester.press("r5 12:00\r13:00\r\r").contains("outside the stay")
+}
+
+fn model_rows(log: PortLog) -> List<Text> {
+  var rows: List<Text> = [
+    "Event From To Remark",
+    "Notice given {time_words(log.notice?.minute)}",
+    "Ship berthed {time_words(log.berthed?.minute)}",
+    "Loading began {time_words(log.loading_began?.minute)}",
+    "Loading ended {time_words(log.loading_ended?.minute)}",
+  ]
+
+  beginning = min(minute_of(log.notice), minute_of(log.berthed))
+  for Spell { cause, from, to, remark } in log.spells {
+    title: Text = match cause {
+      :rain => "Rain"
+      :holiday => "Holiday"
+      :worked => "Day off worked"
+      :breakdown(crane) => "Crane {crane} broken"
+    }
+
+    is_in_stay = max(from.minute, beginning) < min(to.minute, minute_of(log.loading_ended))
+    note = if is_in_stay { remark[..] } else { "outside the stay" }
+    rows.push("{title} {time_words(from.minute)} {time_words(to.minute, year: "")} {note}")
+  }
+
+  rows
+}
+
+test "the log shows each entry, and which spells lie outside the stay" (seed: u32) {
+  set_time_limit(120s)
+  voyage = random_voyage(seed)
+  rows = model_rows(voyage.log)
+  var tester = Driver.large(voyage, :log)
+  lines = words_on(tester.press(end))
+  expect lines[1..=rows.size] == rows
+  if voyage.log.spells.last() is some(last) {
+    expect lines.has("Lasts {length_words(last.to.minute - last.from.minute)}. {last.remark}")
+  }
+}
+
+test "an impossible log says what is wrong with it" {
+  var early = Voyage.example(), small = Voyage.example()
+  early.log.loading_began = march("24 15:59")
+  small.terms.cranes = 2
+  (voyage, reason) = each(
+    (early, "“Loading began” can't be before “Ship berthed”."),
+    (small, "The log has crane 3, but the terms give the ship fewer cranes."),
+  )
+
+  var tester = Driver(voyage)
+  expect tester.press(each("1", "3", "4")).contains(reason) and not tester.screen().contains("Gap")
 }

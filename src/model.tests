@@ -56,7 +56,7 @@ pub fn random_voyage(seed: u32) -> Voyage {
   cranes = 1 + rng.below(10)
 
   var spells = List<Spell>()
-  for _ in 0..rng.below(14) {
+  for number in 0..rng.below(14) {
     crane = 1 + rng.below(cranes)
     causes: [Cause; 5] = [:rain, :holiday, :worked, :breakdown(crane), :breakdown(crane)]
     from = first_day + (rng.below(24) - 2) * step
@@ -65,6 +65,7 @@ pub fn random_voyage(seed: u32) -> Voyage {
       cause: causes[rng.below(5)],
       from: Time { minute: from },
       to: Time { minute: to },
+      remark: "Entry {number}",
     })
   }
 

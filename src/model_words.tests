@@ -12,8 +12,10 @@ pub fn squeezed(line: Str) -> Text { line.words().list().join(" ") }
 
 fn hour_words(minutes: Int) -> Text { "{(minutes / 60).zero_pad(2)}:{(minutes % 60).zero_pad(2)}" }
 
-// The model's stays are all in March 2027, which begins on a Monday.
+// The model's stays are all in March 2027, which begins on a Monday. A spell may begin a day
+// before.
 fn day_words(minute: Int) -> Text {
+  if minute < at("01 00:00") { return "Sun 28 Feb" }
   day = (minute - at("01 00:00")) / 1440
   "{["Mon", "Tue", "Wed", "Thu", "Fri", "Sat", "Sun"][day % 7]} {(day + 1).zero_pad(2)} Mar"
 }

@@ -1,5 +1,5 @@
 // A voyage that is being worked on, with its statement and its earlier versions.
-import ./port_log { Problem }
+import ./port_log { Problem, logged_stay }
 import ./statement { Statement }
 import ./voyage { Voyage }
 
@@ -15,6 +15,11 @@ pub type Workbook {
   claim @outcome.value == outcome_of(@voyage.value)
 
 fn outcome_of(voyage: Voyage) -> Outcome {
+  claim match result {
+    :ready(shown) => statement.for_voyage(voyage) == shown
+    :incomplete(_) => logged_stay(voyage.log, voyage.terms.cranes) is none
+  }
+
   :ready(statement.for_voyage(voyage) catch problem { return :incomplete(problem) })
 }
 
@@ -24,6 +29,9 @@ pub fn Workbook.new(take voyage: Voyage) -> Workbook {
 
 pub fn Workbook.replace(edit self, take voyage: Voyage) {
   claim @voyage.value == old voyage
+
+  // Every version is kept for undo, however long the session.
+  claim @earlier == if @voyage == old @voyage { old @earlier } else { old @earlier + [old @voyage] }
 
   if voyage == @voyage.value { return }
   @earlier.push(@voyage)
@@ -35,6 +43,9 @@ pub fn Workbook.has_changes(self) -> Bool { not @earlier.is_empty() }
 
 // Returns false if there is nothing to undo.
 pub fn Workbook.undo(edit self) -> Bool {
+  claim result == not (old @earlier).is_empty()
+  claim if result { @earlier + [@voyage] == old @earlier } else { self == old self }
+
   @voyage = @earlier.pop() else return false
   @outcome = Frozen.of(outcome_of(@voyage.value))
   true

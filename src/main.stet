@@ -15,6 +15,9 @@ import ./view
 import ./voyage { Voyage }
 import ./voyage_file { ChangedElsewhere, VoyageFile }
 
+// Nothing but a save changes a file. That takes a VoyageFile, which only `voyage_file.open` makes.
+claim never uses files except [files.read, VoyageFile.save]
+
 // Compares the owner's and the charterer's clocks for a ship's stay in port.
 data Options {
   file: cli.File?,  // the voyage to open or create; without one, a worked example opens
@@ -34,6 +37,8 @@ type Failure { message: LogLine }
 type State { app: App, file: VoyageFile?, save_failure: Text? = none }
 
 fn print_statement(path: Path?) {
+  claim never uses files except [files.read]
+
   voyage = if path is some(given) {
     Voyage.from_file(io.read(given)) catch e {
       fail Failure { message: "can't read the voyage: {e}" }

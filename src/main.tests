@@ -101,3 +101,19 @@ test "a change to the example is said not to be saved" {
   Stdin.after(2s, "q")
   expect main() == 0 and Stdout.out.contains("aren't saved") and Fs.files.is_empty()
 }
+
+test "a file that may not be read is refused, and not taken for a new voyage" {
+  start_with_example_file()
+  Fs.denied = ["voyage.json"]
+  Stdin.after(1s, rename + "q")
+  expect main() == 1 and Log.lines.any(line => line.contains("can't read the voyage"))
+  expect not Stdout.out.contains("Tern") and saved_ship() == "MV Alder Bay"
+}
+
+test "a change is printed if the disk is full when the terminal hangs up" {
+  start_with_example_file()
+  Fs.free_bytes = 0
+  Stdin.after(1s, rename)
+  Signals.after(2s, :hup)
+  expect main() == 1 and Stdout.out.contains(`"ship": "Tern"`)
+}

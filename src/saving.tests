@@ -27,7 +27,8 @@ fn ship_on_disk() -> Text {
 
 test "of two copies that change one file at once, one saves and the other says so" with scenarios {
   scenarios.run(main.main, autostart: false, () => {
-    write_file("voyage.json", Voyage.example().to_file())
+    // The file may be one that both are about to create.
+    if each(true, false) { write_file("voyage.json", Voyage.example().to_file()) }
     tern = start_on_file()
     gull = start_on_file()
     tern.type_text(rename)
@@ -57,7 +58,7 @@ test "a change is saved once a bad disk recovers, and outlasts a power cut" with
     process.type_text(rename)
     expect becomes_true(1s, () => screen(process).contains("Not saved"))
     set_disk_fault(:ok)
-    expect becomes_true(5s, () => not screen(process).contains("Not saved"))
+    expect becomes_true(2100ms, () => not screen(process).contains("Not saved"))
     power_loss()
     expect ship_on_disk() == "Tern"
   })
@@ -74,5 +75,41 @@ test "whatever fails during a save, the file holds the old voyage or the new" wi
 
     power_loss()
     expect ship_on_disk() is "MV Alder Bay" | "Tern"
+  })
+}
+
+test "a version that someone else has put back isn't overwritten" with scenarios {
+  scenarios.run(main.main, autostart: false, () => {
+    write_file("voyage.json", Voyage.example().to_file())
+    process = start_on_file()
+    process.type_text(rename)
+    expect becomes_true(1s, () => ship_on_disk() == "Tern")
+    wait(1s)
+
+    restored: Text = each(Voyage.example().to_file(), "no longer a voyage")
+    write_file("voyage.json", restored)
+    process.type_text(rename.replace("Tern", "Gull"))
+    wait(5s)
+    expect screen(process).contains("Not saved: another program has changed the file")
+    expect read_file("voyage.json") == restored
+  })
+}
+
+test "undoing a change whose save failed undoes it on disk too" with scenarios {
+  scenarios.run(main.main, autostart: false, () => {
+    write_file("voyage.json", Voyage.example().to_file())
+    process = start_on_file()
+
+    // The new file takes the old one's place, and then the folder's sync fails.
+    set_disk_fault(:error_after(1))
+    process.type_text(rename)
+    expect becomes_true(1s, () => screen(process).contains("Not saved"))
+    expect ship_on_disk() == "Tern"
+
+    set_disk_fault(:ok)
+    process.type_text("uq")
+    expect process.wait_for_exit(1s) == 0
+    power_loss()
+    expect ship_on_disk() == "MV Alder Bay"
   })
 }

@@ -14,6 +14,11 @@ pub type VoyageFile {
 
 // A file that is missing is a new voyage, and is created at the first change.
 pub fn open(path: Path) -> (VoyageFile, Voyage) {
+  // A file that is there, but can't be read as a voyage, is never taken for a new one.
+  claim if succeeds {
+    Voyage.from_file returned _ or any io.read(_, _) failed io.Error(e) { e.reason is :missing }
+  }
+
   contents = io.read(path) catch io.Error { reason: :missing, .. } {
     return (VoyageFile { path, saved: Frozen.of(Voyage {}), own_contents: [] }, Voyage {})
   }

@@ -55,6 +55,14 @@ test "editing a spell moves it to its new place, and the cursor follows" {
     == Spell { ..spell(:rain, "23 20:00", "23 21:00"), remark: "Hatches closed" }
 }
 
+test "a spell that keeps its start is changed in its place" {
+  var tester = Driver()
+  _ = tester.press("1{down.repeat(5)}\r\r{clear}15:00\r\r")
+  var expected = Voyage.example()
+  expected.log.spells[1].to = march("25 15:00")
+  expect tester.voyage() == expected
+}
+
 test "accepting a row's form as it opens changes nothing" {
   row = each(0..14)
   var tester = Driver()

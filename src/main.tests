@@ -2,6 +2,7 @@
 import sockets { FakeSignals }
 import system { FakeDisk, FakeEnv, FakeLog, FakeStdin, FakeStdout }
 import unix { FakeTerminal }
+import ./model { random_voyage }
 
 with Env = FakeEnv.new(),
   Fs, Disk = FakeDisk.new(),
@@ -42,6 +43,19 @@ test "--statement prints a file's statement, with no terminal" {
   Env.arguments = ["voyage.json", "--statement"]
   Fs.files["voyage.json"] = Voyage.example().to_file().replace("18500.00", "37000").into_bytes()
   expect main() == 0 and Stdout.out.contains("USD 66,677.09")
+}
+
+test "--statement prints all of the file's statement, or else the example's" (seed: u32) {
+  var voyage = Voyage.example()
+  Env.arguments = ["--statement"]
+  if each(true, false) {
+    voyage = random_voyage(seed)
+    Env.arguments.push("voyage.json")
+    Fs.files["voyage.json"] = voyage.to_file().into_bytes()
+  }
+
+  run_as_written()
+  expect main() == 0 and Stdout.out == report.full_text(voyage, statement.for_voyage(voyage))
 }
 
 test "--statement says why a file has none" {

@@ -108,7 +108,7 @@ test "undoing a change whose save failed undoes it on disk too" with scenarios {
 
     set_disk_fault(:ok)
     process.type_text("uq")
-    expect process.wait_for_exit(1s) == 0
+    expect process.wait_for_exit(1s) == 0 and ship_on_disk() == "MV Alder Bay"
     power_loss()
     expect ship_on_disk() == "MV Alder Bay"
   })

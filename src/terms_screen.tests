@@ -1,4 +1,4 @@
-import ./driver { Driver, clear, down, end, escape, right, words_on }
+import ./driver { Driver, clear, down, end, escape, left, right, words_on }
 import ./model { random_voyage }
 import ./model_words { terms_rows }
 
@@ -29,6 +29,14 @@ test "a value that is refused stays in the form, and Esc drops it" {
   _ = tester.press(escape)
   expect tester.app.form is none and tester.voyage() == Voyage.example()
   expect not tester.session.has_quit()
+}
+
+test "accepting a term's form as it opens changes nothing" {
+  field = each(fields.all)
+  if field is :read(point) and not point.is_typed() { return }
+  var tester = at_field(field)
+  _ = tester.press("{each(left, right)}\r\r")
+  expect tester.app.form is none and tester.press("u").contains("nothing to undo")
 }
 
 test "u undoes one change at a time" {

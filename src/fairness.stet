@@ -69,6 +69,8 @@ pub proof fn only_marked_exceptions_outlast_the_allowance(voyage: Voyage, party:
       and shown.runs_out(party) is some(moment)
       and logged_stay(voyage.log, voyage.terms.cranes) is some(stay) {
     setting = shown.account(party).setting
+
+    // A clock never goes backward, so it stays on demurrage.
     prove every time in moment..stay.loading_ended {
       phase_of(setting, time, used_by(stay, setting, time)) == :on_demurrage
     } by {

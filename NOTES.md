@@ -23,6 +23,8 @@ SPEC.md is a brief, so these were decided here. Each one can change a bill.
 - The wait after the notice runs through rain, holidays and weekends.
 - An exception that counts 100% excuses nothing, and is never cited.
 - Counted time is exact, and is shown to a hundredth of a minute. Each bill is rounded once, with half a cent rounded up.
+- The allowance runs out at the first whole minute when the running clock shows all of it, even as loading ends. With no time allowed, that's when the clock starts.
+- A period is disputed if the parties count different shares of it, whichever counts more. Citing different clauses for the same share isn't a dispute.
 - The gap is the owner's bill less the charterer's, so it's negative if the charterer's reading is the harsher one.
 - Dates are from 1970 to 2199, a ship has 1 to 10 cranes, shares are whole percentages, and the daily rate is at most 100 billion. These keep the arithmetic exact.
 - A new voyage starts with 4 cranes, 3 days allowed and a rate of 0 USD. Its file is created at the first change.

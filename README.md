@@ -51,14 +51,28 @@ space play  n next dispute  p previous  u undo  ? help  q quit
 - **The price.** Each clause is priced by how far the owner's bill would fall if the owner conceded it: alone, and in turn after the clauses above it. The second column adds up to the gap between the bills.
 
 ## What's proved
-For any complete log and any two readings:
+These hold for the statement that the program works out from any voyage's own log, terms and two readings.
+- A log is refused only if it lacks a milestone, has them in an impossible order, or names a crane that the ship doesn't have.
 - The periods cover the stay with no gap or overlap. Each clock shows just what ruling on every minute once would give, and never runs backward or faster than real time.
-- Each period counts the share that the reading gives every minute in it, and cites a clause that accounts for that share.
-- Once the allowance has run out, only an exception marked as still applying takes any time off. With none marked, every later minute counts in full.
-- A clock starts at the minute that the notice terms give. From the same start, more rain never adds time to it.
-- A bill is the daily rate for the time over, to the nearest cent, and is zero inside the allowance.
-- The clauses' prices in turn add up to the gap, and are all zero if the readings are the same.
+- Each period counts the share that the party's reading gives every minute in it, with the right days as its weekend. It cites a clause that accounts for that share, and in a tie the holiday, then rain, then the cranes.
+- The notice takes effect in the first minute that the reading accepts it, and the clock starts at the minute that the notice terms give. Nothing counts before that. From the same start, more rain never adds time to a clock.
+- The allowance runs out at the first minute when the running clock shows all of it. From then on, only an exception that the party marks as still applying takes any time off. With none marked, every later minute counts in full.
+- A bill is the daily rate for the time over, to the nearest cent. It's zero inside the allowance, and whenever the statement says that the allowance didn't run out.
+- The gap is the owner's bill less the charterer's.
+- Each of the four clauses is priced at just what the owner's bill would fall by, alone and in turn. The prices in turn add up to the gap, and a clause that the parties read alike is priced at zero.
+
+And in a session:
 - The statement that the screens draw from is never out of date after an edit or an undo.
+- Every change can be undone, and undo brings back the version just before it.
+- Going to the next or previous dispute never skips a period in which the parties count different shares, and stops at no other.
+- Only a save changes a file, and `--statement` changes none. A file that's there but can't be read as a voyage is never opened as a new one.
+
+The proofs stop at the figures: they don't cover putting them into words or on screen, or turning keys and files into a voyage. They speak of calls that return, so they don't rule out a panic.
 
 ## What's only tested
-Which dates are weekends, each clause's own price, and which clause is cited in a tie are compared with a separate minute-by-minute model, as are the periods and bills. Reading what's typed, refusing an incomplete log, the screens, the printed statement and undo are tested. So is saving, with a failing disk, power cuts and two copies on one file. Ranges are checked as values are typed or read from a file.
+- **What the analyst reads.** On random stays, with either party's reading the harsher one, every word of the printed statement and the figures on all four screens are compared with a separate minute-by-minute model, which has its own wording. So is the chart, at a cell to a minute. Those stays are short and all in one month. Other dates, narrower charts and the longest stay are tried on a few examples, and colors aren't tested.
+- **What the analyst enters.** Reading times, lengths and amounts, which key does what, and that an entry changes just what it names.
+- **Saving.** That a voyage reads back as it was saved, that a save never overwrites someone else's, and that what can't be saved is printed at exit. The tests include a failing disk, power cuts, signals and two copies on one file.
+
+## What's checked as it runs
+Ranges are checked as values are typed or read from a file. An index or a sum that isn't proved safe is checked each time, and panics rather than give a wrong figure.

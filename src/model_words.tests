@@ -1,5 +1,5 @@
 // What the analyst should read of the model's figures. This calls none of the program's wording.
-import ./contract { Clause, Exception, Reading }
+import ./contract { Clause, Exception, Reading, Weekend }
 import ./helpers { at }
 import ./model {
   ModelClock, ModelMinute, broken_cranes, is_during, minute_of, model_cents, model_clocks,
@@ -106,6 +106,14 @@ fn yes_no(answer: Bool) -> Text {
   if answer { "yes" } else { "no" }
 }
 
+table weekend_words(weekend: Weekend) -> Str {
+  :no_days             => "none"
+  :sunday              => "Sun"
+  :saturday_and_sunday => "Sat and Sun"
+  :friday              => "Fri"
+  :friday_and_saturday => "Fri and Sat"
+}
+
 fn office_words(reading: Reading) -> Text {
   hours = reading.notice.office_hours else return "any time"
   "{hour_words(hours.opens)}-{hour_words(hours.closes)}"
@@ -139,7 +147,7 @@ pub fn terms_rows(voyage: Voyage) -> List<Row> {
 
   rows.push(agreed("Holidays clause", terms.citations.holidays))
   rows.append(exception_rows(voyage, r => r.holidays.exception, [
-    point(voyage, "Weekend days", r => r.holidays.weekend.title),
+    point(voyage, "Weekend days", r => weekend_words(r.holidays.weekend)),
     point(voyage, "Counts in full if worked", r => yes_no(r.holidays.unless_worked)),
   ]))
 

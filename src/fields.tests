@@ -61,6 +61,10 @@ test "a rate is exact, and its commas have to mark thousands" {
   ) fails Refusal { .. }
 }
 
+test "a rate with a point for its thousands is refused, and not made a thousand times smaller" {
+  expect terms_after(:daily_rate, each("18.500", "9.750", "120.000")) fails Refusal { .. }
+}
+
 test "values out of range are refused" {
   expect terms_after(:cranes, each("0", "11", "two")) fails Refusal { .. }
   expect terms_after(:allowance, "3") fails Refusal { .. }

@@ -65,6 +65,25 @@ test "a rate with a point for its thousands is refused, and not made a thousand 
   expect terms_after(:daily_rate, each("18.500", "9.750", "120.000")) fails Refusal { .. }
 }
 
+// Writes an amount with these marks, and with its cents only if it has any.
+fn written(cents: Int, thousands: Str, point: Str) -> Text {
+  whole = (cents / 100).with_commas().replace(",", thousands)
+  if cents % 100 == 0 { whole } else { "{whole}{point}{(cents % 100).zero_pad(2)}" }
+}
+
+test "a rate written in any country's way is never taken for another amount" (leading: u16) {
+  // The zeros make round amounts, as contracts have.
+  cents = Int(leading) * 10.pow(each(0..=8))
+  (thousands, point) = (each("", ",", ".", " ", "'"), each(".", ","))
+  if thousands == point { return }
+
+  if parse_rate(written(cents, thousands, point)) is some(rate) {
+    expect rate.units == cents
+  } else {
+    expect point != "." or thousands is not "" | ","
+  }
+}
+
 test "values out of range are refused" {
   expect terms_after(:cranes, each("0", "11", "two")) fails Refusal { .. }
   expect terms_after(:allowance, "3") fails Refusal { .. }

@@ -174,8 +174,10 @@ fn parse_time_allowed(text: Str) -> Minute {
   parse_length(text) else fail Refusal { message: "Type a length such as 72h or 2d 4h 30m." }
 }
 
-// A comma has to mark thousands, so that 185,50 isn't taken for 18,550.
+// Many countries swap the comma and the point. So a comma has to mark thousands and a point cents,
+// or 185,50 would be taken for 18,550, and 18.500 for 18.50.
 fn parse_rate(text: Str) -> DailyRate? {
+  if text.cut('.') is (_, some(cents)) and cents.size > 2 { return none }
   plain = text.replace(",", "")
   if text != plain and text != plain.with_commas() { return none }
   DailyRate.of(try Money.read(plain))

@@ -1,5 +1,7 @@
 import random
-import ./driver { Driver, clear, down, end, escape, left, right, screen_after, up }
+import ./contract { Citations }
+import ./driver { Driver, clear, down, end, escape, left, right, screen_after, up, words_on }
+import ./model { random_voyage }
 import ./voyage { Voyage }
 
 test "the statement has both bills and the price of the disagreement" {
@@ -19,6 +21,39 @@ test "? opens the help, and Esc closes it" {
 
 test "every screen's keys fit on the bottom line" {
   expect screen_after(each("1", "2", "3", "4")).lines()[23].trim_end().ends_with("? help  q quit")
+}
+
+// The amounts, times, lengths and shares on each line of a screen.
+fn figures_on(screen: Str) -> List<List<Text>> {
+  words_on(screen).map(line => line.words().filter_map(word => {
+    if word.bytes.any(byte => byte.is_digit()) { Text(word) } else { none }
+  }))
+}
+
+test "however long the analyst's words are, they push no figure off the screen" (seed: u32) {
+  set_time_limit(120s)
+  var plain = random_voyage(seed), rng = random.new(seed)
+  plain.terms.citations = Citations {}
+
+  // A rate in rupiah has four more digits.
+  plain.terms.daily_rate *= [1, 10_000][rng.below(2)]
+
+  var wordy = plain
+  words = List.filled_by(7, _ => ["x", "船", "\t"][rng.below(3)].repeat(rng.below(90)))
+  (wordy.terms.ship, wordy.terms.currency) = (words[0], words[1])
+  wordy.terms.citations = Citations {
+    allowance: words[2],
+    demurrage: words[2],
+    notice: words[3],
+    holidays: words[4],
+    rain: words[5],
+    cranes: words[6],
+  }
+
+  var expected = Driver(plain), actual = Driver(wordy)
+  for keys in ["3", end, "4"] {
+    expect figures_on(actual.press(keys)) == figures_on(expected.press(keys))
+  }
 }
 
 // Single keys, and whole entries that get past the forms.

@@ -28,6 +28,7 @@ SPEC.md is a brief, so these were decided here. Each one can change a bill.
 - The gap is the owner's bill less the charterer's, so it's negative if the charterer's reading is the harsher one.
 - Dates are from 1970 to 2199, a ship has 1 to 10 cranes, shares are whole percentages, and the daily rate is at most 100 billion. These keep the arithmetic exact.
 - A rate is typed as 18500 or 18,500.00. One whose comma doesn't mark thousands, or that has more than two digits after its point, is refused, since 185,50 and 18.500 mean other amounts in other countries.
+- Where a line doesn't fit on the Clocks or Statement screen, its words are cut short before its figures, and a currency is cut to 10 columns. The printed statement cuts nothing.
 - A new voyage starts with 4 cranes, 3 days allowed and a rate of 0 USD. Its file is created at the first change.
 - If a save fails, the screen says so, and it's tried again every 2 seconds. A file that another program has changed is never overwritten. What's still unsaved at exit is printed as JSON, and the exit code is 1.
 - A file with an unknown field is refused, since saving it would erase that field.

@@ -1,4 +1,5 @@
 // The two clocks, above the list of periods that they step through.
+import unicode
 import extra/term_ui as ui
 import extra/tui { Frame }
 import ./app { App }
@@ -85,9 +86,12 @@ fn clock_panel(terms: Terms, result: Statement, period: Period, party: Party) {
     ui.canvas(height: :fixed(1), (edit frame) => draw_bar(edit frame, entry.used, allowed, longest))
 
     owed = price(terms, entry.used)
-    ui.label(
-      "Owed so far: {money_text(owed, terms)}",
-      style: if owed == 0 { look.muted } else { look.strong },
+    ui.with_size(
+      height: :fixed(1),
+      (columns, _) => ui.label(
+        unicode.truncate_start("Owed so far: {money_text(owed, terms)}", columns),
+        style: if owed == 0 { look.muted } else { look.strong },
+      ),
     )
     ui.label(
       "{verdict(entry)}: {terms.citations.cite(entry.ruling.clause)}",

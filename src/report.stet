@@ -8,23 +8,27 @@ import ./statement { Statement, time_over }
 import ./voyage { Voyage }
 import ./wording { counted_text, difference_text, facts_text, money_text, period_text, share_text }
 
-pub data Section { title: Text, body: Text }
+// A table under a title. Columns past the end of `alignments` are aligned left.
+pub data Section { title: Text, rows: List<List<Text>>, alignments: List<unicode.Align> = [] }
+
+fn Section.body(self) -> Text { unicode.format_table(@rows, @alignments) }
 
 // The whole statement, to print or to send to the other party.
 pub fn full_text(voyage: Voyage, result: Statement) -> Text {
   sections = [heading(voyage.terms)]
-    + summary(voyage, result)
+    + summary(voyage.terms, result)
     + [time_sheet(voyage.terms, result), readings(voyage)]
-  sections.map(section => "{section.title.upper_ascii()}\n{section.body.trim_end()}\n").join("\n")
+  sections.map(section => "{section.title.upper_ascii()}\n{section.body().trim_end()}\n").join("\n")
 }
 
-pub fn summary(voyage: Voyage, result: Statement) -> List<Section> {
-  [bills(voyage.terms, result), disputes(voyage.terms, result)]
+// Each row is a title and two figures.
+pub fn summary(terms: Terms, result: Statement) -> List<Section> {
+  [bills(terms, result), disputes(terms, result)]
 }
 
 fn heading(terms: Terms) -> Section {
   rows: List<List<Text>> = [["Ship", terms.ship], ["Port", terms.port]]
-  Section { title: "Statement of time in port", body: unicode.format_table(rows, []) }
+  Section { title: "Statement of time in port", rows }
 }
 
 fn bills(terms: Terms, result: Statement) -> Section {
@@ -40,7 +44,7 @@ fn bills(terms: Terms, result: Statement) -> Section {
     row_for_both("Demurrage", party => money_text(result.account(party).bill, terms)),
   ]
 
-  Section { title: "The two bills", body: unicode.format_table(rows, [:left, :right, :right]) }
+  Section { title: "The two bills", rows, alignments: [:left, :right, :right] }
 }
 
 fn row_for_both(title: Str, cell: fn(Party) -> Text) -> List<Text> {
@@ -62,10 +66,7 @@ fn disputes(terms: Terms, result: Statement) -> Section {
   }
 
   rows.push(["Owner's bill less charterer's", "", money_text(result.gap(), terms)])
-  Section {
-    title: "The price of the disagreement",
-    body: unicode.format_table(rows, [:left, :right, :right]),
-  }
+  Section { title: "The price of the disagreement", rows, alignments: [:left, :right, :right] }
 }
 
 fn time_sheet(terms: Terms, result: Statement) -> Section {
@@ -80,7 +81,7 @@ fn time_sheet(terms: Terms, result: Statement) -> Section {
     rows.push(row)
   }
 
-  alignments: [unicode.Align; 9] = [
+  alignments: List<unicode.Align> = [
     :left,
     :left,
     :left,
@@ -91,7 +92,7 @@ fn time_sheet(terms: Terms, result: Statement) -> Section {
     :right,
     :right,
   ]
-  Section { title: "Time sheet", body: unicode.format_table(rows, alignments) }
+  Section { title: "Time sheet", rows, alignments }
 }
 
 fn entry_cells(terms: Terms, entry: Entry) -> List<Text> {
@@ -111,5 +112,5 @@ fn readings(voyage: Voyage) -> Section {
     })
   }
 
-  Section { title: "Terms and readings", body: unicode.format_table(rows, []) }
+  Section { title: "Terms and readings", rows }
 }

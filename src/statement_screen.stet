@@ -1,21 +1,16 @@
 // The two bills, and the price of each disputed clause.
+import unicode
 import extra/term_ui as ui
 import extra/tui { Style }
+import ./contract { Terms }
 import ./look
 import ./report
 import ./statement { Statement }
-import ./voyage { Voyage }
 
-pub fn show(voyage: Voyage, result: Statement) {
+pub fn show(terms: Terms, result: Statement) {
   ui.scroll("statement", () => {
-    for section in report.summary(voyage, result) {
-      ui.panel(section.title, padding: (1, 0), () => {
-        // A table begins with its headings, and ends with its result.
-        lines = section.body.lines()
-        for i, line in lines {
-          ui.label(line, style: Style { dim: i == 0, bold: i == lines.size - 1 })
-        }
-      })
+    for section in report.summary(terms, result) {
+      ui.panel(section.title, padding: (1, 0), () => show_table(section.rows))
     }
 
     ui.column(
@@ -27,3 +22,19 @@ pub fn show(voyage: Voyage, result: Statement) {
     )
   })
 }
+
+// Where a row doesn't fit, its title is cut short, and its figures are kept.
+fn show_table(rows: [List<Text>]) {
+  titles = unicode.format_table(rows.map(row => copy row[..1]), [])
+  figures = unicode.format_table(rows.map(row => copy row[1..]), [:right, :right])
+  ui.with_size(height: :fixed(rows.size), (columns, _) => {
+    title_width = min(width_of(titles), max(columns - width_of(figures) - 2, 0))
+    for i, line in figures.lines() {
+      // A table begins with its headings, and ends with its result.
+      style = Style { dim: i == 0, bold: i == rows.size - 1 }
+      ui.label("{unicode.fit(titles.lines()[i], title_width)}  {line}", style: style)
+    }
+  })
+}
+
+fn width_of(text: Str) -> Int { text.lines().map(unicode.display_width).max() else 0 }

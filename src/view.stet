@@ -1,8 +1,11 @@
 // The frame around the screens, and the keys that work on all of them.
+import printf
+import unicode
 import extra/term_ui as ui
 import extra/tui { Style }
 import ./app { App, Screen }
 import ./clocks_screen
+import ./contract { Terms }
 import ./form_dialog
 import ./help
 import ./log_screen
@@ -12,6 +15,8 @@ import ./statement_screen
 import ./terms_screen
 import ./wording { money_text }
 import ./workbook { Outcome }
+
+const max_currency_width = 10
 
 // This runs again after every key or timer, so change the state only inside a handler, such as
 // `if ui.is_pressed(…)` or `if ui.every(…)`.
@@ -44,7 +49,7 @@ fn title_bar(edit app: App) {
       })
     }
 
-    terms = app.voyage().terms
+    terms = abridged(app.voyage().terms)
     ui.label(terms.ship, style: look.muted, align: :center, width: :fill)
     if app.book.outcome.value is :ready(result) {
       ui.label("Gap {money_text(result.gap(), terms)} ", style: look.strong)
@@ -56,13 +61,19 @@ fn current_screen(edit app: App) {
   // These are shared, so that a screen can read them while it changes the app.
   voyage = copy app.book.voyage
   outcome = copy app.book.outcome
+  terms = abridged(voyage.value.terms)
   match app.screen {
     :log => log_screen.show(edit app, voyage.value.log, outcome.value)
     :terms => terms_screen.show(edit app, voyage.value)
-    :clocks =>
-      if_ready(outcome.value, result => clocks_screen.show(edit app, voyage.value.terms, result))
-    :statement => if_ready(outcome.value, result => statement_screen.show(voyage.value, result))
+    :clocks => if_ready(outcome.value, result => clocks_screen.show(edit app, terms, result))
+    :statement => if_ready(outcome.value, result => statement_screen.show(terms, result))
   }
+}
+
+// The currency goes before every amount, so a long one would push the amounts off the screen.
+fn abridged(terms: Terms) -> Terms {
+  currency = printf.replace_control_chars(terms.currency)
+  Terms { ..terms, currency: unicode.truncate(currency, max_currency_width) }
 }
 
 fn if_ready(outcome: Outcome, screen: fn(Statement)) {

@@ -47,6 +47,11 @@ test "a spell that can't have happened is refused" {
   expect tester.voyage() == with_milestones().voyage()
 }
 
+test "a To whose day is taken for last month's says so" {
+  var tester = with_milestones()
+  expect tester.press("c1\r3 08:00\r20 10:00\r\r").contains("2027-02-20 10:00")
+}
+
 test "editing a spell moves it to its new place, and the cursor follows" {
   var tester = Driver()
   _ = tester.press("1{end}\r{clear}23 20:00\r{clear}21:00\r\r")

@@ -18,6 +18,7 @@ SPEC.md is a brief, so these were decided here. Each one can change a bill.
 ## Other rules
 - A stay runs from the notice or the berthing, whichever is first, to the end of loading. It has one notice. The clocks don't run until the notice, the berthing and both ends of loading are entered, in a possible order.
 - A spell covers its first minute and not its last, so 10:00 to 10:30 is 30 minutes. What lies outside the stay is ignored, and the log points out a spell that lies wholly outside it.
+- A time typed with just its day, as `4 08:30`, is on the nearest such day, up to 15 days before or after the entry under the cursor, or for a To, its From. A To that this puts before From is refused.
 - A crane that is logged twice for the same minute is one broken crane. A crane that the ship doesn't have is refused.
 - A notice given outside office hours takes effect when the office next opens. It's closed on logged holidays and on that reading's weekend, so conceding the holidays clause can move the start too.
 - The wait after the notice runs through rain, holidays and weekends.

@@ -145,7 +145,9 @@ fn Form.spell(self, kind: Cause, cranes: Int) -> Spell {
   from = start.time(@nearby)
   to = finish.time(from)
   if to.minute <= from.minute {
-    fail Refusal { message: "To has to be after From. If it's on a later day, give that day." }
+    fail Refusal {
+      message: "To has to be after From, but was read as {to}. If it's on a later day, type its whole date.",
+    }
   }
 
   Spell { cause, from, to, remark: unicode.trim(remark.text) }

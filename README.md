@@ -65,6 +65,7 @@ And in a session:
 - The statement that the screens draw from is never out of date after an edit or an undo.
 - Every change can be undone, and undo brings back the version just before it.
 - Going to the next or previous dispute never skips a period in which the parties count different shares, and stops at no other.
+- However the screen ends, even if the terminal fails, a last save is tried, and if that fails something is printed. That it's the voyage which is saved or printed is only tested.
 - Only a save changes a file, and `--statement` changes none. A file that's there but can't be read as a voyage is never opened as a new one.
 
 The proofs stop at the figures: they don't cover putting them into words or on screen, or turning keys and files into a voyage. They speak of calls that return, so they don't rule out a panic.

@@ -116,9 +116,11 @@ fn run_on_screen(edit state: State) -> u8 {
 }
 
 fn work_on(path: Path?) -> u8 {
-  var state = open(path)
+  // However the screen ends, even if the terminal is lost, the work is then saved or printed.
+  claim after run_on_screen(_) returned _ { save returned _ or Console.print called }
+  claim after run_on_screen(_) failed _ { save returned _ or Console.print called }
 
-  // The work is saved however this ends, even if the terminal is lost.
+  var state = open(path)
   exit_code = run_on_screen(edit state) catch failure { report_failure(failure) }
 
   save(edit state) catch failure {

@@ -1,11 +1,14 @@
 # Notes
 
 ## Open questions
-SPEC.md is a brief, so these were decided here. Each one can change a bill.
+SPEC.md is a brief, so these were decided here. Each one can change a bill or lose work.
 - **Which exception wins an overlap?** The one that excuses most. Two halves don't make a quarter. On a tie the holiday is cited, then rain, then the cranes.
 - **What if the allowance runs out partway through a minute?** That minute is ruled on as it began, with the allowance still running, and what it counts beyond the allowance is demurrage.
 - **Is time saved paid for (despatch)?** No. SPEC.md only speaks of demurrage.
 - **Do the port's clocks change for summer time?** No. Times are the port's local time, and every day has 24 hours.
+- **Should a day typed without its month be allowed to go backward?** It is. After a notice on 1 March, a berthing at `20 08:00` is logged on 20 February, and only the date in the log shows it. Asking for the whole date when it's more than a few days back would be safer, and slower.
+- **Should quitting check that the file still has the saved work?** It doesn't. If another program replaces or deletes the file after the last change, quitting says nothing, and that work is gone. A check would also raise an alarm when a colleague has only added to the file.
+- **Where should unsaved work go if the terminal is closed?** Nowhere. If the screen says "Not saved" and the window is closed, a last save is tried, but there's nowhere to print if it fails. A rescue file would need leave to write somewhere other than FILE.
 
 ## Rules that must always hold
 1. Every minute of the stay is counted, partly counted or excused exactly once on each clock, even when rain and a holiday overlap.
@@ -31,6 +34,6 @@ SPEC.md is a brief, so these were decided here. Each one can change a bill.
 - A rate is typed as 18500 or 18,500.00. One whose comma doesn't mark thousands, or that has more than two digits after its point, is refused, since 185,50 and 18.500 mean other amounts in other countries.
 - Where a line doesn't fit on the Clocks or Statement screen, its words are cut short before its figures, and a currency is cut to 10 columns. The printed statement cuts nothing.
 - A new voyage starts with 4 cranes, 3 days allowed and a rate of 0 USD. Its file is created at the first change.
-- If a save fails, the screen says so, and it's tried again every 2 seconds. A file that another program has changed is never overwritten. What's still unsaved at exit is printed as JSON, and the exit code is 1.
+- If a save fails, the screen says so, and it's tried again every 2 seconds. A file that another program has changed is never overwritten. What's still unsaved at exit is printed as JSON, and the exit code is 1, unless a signal ended the program.
 - A file with an unknown field is refused, since saving it would erase that field.
 - Undo goes back to the start of the session.

@@ -42,7 +42,7 @@ space play  n next dispute  p previous  u undo  ? help  q quit
 | `3` Clocks | Both clocks, a period at a time | Arrows step, Space play, `n` `p` next and previous dispute |
 | `4` Statement | Both bills, and what each disputed clause is worth | |
 
-`u` undoes, `?` explains the chart, and `q` quits. Type a time as `2027-03-04 08:30`, and after the first, as `4 08:30` or `0830`.
+`u` undoes, `?` explains the chart, and `q` quits. Type a time as `2027-03-04 08:30`, and after the first, as `4 08:30`, which is on the nearest 4th, or `0830`.
 
 ## How time is counted
 - **Notice.** A reading says whether the notice of readiness is good before the ship berths, or outside office hours on a working day. The clock starts after a set wait, or when loading begins if the reading says so and that's sooner.
@@ -71,7 +71,7 @@ And in a session:
 The proofs stop at the figures: they don't cover putting them into words or on screen, or turning keys and files into a voyage. They speak of calls that return, so they don't rule out a panic.
 
 ## What's only tested
-- **What the analyst reads.** On random stays, with either party's reading the harsher one, every word of the printed statement and the figures on all four screens are compared with a separate minute-by-minute model, which has its own wording. So is the chart, at a cell to a minute. Those stays are short and all in one month. Other dates, narrower charts and the longest stay are tried on a few examples, and colors aren't tested.
+- **What the analyst reads.** On random stays, with either party's reading the harsher one, every word of the printed statement and the figures on all four screens are compared with a separate minute-by-minute model, which has its own wording. So is the chart, at a cell to a minute. Those stays are short and all in one month. Other dates, narrower charts and the longest stay are tried on a few examples, and colors aren't tested. At 80 by 24, no ship, currency or citation is long enough to hide a figure on the Clocks or Statement screen.
 - **What the analyst enters.** Reading times, lengths and amounts, which key does what, and that an entry changes just what it names.
 - **Saving.** That a voyage reads back as it was saved, that a save never overwrites someone else's, and that what can't be saved is printed at exit. The tests include a failing disk, power cuts, signals and two copies on one file.
 

@@ -2,6 +2,7 @@ import ./driver { Driver, clear, down, end, escape, words_on }
 import ./helpers { march, spell }
 import ./model { minute_of, random_voyage }
 import ./model_words { length_words, time_words }
+import ./port_time { Time }
 import ./voyage { Voyage }
 
 // Types the four milestones into a new voyage, for a stay from the 1st to the 5th.
@@ -18,6 +19,73 @@ test "a new log is typed in from the top, with short dates after the first" {
     loading_began: march("01 10:00"),
     loading_ended: march("05 12:00"),
   }
+}
+
+// Types these times into a new voyage's rows, from the top.
+fn with_times(times: [Str]) -> Driver {
+  var tester = Driver(Voyage {})
+  for time in times { _ = tester.press("\r{time}\r") }
+  expect tester.app.form is none
+  tester
+}
+
+// Types over the selected row, and leaves its form open.
+fn expect_refused(edit tester: Driver, typed: Str, read_as: Str) {
+  before = copy tester.voyage()
+  screen = tester.press("\r{clear}{typed}\r")
+  expect tester.app.form is some(form) and form.inputs[0].text == typed
+  expect screen.contains(read_as) and screen.contains("whole date")
+  expect tester.voyage() == before
+}
+
+test "a long wait at anchor needs its whole date, and is then billed" {
+  var tester = with_times(["2027-03-01 09:00"])
+  expect_refused(edit tester, "24 08:00", read_as: "2027-02-24")
+  expect tester.voyage().log.berthed is none
+
+  _ = tester.press("{clear}2027-03-24 08:00\r\r1000\r\r2 12:00\r")
+  lines = words_on(tester.press("2{down.repeat(6)}\r{clear}20,000\r4"))
+  expect lines.has("Time counted 32d 3h 32d 3h") and lines.has("Time over 29d 3h 29d 3h")
+  expect lines.has("Demurrage USD 582,500.00 USD 582,500.00")
+}
+
+test "a berthing even a day before the notice needs its whole date" {
+  (typed, read_as) = each(("20 08:00", "2027-03-20"), ("24 23:00", "2027-03-24"))
+  var tester = with_times(["2027-03-25 09:00"])
+  expect_refused(edit tester, typed, read_as)
+  _ = tester.press("{clear}2027-03-24 23:00\r")
+  expect tester.voyage().log.berthed == march("24 23:00")
+}
+
+test "a day alone reaches 15 days ahead, even into the next year" {
+  var tester = with_times(["2027-12-28 09:00"])
+  expect_refused(edit tester, "13 08:00", read_as: "2027-12-13")
+  _ = tester.press("{clear}12 08:00\r")
+  expect tester.voyage().log.berthed == Time.read("2028-01-12 08:00")
+}
+
+test "a berthing earlier on the day of the notice needs no date" {
+  tester = with_times(["2027-03-04 14:00", each("4 06:00", "0600")])
+  expect tester.voyage().log.berthed == march("04 06:00")
+}
+
+test "a long loading needs its whole date" {
+  var tester = with_times(["2027-02-20 09:00", "2 08:00", "1000"])
+  expect tester.voyage().log.loading_began == march("02 10:00")
+  expect_refused(edit tester, "21 12:00", read_as: "2027-02-21")
+}
+
+test "a row that has a time isn't moved back from it by a day alone" {
+  var tester = with_times(["2027-03-24 08:00", "0800", "1000", "2027-04-02 12:00"])
+  expect_refused(edit tester, "1 12:00", read_as: "2027-04-01")
+  _ = tester.press("{clear}3 12:00\r")
+  expect tester.voyage().log.loading_ended == Time.read("2027-04-03 12:00")
+}
+
+test "a spell's day may be before the end of loading that it's read from" {
+  var tester = with_times(["2027-03-04 14:00", "4 15:00", "1600", "9 17:20"])
+  _ = tester.press("r5 22:15\r6 01:40\r\r")
+  expect tester.voyage().log.spells == [spell(:rain, "05 22:15", "06 01:40")]
 }
 
 test "one key begins each kind of spell, and spells are listed in order" {

@@ -3,7 +3,7 @@ import unicode
 import ./contract { Party }
 import ./fields { Field, Point, Refusal, Term, parse_crane }
 import ./port_log { Cause, Milestone, PortLog, Spell }
-import ./port_time { Time, date_of, parse_time }
+import ./port_time { Time, date_of, minutes_per_day, parse_time }
 import ./voyage { Voyage }
 
 pub type Target =
@@ -105,6 +105,19 @@ fn time_hint(nearby: Time?) -> Text {
 // Makes the change, or fails with a Refusal and changes nothing. Returns the position of the spell
 // that it logged, if any.
 pub fn Form.apply(self, edit voyage: Voyage) -> Size? {
+  claim if fails { voyage == old voyage }
+
+  // A milestone's whole date is always logged as typed. Without one, it never gets an earlier date
+  // than the entry that it's read from.
+  claim if @target is :milestone(milestone) and @inputs.first() is some(input) {
+    if Time.read(input.text) is some(whole) {
+      succeeds and voyage.log.time_of(milestone) == whole
+    } else if succeeds and @nearby is some(entry) {
+      voyage.log.time_of(milestone) is some(logged)
+        and logged.minute / minutes_per_day >= entry.minute / minutes_per_day
+    }
+  }
+
   match @target {
     :term(term) => term.set(edit voyage.terms, @inputs[0].text)
     :point(party, point) => point.set(edit voyage.reading(party), @inputs[0].text)

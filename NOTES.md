@@ -6,7 +6,8 @@ SPEC.md is a brief, so these were decided here. Each one can change a bill or lo
 - **What if the allowance runs out partway through a minute?** That minute is ruled on as it began, with the allowance still running, and what it counts beyond the allowance is demurrage.
 - **Is time saved paid for (despatch)?** No. SPEC.md only speaks of demurrage.
 - **Do the port's clocks change for summer time?** No. Times are the port's local time, and every day has 24 hours.
-- **Should a day typed without its month be allowed to go backward?** It is. After a notice on 1 March, a berthing at `20 08:00` is logged on 20 February, and only the date in the log shows it. Asking for the whole date when it's more than a few days back would be safer, and slower.
+- **Should a day 15 ahead be taken when February's is nearer?** It isn't. After a notice on 1 March, `16 08:00` reads as 16 February, so it's refused. From mid-February to mid-March, a day alone reaches 14 days ahead.
+- **Does `24:00` on the day before go backward?** No, since it's logged at 00:00 on the entry's own date. So after a notice on 1 March 2027, `28 24:00` is logged at the start of 1 March, even if 28 March was meant.
 - **Should quitting check that the file still has the saved work?** It doesn't. If another program replaces or deletes the file after the last change, quitting says nothing, and that work is gone. A check would also raise an alarm when a colleague has only added to the file.
 - **Where should unsaved work go if the terminal is closed?** Nowhere. If the screen says "Not saved" and the window is closed, a last save is tried, but there's nowhere to print if it fails. A rescue file would need leave to write somewhere other than FILE.
 
@@ -17,11 +18,15 @@ SPEC.md is a brief, so these were decided here. Each one can change a bill or lo
 4. Nobody pays for time inside the allowance, and time beyond it is paid at the daily rate, to the nearest cent.
 5. The price of the disagreement is the difference between the two bills, and its parts add up to it.
 6. The analyst's entries are never lost without a word, and a file that can't be read is never overwritten.
+7. The notice, the berthing and the ends of loading are never logged on an earlier date than the entry they're read from, unless the whole date was typed.
+8. A refused entry changes nothing. If it was refused for want of its whole date, typing that then works.
+9. Every saved voyage opens, and gives the same statement as before.
 
 ## Other rules
 - A stay runs from the notice or the berthing, whichever is first, to the end of loading. It has one notice. The clocks don't run until the notice, the berthing and both ends of loading are entered, in a possible order.
 - A spell covers its first minute and not its last, so 10:00 to 10:30 is 30 minutes. What lies outside the stay is ignored, and the log points out a spell that lies wholly outside it.
-- A time typed with just its day, as `4 08:30`, is on the nearest such day, up to 15 days before or after the entry under the cursor, or for a To, its From. A To that this puts before From is refused.
+- A time typed with just its day, as `4 08:30`, is on the nearest such day, up to 15 days before or after the entry that it's read from, and the later one on a tie. That entry is the row under the cursor, or else the nearest one above it that has a time. For a To, it's From, and a To that this puts before From is refused.
+- If that puts the notice, the berthing or an end of loading on an earlier date than its entry, it's refused. The refusal shows the date that was read and asks for the whole date, and the form keeps what was typed. An earlier time on the same date is taken, and a spell's From may go backward.
 - A crane that is logged twice for the same minute is one broken crane. A crane that the ship doesn't have is refused.
 - A notice given outside office hours takes effect when the office next opens. It's closed on logged holidays and on that reading's weekend, so conceding the holidays clause can move the start too.
 - The wait after the notice runs through rain, holidays and weekends.

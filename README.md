@@ -42,13 +42,16 @@ space play  n next dispute  p previous  u undo  ? help  q quit
 | `3` Clocks | Both clocks, a period at a time | Arrows step, Space play, `n` `p` next and previous dispute |
 | `4` Statement | Both bills, and what each disputed clause is worth | |
 
-`u` undoes, `?` explains the chart, and `q` quits. Type a time as `2027-03-04 08:30`, and after the first, as `4 08:30`, which is on the nearest 4th, or `0830`.
+`u` undoes, `?` explains the chart, and `q` quits. Type a time as `2027-03-04 08:30`, and after the first, as `4 08:30`, which is on the nearest 4th, or `0830`. For the notice, the berthing and the ends of loading, a day alone never goes backward: if the nearest such day is before the row's own date, or else that of the nearest entry above it, it's refused.
 
 ## How time is counted
 - **Notice.** A reading says whether the notice of readiness is good before the ship berths, or outside office hours on a working day. The clock starts after a set wait, or when loading begins if the reading says so and that's sooner.
 - **Holidays, rain and cranes.** For each, a reading says what share of the time still counts, whether it applies before loading begins, and whether it still applies on demurrage. Weekend days can be holidays, and time worked on one can count. A broken crane loses its own share of the time, or all of it.
 - **Overlaps.** A minute is excused once, by the exception that excuses most.
 - **The price.** Each clause is priced by how far the owner's bill would fall if the owner conceded it: alone, and in turn after the clauses above it. The second column adds up to the gap between the bills.
+
+## Limits
+- A day alone reaches 15 days ahead at most, so a longer wait needs its whole date.
 
 ## What's proved
 These hold for the statement that the program works out from any voyage's own log, terms and two readings.
@@ -63,12 +66,13 @@ These hold for the statement that the program works out from any voyage's own lo
 
 And in a session:
 - The statement that the screens draw from is never out of date after an edit or an undo.
+- The form for the notice, the berthing or an end of loading always takes a whole date. Without one, it never logs an earlier date than the entry that it reads from. Choosing that entry, reading the typed text, that a day in reach or a time alone is taken as meant, and that the session keeps what the form logged are only tested.
 - Every change can be undone, and undo brings back the version just before it.
 - Going to the next or previous dispute never skips a period in which the parties count different shares, and stops at no other.
 - However the screen ends, even if the terminal fails, a last save is tried, and if that fails something is printed. That it's the voyage which is saved or printed is only tested.
 - Only a save changes a file, and `--statement` changes none. A file that's there but can't be read as a voyage is never opened as a new one.
 
-The proofs stop at the figures: they don't cover putting them into words or on screen, or turning keys and files into a voyage. They speak of calls that return, so they don't rule out a panic.
+The proofs stop at the figures: they don't cover putting them into words or on screen, or reading keys, typed text and files. They speak of calls that return, so they don't rule out a panic.
 
 ## What's only tested
 - **What the analyst reads.** On random stays, with either party's reading the harsher one, every word of the printed statement and the figures on all four screens are compared with a separate minute-by-minute model, which has its own wording. So is the chart, at a cell to a minute. Those stays are short and all in one month. Other dates, narrower charts and the longest stay are tried on a few examples, and colors aren't tested. At 80 by 24, no ship, currency or citation is long enough to hide a figure on the Clocks or Statement screen.

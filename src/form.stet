@@ -3,7 +3,7 @@ import unicode
 import ./contract { Party }
 import ./fields { Field, Point, Refusal, Term, parse_crane }
 import ./port_log { Cause, Milestone, PortLog, Spell }
-import ./port_time { Time, date_of, minutes_per_day, parse_time }
+import ./port_time { Time, date_of, minutes_per_day, parse_time, start_of_day }
 import ./voyage { Voyage }
 
 pub type Target =
@@ -121,7 +121,7 @@ pub fn Form.apply(self, edit voyage: Voyage) -> Size? {
   match @target {
     :term(term) => term.set(edit voyage.terms, @inputs[0].text)
     :point(party, point) => point.set(edit voyage.reading(party), @inputs[0].text)
-    :milestone(milestone) => voyage.log.set_time(milestone, @inputs[0].time(@nearby))
+    :milestone(milestone) => voyage.log.set_time(milestone, @inputs[0].milestone_time(@nearby))
     :spell(cause, replaces) => {
       spell = @spell(cause, voyage.terms.cranes)
       if replaces is some(position) {
@@ -170,4 +170,18 @@ fn Input.time(self, nearby: Time?) -> Time {
   parse_time(@text, nearby) else fail Refusal {
     message: "{@label} needs a time such as 2027-03-04 08:30, from 1970 to 2199.",
   }
+}
+
+// A day alone that reads as an earlier date may well mean next month's, as after a long wait at
+// anchor. What was typed can't settle that, so only a whole date may go backward.
+fn Input.milestone_time(self, nearby: Time?) -> Time {
+  time = @time(nearby)
+  has_whole_date = Time.read(@text) is not none
+  if not has_whole_date and nearby is some(entry) and time.minute < start_of_day(entry.minute) {
+    fail Refusal {
+      message: "That was read as {time}. Type its whole date, since a day alone can't go back from {date_of(entry.minute)}.",
+    }
+  }
+
+  time
 }

@@ -64,6 +64,20 @@ test "a day alone reaches 15 days ahead, even into the next year" {
   expect tester.voyage().log.berthed == Time.read("2028-01-12 08:00")
 }
 
+test "a day 15 ahead needs its whole date if February's is nearer" {
+  var tester = with_times(["2027-03-01 09:00"])
+  expect_refused(edit tester, "16 08:00", read_as: "2027-02-16")
+  _ = tester.press("{clear}15 08:00\r")
+  expect tester.voyage().log.berthed == march("15 08:00")
+}
+
+test "24:00 is judged by the date that it's logged on" {
+  var tester = with_times(["2027-03-25 09:00"])
+  expect_refused(edit tester, "23 24:00", read_as: "2027-03-24 00:00")
+  _ = tester.press("{clear}24 24:00\r")
+  expect tester.voyage().log.berthed == march("25 00:00")
+}
+
 test "a berthing earlier on the day of the notice needs no date" {
   tester = with_times(["2027-03-04 14:00", each("4 06:00", "0600")])
   expect tester.voyage().log.berthed == march("04 06:00")

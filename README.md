@@ -67,6 +67,7 @@ These hold for the statement that the program works out from any voyage's own lo
 And in a session:
 - The statement that the screens draw from is never out of date after an edit or an undo.
 - The form for the notice, the berthing or an end of loading always takes a whole date. Without one, it never logs an earlier date than the entry that it reads from. Choosing that entry, reading the typed text, that a day in reach or a time alone is taken as meant, and that the session keeps what the form logged are only tested.
+- A form that's refused changes nothing, and stays open with what was typed.
 - Every change can be undone, and undo brings back the version just before it.
 - Going to the next or previous dispute never skips a period in which the parties count different shares, and stops at no other.
 - However the screen ends, even if the terminal fails, a last save is tried, and if that fails something is printed. That it's the voyage which is saved or printed is only tested.

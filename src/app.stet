@@ -122,6 +122,10 @@ pub fn App.change_field(edit self) {
 
 // A form that is refused stays open, to be corrected.
 pub fn App.submit_form(edit self) {
+  claim if Form.apply failed _ {
+    @book == old @book and @form is some(open) and open.inputs == (old @form)?.inputs
+  }
+
   edit filled = @form else return
   var voyage = copy @book.voyage.value
   logged = filled.apply(edit voyage) catch refusal {

@@ -1,15 +1,9 @@
 # Notes
 
 ## Open questions
-SPEC.md is a brief, so these were decided here. Each one can change a bill or lose work.
-- **Which exception wins an overlap?** The one that excuses most. Two halves don't make a quarter. On a tie the holiday is cited, then rain, then the cranes.
-- **What if the allowance runs out partway through a minute?** That minute is ruled on as it began, with the allowance still running, and what it counts beyond the allowance is demurrage.
-- **Is time saved paid for (despatch)?** No. SPEC.md only speaks of demurrage.
-- **Do the port's clocks change for summer time?** No. Times are the port's local time, and every day has 24 hours.
+Both are about a day typed without its month, for the notice, the berthing or an end of loading.
 - **Should a day 15 ahead be taken when February's is nearer?** It isn't. After a notice on 1 March, `16 08:00` reads as 16 February, so it's refused. From mid-February to mid-March, a day alone reaches 14 days ahead.
 - **Does `24:00` on the day before go backward?** No, since it's logged at 00:00 on the entry's own date. So after a notice on 1 March 2027, `28 24:00` is logged at the start of 1 March, even if 28 March was meant.
-- **Should quitting check that the file still has the saved work?** It doesn't. If another program replaces or deletes the file after the last change, quitting says nothing, and that work is gone. A check would also raise an alarm when a colleague has only added to the file.
-- **Where should unsaved work go if the terminal is closed?** Nowhere. If the screen says "Not saved" and the window is closed, a last save is tried, but there's nowhere to print if it fails. A rescue file would need leave to write somewhere other than FILE.
 
 ## Rules that must always hold
 1. Every minute of the stay is counted, partly counted or excused exactly once on each clock, even when rain and a holiday overlap.
@@ -30,15 +24,21 @@ SPEC.md is a brief, so these were decided here. Each one can change a bill or lo
 - A crane that is logged twice for the same minute is one broken crane. A crane that the ship doesn't have is refused.
 - A notice given outside office hours takes effect when the office next opens. It's closed on logged holidays and on that reading's weekend, so conceding the holidays clause can move the start too.
 - The wait after the notice runs through rain, holidays and weekends.
+- The exception that excuses most wins an overlap, so two halves don't make a quarter. On a tie the holiday is cited, then rain, then the cranes.
 - An exception that counts 100% excuses nothing, and is never cited.
 - Counted time is exact, and is shown to a hundredth of a minute. Each bill is rounded once, with half a cent rounded up.
 - The allowance runs out at the first whole minute when the running clock shows all of it, even as loading ends. With no time allowed, that's when the clock starts.
+- The minute in which the allowance runs out is ruled on as it began, with the allowance still running. What it counts beyond the allowance is demurrage.
+- Time saved earns nothing: there's no despatch.
 - A period is disputed if the parties count different shares of it, whichever counts more. Citing different clauses for the same share isn't a dispute.
 - The gap is the owner's bill less the charterer's, so it's negative if the charterer's reading is the harsher one.
+- There's no summer time. Times are the port's local time, and every day has 24 hours.
 - Dates are from 1970 to 2199, a ship has 1 to 10 cranes, shares are whole percentages, and the daily rate is at most 100 billion. These keep the arithmetic exact.
 - A rate is typed as 18500 or 18,500.00. One whose comma doesn't mark thousands, or that has more than two digits after its point, is refused, since 185,50 and 18.500 mean other amounts in other countries.
 - Where a line doesn't fit on the Clocks or Statement screen, its words are cut short before its figures, and a currency is cut to 10 columns. The printed statement cuts nothing.
 - A new voyage starts with 4 cranes, 3 days allowed and a rate of 0 USD. Its file is created at the first change.
 - If a save fails, the screen says so, and it's tried again every 2 seconds. A file that another program has changed is never overwritten. What's still unsaved at exit is printed as JSON, and the exit code is 1, unless a signal ended the program.
+- Quitting doesn't check the file again. What another program does to it after the last save is not this program's loss.
+- There's no rescue file. The screen's "Not saved" is the warning, and nothing is written anywhere but the voyage's own file.
 - A file with an unknown field is refused, since saving it would erase that field.
 - Undo goes back to the start of the session.

@@ -52,6 +52,9 @@ space play  n next dispute  p previous  u undo  ? help  q quit
 
 ## Limits
 - A day alone reaches 15 days ahead at most, so a longer wait needs its whole date.
+- There's no summer time, so every day has 24 hours.
+- Quitting doesn't check the file again, so it won't tell you if another program has replaced or deleted it since the last save.
+- There's no rescue file: the screen's "Not saved" is the warning, and nothing is written anywhere but the voyage's own file.
 
 ## What's proved
 These hold for the statement that the program works out from any voyage's own log, terms and two readings.

@@ -59,6 +59,7 @@ fn spell_cell(spell: Spell, column: Size, outcome: Outcome) {
 // Such a spell changes nothing, and most likely has a mistyped date.
 fn is_outside_stay(spell: Spell, outcome: Outcome) -> Bool {
   :ready(result) = outcome else return false
-  (some(first), some(last)) = (result.periods.first(), result.periods.last()) else return true
+  first = result.periods.first() else return true
+  last = result.periods[result.periods.size - 1]
   spell.to.minute <= first.from or spell.from.minute >= last.to
 }

@@ -189,6 +189,7 @@ fn model_rows(log: PortLog) -> List<Text> {
       :holiday => "Holiday"
       :worked => "Day off worked"
       :breakdown(crane) => "Crane {crane} broken"
+      :stoppage(stoppage) => stoppage.name
     }
 
     is_in_stay = max(from.minute, beginning) < min(to.minute, minute_of(log.loading_ended))

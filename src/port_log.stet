@@ -1,5 +1,6 @@
-// The port's event log: what happened, which both parties accept.
+// The port's event log: what happened, which both parties accept, and their views of each stoppage.
 import ./port_time { Minute, Time }
+import ./stoppage { Stoppage }
 
 // A count of the ship's cranes, or the number of one of them.
 pub type Crane = Int where 1 <= it <= max_cranes
@@ -14,7 +15,7 @@ pub table Milestone | title: Str {
 }
 
 // `worked` is loading that went on during a holiday or a weekend.
-pub type Cause = rain | holiday | worked | breakdown(Crane)
+pub type Cause = rain | holiday | worked | breakdown(Crane) | stoppage(Stoppage)
 
 pub fn Cause.title(self) -> Text {
   match self {
@@ -22,6 +23,7 @@ pub fn Cause.title(self) -> Text {
     :holiday => "Holiday"
     :worked => "Day off worked"
     :breakdown(crane) => "Crane {crane} broken"
+    :stoppage(stoppage) => stoppage.name
   }
 }
 

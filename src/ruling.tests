@@ -8,6 +8,7 @@ const fine_day = Facts {
   is_worked: false,
   cranes: 4,
   cranes_down: 0,
+  stoppages: [],
 }
 
 const wet_holiday = Facts { ..fine_day, is_raining: true, is_holiday: true }

@@ -12,6 +12,8 @@ pub data Facts {
   is_worked: Bool,
   cranes: Crane,
   cranes_down: Size,
+  // The position in the log of each stoppage that is going on, from the top.
+  stoppages: List<Size>,
 } where cranes_down <= cranes
 
 // A stretch never runs past midnight, since a statement goes day by day.
@@ -30,6 +32,23 @@ spec fn logged_cranes(stay: Stay, minute: Int) -> Int {
   crane_numbers[..stay.cranes].count(crane => is_logged(stay.spells, :breakdown(crane), minute))
 }
 
+pub spec fn is_stopped_by(spell: Spell, minute: Int) -> Bool {
+  spell.cause is :stoppage(_) and spell.from.minute <= minute < spell.to.minute
+}
+
+// The stoppages among the first `count` spells.
+pub spec fn logged_stoppages(spells: [Spell], count: Int, minute: Int) -> [Size] {
+  claim result.size <= max(count, 0)
+  claim every position: Int {
+    result.has(position)
+      == (0 <= position < count <= spells.size and is_stopped_by(spells[position], minute))
+  }
+
+  if not 0 < count <= min(spells.size, 1 << 48) { return [] }
+  earlier = logged_stoppages(spells, count - 1, minute)
+  if is_stopped_by(spells[count - 1], minute) { earlier + [count - 1] } else { earlier }
+}
+
 // What the log says about one minute.
 pub spec fn logged_facts(stay: Stay, minute: Minute) -> Facts {
   Facts {
@@ -40,6 +59,7 @@ pub spec fn logged_facts(stay: Stay, minute: Minute) -> Facts {
     is_worked: is_logged(stay.spells, :worked, minute),
     cranes: stay.cranes,
     cranes_down: logged_cranes(stay, minute),
+    stoppages: logged_stoppages(stay.spells, stay.spells.size, minute),
   }
 }
 
@@ -109,13 +129,17 @@ fn next_change(stay: Stay, after: Minute) -> Minute {
 fn facts_at(stay: Stay, minute: Minute) -> Facts {
   claim result == logged_facts(stay, minute)
 
-  var causes = List<Cause>()
+  var causes = List<Cause>(), stoppages = List<Size>()
   for at, spell in stay.spells {
     invariant every cause: Cause {
-      causes.has(cause) == is_logged(stay.spells[..at], cause, minute)
+      cause is :stoppage(_) or causes.has(cause) == is_logged(stay.spells[..at], cause, minute)
     }
 
-    if spell.from.minute <= minute < spell.to.minute { causes.push(spell.cause) }
+    invariant stoppages == logged_stoppages(stay.spells, at, minute)
+
+    if spell.from.minute <= minute < spell.to.minute {
+      if spell.cause is :stoppage(_) { stoppages.push(at) } else { causes.push(spell.cause) }
+    }
   }
 
   Facts {
@@ -126,5 +150,6 @@ fn facts_at(stay: Stay, minute: Minute) -> Facts {
     is_worked: causes.has(:worked),
     cranes: stay.cranes,
     cranes_down: crane_numbers[..stay.cranes].count(crane => causes.has(:breakdown(crane))),
+    stoppages,
   }
 }

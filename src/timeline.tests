@@ -1,4 +1,4 @@
-import ./helpers { at, prompt_stay, spell }
+import ./helpers { at, prompt_stay, spell, stopped }
 
 test "rain on a holiday is one stretch with both facts" {
   spells = [spell(:rain, "02 08:00", "02 12:00"), spell(:holiday, "02 10:00", "02 18:00")]
@@ -17,6 +17,17 @@ test "a crane that is logged twice is down once" {
   spells = [1, 1, 4].map(crane => spell(:breakdown(crane), "01 00:00", "09 00:00"))
   stretches = Timeline(prompt_stay("02 08:00", "02 09:00", spells)).stretches
   expect stretches.map(s => s.facts.cranes_down) == [2]
+}
+
+test "a stretch ends wherever a stoppage begins or ends, and tells two alike apart" {
+  spells = [
+    spell(stopped("Shifting"), "02 07:00", "02 11:00"),
+    spell(:rain, "02 08:00", "02 14:00"),
+    spell(stopped("Shifting"), "02 10:00", "02 12:00"),
+  ]
+  stretches = Timeline(prompt_stay("02 08:00", "02 14:00", spells)).stretches
+  expect stretches.map(s => "{(s.to - s.from) / 60}h {s.facts.stoppages}")
+    == ["2h [0]", "1h [0, 2]", "1h [2]", "2h []"]
 }
 
 test "every crane that a ship can have is looked for" {

@@ -53,11 +53,11 @@ fn model_facts_mark(voyage: Voyage, minute: Int) -> Str {
 }
 
 fn model_clock_mark(minute: ModelMinute) -> Str {
-  match minute.clause {
-    :notice => " "
-    :allowance => "█"
-    :demurrage => "▓"
-    :exception(_) => if minute.share == 0 { "·" } else { "▄" }
+  match minute.ground {
+    :clause(:notice) => " "
+    :clause(:allowance) => "█"
+    :clause(:demurrage) => "▓"
+    :clause(:exception(_)) | :stoppage(_) => if minute.share == 0 { "·" } else { "▄" }
   }
 }
 

@@ -7,13 +7,15 @@ import ./notice
 import ./port_log { Stay }
 import ./port_time { Minute, last_minute }
 import ./ruling { Phase, Ruling, due_share, is_right, rule, whole_minute }
+import ./stoppage { View }
 import ./timeline { Facts, Stretch, Timeline, is_true_to, logged_facts }
 
 // Counted time, in parts of a minute.
 pub type Counted = Int where 0 <= it <= last_minute * whole_minute
 
-// All that decides how one clock runs. `start` is none if the clock never starts.
-pub data Setting { reading: Reading, allowance: Minute, start: Minute? }
+// All that decides how one clock runs. `views` go by position in the log, and `start` is none if
+// the clock never starts.
+pub data Setting { reading: Reading, views: List<View?>, allowance: Minute, start: Minute? }
 
 // What one clock does in a period. `used` is what it shows when the period ends.
 pub data Entry { phase: Phase, ruling: Ruling, used: Counted }
@@ -33,16 +35,26 @@ pub fn Period.disputed(self) -> Int {
 
 pub data Clocks { periods: List<Period>, owner_used: Counted, charterer_used: Counted }
 
-pub spec fn due_setting(stay: Stay, reading: Reading, allowance: Minute) -> Setting {
-  Setting { reading, allowance, start: notice.due_start(stay, reading) }
+pub spec fn due_setting(
+  stay: Stay,
+  reading: Reading,
+  views: List<View?>,
+  allowance: Minute,
+) -> Setting {
+  Setting { reading, views, allowance, start: notice.due_start(stay, reading) }
 }
 
-pub fn Setting.new(timeline: Timeline, reading: Reading, allowance: Minute) -> Setting {
-  claim result == due_setting(timeline.stay, reading, allowance)
-  claim result.reading == reading and result.allowance == allowance
+pub fn Setting.new(
+  timeline: Timeline,
+  reading: Reading,
+  views: List<View?>,
+  allowance: Minute,
+) -> Setting {
+  claim result == due_setting(timeline.stay, reading, views, allowance)
+  claim result.reading == reading and result.views == views and result.allowance == allowance
   claim result.start == notice.clock_start(timeline, reading)
 
-  Setting { reading, allowance, start: notice.clock_start(timeline, reading) }
+  Setting { reading, views, allowance, start: notice.clock_start(timeline, reading) }
 }
 
 // A minute's phase goes by what the clock shows as that minute begins.
@@ -61,7 +73,7 @@ pub spec fn used_by(stay: Stay, setting: Setting, time: Int) -> Int {
   if time <= stay.beginning() or time > stay.loading_ended { return 0 }
   before = used_by(stay, setting, time - 1)
   phase = phase_of(setting, time - 1, before)
-  before + due_share(setting.reading, logged_facts(stay, time - 1), phase)
+  before + due_share(setting.reading, setting.views, logged_facts(stay, time - 1), phase)
 }
 
 // The entry is right for every minute from `from` to `to`.
@@ -74,7 +86,13 @@ pub spec fn is_faithful(
 ) -> Bool {
   entry.used == used_by(stay, setting, to) and every minute in from..to {
     entry.phase == phase_of(setting, minute, used_by(stay, setting, minute))
-      and is_right(entry.ruling, setting.reading, logged_facts(stay, minute), entry.phase)
+      and is_right(
+        entry.ruling,
+        setting.reading,
+        setting.views,
+        logged_facts(stay, minute),
+        entry.phase,
+      )
   }
 }
 
@@ -148,7 +166,7 @@ fn Setting.phase(self, minute: Minute, used: Counted) -> Phase {
 // A clock that shows `used` when the stretch begins keeps its phase until `to`.
 spec fn keeps_phase(setting: Setting, from: Int, to: Int, facts: Facts, used: Int) -> Bool {
   phase = phase_of(setting, from, used)
-  share = due_share(setting.reading, facts, phase)
+  share = due_share(setting.reading, setting.views, facts, phase)
   every minute in from..to {
     phase_of(setting, minute, used + share * (minute - from)) == phase
   }
@@ -163,7 +181,7 @@ fn Setting.phase_end(self, stretch: Stretch, used: Counted) -> Minute {
     :not_started => if @start is some(start) { min(start, stretch.to) } else { stretch.to }
     :on_demurrage => stretch.to
     :in_allowance => {
-      share = rule(@reading, stretch.facts, :in_allowance).share
+      share = rule(@reading, @views, stretch.facts, :in_allowance).share
       if share == 0 { return stretch.to }
       minutes_left = (@allowance * whole_minute - used).ceil_div(share)
       min(stretch.from + minutes_left, stretch.to)
@@ -181,11 +199,11 @@ fn Setting.advance(self, stay: Stay, stretch: Stretch, used: Counted) -> Entry {
   prove every time in stretch.from..=stretch.to {
     used_by(stay, self, time)
       == used
-        + due_share(@reading, stretch.facts, phase_of(self, stretch.from, used))
+        + due_share(@reading, @views, stretch.facts, phase_of(self, stretch.from, used))
           * (time - stretch.from)
   }
 
   phase = @phase(stretch.from, used)
-  ruling = rule(@reading, stretch.facts, phase)
+  ruling = rule(@reading, @views, stretch.facts, phase)
   Entry { phase, ruling, used: used + ruling.share * (stretch.to - stretch.from) }
 }

@@ -3,7 +3,11 @@ import ./helpers { at, prompt_stay, spell }
 
 fn run_both(take stay: Stay, allowance: Minute, owner: Reading, charterer: Reading) -> Clocks {
   timeline = Timeline(stay)
-  run(timeline, Setting(timeline, owner, allowance), Setting(timeline, charterer, allowance))
+  run(
+    timeline,
+    Setting(timeline, owner, [], allowance),
+    Setting(timeline, charterer, [], allowance),
+  )
 }
 
 test "rain after the allowance runs out stops only the clock whose exception still applies" {

@@ -8,10 +8,13 @@ import ./clocks { Counted, Entry, Period }
 import ./contract { Party, Terms }
 import ./explain
 import ./look
+import ./port_log { PortLog }
 import ./port_time { length_text }
 import ./ruling { whole_minute }
 import ./statement { Statement, price }
-import ./wording { counted_text, difference_text, facts_text, money_text, period_text, share_text }
+import ./wording {
+  counted_text, difference_text, facts_text, ground_text, money_text, period_text, share_text,
+}
 
 const play_interval = 700ms
 
@@ -25,7 +28,7 @@ const period_columns = [
   ui.TableColumn { title: "Disputed", width: :fit, align: :right },
 ]
 
-pub fn show(edit app: App, terms: Terms, result: Statement) {
+pub fn show(edit app: App, terms: Terms, log: PortLog, result: Statement) {
   if result.periods.is_empty() {
     return ui.text("The stay took no time, so neither clock moves.")
   }
@@ -34,7 +37,7 @@ pub fn show(edit app: App, terms: Terms, result: Statement) {
   headline(terms, period)
   ui.row(
     height: :fixed(9),
-    () => for party in Party.all { clock_panel(terms, result, period, party) },
+    () => for party in Party.all { clock_panel(terms, log, result, period, party) },
   )
 
   ui.with_size((_, rows) => {
@@ -45,7 +48,7 @@ pub fn show(edit app: App, terms: Terms, result: Statement) {
       )
     }
 
-    period_list(edit app, terms, result.periods)
+    period_list(edit app, terms, log, result.periods)
   })
 
   if ui.is_pressed(:right) { app.go_to(app.period + 1) }
@@ -71,7 +74,7 @@ fn headline(terms: Terms, period: Period) {
   })
 }
 
-fn clock_panel(terms: Terms, result: Statement, period: Period, party: Party) {
+fn clock_panel(terms: Terms, log: PortLog, result: Statement, period: Period, party: Party) {
   entry = period.entry(party)
   border = if period.disputed() == 0 { look.plain } else { look.disputed }
   ui.panel(party.title, width: :fill, padding: (1, 0), border_style: border, () => {
@@ -94,7 +97,7 @@ fn clock_panel(terms: Terms, result: Statement, period: Period, party: Party) {
       ),
     )
     ui.label(
-      "{verdict(entry)}: {terms.citations.cite(entry.ruling.clause)}",
+      "{verdict(entry)}: {ground_text(entry.ruling.ground, terms, log)}",
       style: look.of_entry(entry),
     )
     for note in explain.notes(result.account(party), period, party) { ui.label(note) }
@@ -133,24 +136,24 @@ fn draw_bar(edit frame: Frame, used: Counted, allowed: Counted, longest: Counted
   }
 }
 
-fn period_list(edit app: App, terms: Terms, periods: [Period]) {
+fn period_list(edit app: App, terms: Terms, log: PortLog, periods: [Period]) {
   selected = ui.table_list("periods", period_columns, periods.size, app.period, (row, column) => {
-    period_cell(terms, periods[row], column)
+    period_cell(terms, log, periods[row], column)
   })
 
   if selected != app.period { app.go_to(selected) }
 }
 
-fn period_cell(terms: Terms, period: Period, column: Size) {
+fn period_cell(terms: Terms, log: PortLog, period: Period, column: Size) {
   match column {
     0 => ui.label(period_text(period))
-    1 => ruling_cell(terms, period.owner)
-    2 => ruling_cell(terms, period.charterer)
+    1 => ruling_cell(terms, log, period.owner)
+    2 => ruling_cell(terms, log, period.charterer)
     else => ui.label(difference_text(period.disputed()), style: look.disputed, align: :right)
   }
 }
 
-fn ruling_cell(terms: Terms, entry: Entry) {
+fn ruling_cell(terms: Terms, log: PortLog, entry: Entry) {
   share = share_text(entry.ruling.share).pad_start(4)
-  ui.label("{share} {terms.citations.cite(entry.ruling.clause)}", style: look.of_entry(entry))
+  ui.label("{share} {ground_text(entry.ruling.ground, terms, log)}", style: look.of_entry(entry))
 }

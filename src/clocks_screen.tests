@@ -65,7 +65,7 @@ test "a stay that took no time has no clocks to step through" {
 // What a clock's panel should say of each exception that happened in this minute.
 fn model_notes(voyage: Voyage, reading: Reading, clock: ModelClock, minute: Int) -> List<Text> {
   now = clock.at(minute)
-  if now.clause == :notice {
+  if now.ground == :clause(:notice) {
     return [
       "Notice is good: {words.time_words(clock.notice_good, year: "")}",
       "Clock starts: {words.time_words(clock.start, year: "")}",
@@ -94,7 +94,7 @@ fn model_notes(voyage: Voyage, reading: Reading, clock: ModelClock, minute: Int)
       (not is_loading and not exception.applies_before_loading, "not excused before loading"),
       (now.is_on_demurrage and not exception.still_applies, "not excused on demurrage"),
       (exception.counts == 100, "never excused"),
-      (now.clause != clause, "overlaps, not excused twice"),
+      (now.ground != :clause(clause), "overlaps, not excused twice"),
       (now.is_on_demurrage, "still applies on demurrage"),
     ]
 
@@ -125,7 +125,7 @@ fn model_panel(
 ) -> List<Text> {
   now = clock.at(minute)
   verdict: Text = match words.share_words(voyage, now) {
-    _ if now.clause == :notice => "Not started"
+    _ if now.ground == :clause(:notice) => "Not started"
     "0%" => "Excused"
     "100%" => "Counts"
     share => "Counts {share}"
@@ -136,7 +136,7 @@ fn model_panel(
     "{words.counted_words(voyage, now.used)} of {words.length_words(allowance)} allowed",
     model_bar(now.used, allowance * parts_per_minute(voyage), longest),
     "Owed so far: {words.money_words(voyage, model.model_cents(voyage, now.used))}",
-    "{verdict}: {words.clause_words(voyage, now.clause)}",
+    "{verdict}: {words.ground_words(voyage, now.ground)}",
   ]
 
   lines.append(model_notes(voyage, reading, clock, minute))
@@ -167,7 +167,7 @@ fn model_list_row(voyage: Voyage, clocks: [ModelClock; 2], period: Period) -> Te
   var row = words.period_words(period.from, period.to)
   for clock in clocks {
     minute = clock.at(period.from)
-    row.add(" {words.share_words(voyage, minute)} {words.clause_words(voyage, minute.clause)}")
+    row.add(" {words.share_words(voyage, minute)} {words.ground_words(voyage, minute.ground)}")
   }
 
   squeezed("{row} {words.disputed_words(voyage, model.disputed(clocks, period.from, period.to))}")

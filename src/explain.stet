@@ -17,7 +17,7 @@ pub fn notes(account: Account, period: Period, party: Party) -> List<Text> {
 
   var lines = List<Text>()
   for excuse in Excuse.all {
-    is_cited = entry.ruling.clause == :exception(excuse)
+    is_cited = entry.ruling.ground == :clause(:exception(excuse))
     note = match standing(excuse, account.setting.reading, period.facts, entry.phase) {
       :absent => continue
       :worked => "worked, so not excused"

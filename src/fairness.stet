@@ -32,6 +32,10 @@ pub proof fn once_on_demurrage_always(stay: Stay, setting: Setting, from: Int, t
   require not setting.reading.holidays.exception.still_applies
   require not setting.reading.rain.still_applies
   require not setting.reading.cranes.exception.still_applies
+  require every view in setting.views {
+    if view is some(held) { not held.still_applies }
+  }
+
   claim used_by(stay, setting, to) - used_by(stay, setting, from) == (to - from) * whole_minute
 
   if from < to { once_on_demurrage_always(stay, setting, from, to - 1) }
@@ -53,14 +57,19 @@ pub proof fn more_rain_never_adds_time(dry: Stay, wet: Stay, setting: Setting, t
 }
 
 // From the moment that the statement gives as "Allowance runs out", an owner loses time only to an
-// exception that this party's own reading marks as still applying.
+// exception that this party's own reading, or its own view of a stoppage, marks as still applying.
 pub proof fn only_marked_exceptions_outlast_the_allowance(voyage: Voyage, party: Party) {
   claim if for_voyage(voyage) returns shown and shown.runs_out(party) is some(moment) {
     every period in shown.periods {
       ruling = period.entry(party).ruling
       if period.to > moment and ruling.share < whole_minute {
-        ruling.clause is :exception(excuse)
-          and voyage.reading(party).exception(excuse).still_applies
+        match ruling.ground {
+          :clause(:exception(excuse)) => voyage.reading(party).exception(excuse).still_applies
+          :clause(_) => false
+          :stoppage(position) => position < voyage.log.spells.size
+            and voyage.log.spells[position].cause is :stoppage(stoppage)
+            and stoppage.view(party).still_applies
+        }
       }
     }
   }

@@ -12,10 +12,10 @@ pub const on_demurrage = Style { color: :red }
 pub const excused = Style { color: :cyan }
 
 pub fn of_entry(entry: Entry) -> Style {
-  match entry.ruling.clause {
-    :notice => muted
-    :allowance => in_allowance
-    :demurrage => on_demurrage
-    :exception(_) => excused
+  match entry.ruling.ground {
+    :clause(:notice) => muted
+    :clause(:allowance) => in_allowance
+    :clause(:demurrage) => on_demurrage
+    :clause(:exception(_)) | :stoppage(_) => excused
   }
 }

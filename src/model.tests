@@ -9,8 +9,9 @@ import ./contract {
 import ./helpers { at }
 import ./port_log { Cause, PortLog, Spell }
 import ./port_time { Time }
-import ./ruling { whole_minute }
+import ./ruling { Ground, whole_minute }
 import ./statement
+import ./stoppage { Stoppage, View }
 import ./voyage { Voyage }
 
 // Times fall on a coarse grid, so that events often overlap and tie.
@@ -44,6 +45,21 @@ fn random_reading(edit rng: Rng) -> Reading {
   }
 }
 
+fn random_view(edit rng: Rng) -> View {
+  View { counts: [0, 0, 33, 50, 50, 100][rng.below(6)], still_applies: toss(edit rng) }
+}
+
+// There are few names, so that stoppages often share one.
+pub fn random_stoppage(edit rng: Rng) -> Stoppage {
+  owner = random_view(edit rng)
+  Stoppage {
+    name: ["Shifting", "Strike", "Survey"][rng.below(3)],
+    clause: ["", "cl. 12", "cl. 14(b)"][rng.below(3)],
+    owner,
+    charterer: if rng.below(4) == 0 { owner } else { random_view(edit rng) },
+  }
+}
+
 fn toss(edit rng: Rng) -> Bool { rng.below(2) == 0 }
 
 // The values are drawn evenly, since generated ones lean toward quiet stays with no overlaps.
@@ -66,6 +82,16 @@ pub fn random_voyage(seed: u32) -> Voyage {
       from: Time { minute: from },
       to: Time { minute: to },
       remark: "Entry {number}",
+    })
+  }
+
+  for number in 0..rng.below(6) {
+    from = first_day + (rng.below(20) - 2) * step
+    spells.insert(rng.below(spells.size + 1), Spell {
+      cause: :stoppage(random_stoppage(edit rng)),
+      from: Time { minute: from },
+      to: Time { minute: from + (1 + rng.below(8)) * step },
+      remark: "Stoppage {number}",
     })
   }
 
@@ -95,6 +121,18 @@ pub fn is_during(voyage: Voyage, cause: Cause, minute: Int) -> Bool {
   voyage.log.spells.any(s => s.cause == cause and s.from.minute <= minute < s.to.minute)
 }
 
+// Each stoppage that is going on, with its position in the log.
+pub fn stoppages_during(voyage: Voyage, minute: Int) -> List<(Size, Stoppage)> {
+  var found = List<(Size, Stoppage)>()
+  for position, spell in voyage.log.spells {
+    if spell.cause is :stoppage(stoppage) and spell.from.minute <= minute < spell.to.minute {
+      found.push((position, stoppage))
+    }
+  }
+
+  found
+}
+
 pub fn is_day_off(voyage: Voyage, reading: Reading, minute: Int) -> Bool {
   day = (minute - first_monday) / 1440 % 7
   is_during(voyage, :holiday, minute) or match reading.holidays.weekend {
@@ -117,7 +155,7 @@ fn accepts_notice(voyage: Voyage, reading: Reading, minute: Int) -> Bool {
 
 // One minute on one clock. `share` and `used` are in parts, of which a whole minute has 100 for
 // each crane. `used` is what the clock shows when the minute ends.
-pub data ModelMinute { clause: Clause, share: Int, used: Int, is_on_demurrage: Bool }
+pub data ModelMinute { ground: Ground, share: Int, used: Int, is_on_demurrage: Bool }
 
 pub data ModelClock {
   beginning: Int,
@@ -141,8 +179,9 @@ pub fn broken_cranes(voyage: Voyage, minute: Int) -> Int {
   broken
 }
 
-// Returns the clause and share of a minute in which the clock is running.
-fn model_ruling(voyage: Voyage, reading: Reading, minute: Int, has_run_out: Bool) -> (Clause, Int) {
+// Returns the ground and share of a minute in which the clock is running.
+fn model_ruling(voyage: Voyage, party: Party, minute: Int, has_run_out: Bool) -> (Ground, Int) {
+  reading = if party == :owner { voyage.owner } else { voyage.charterer }
   cranes = voyage.terms.cranes
   is_loading = minute >= minute_of(voyage.log.loading_began)
   var broken = broken_cranes(voyage, minute)
@@ -157,18 +196,26 @@ fn model_ruling(voyage: Voyage, reading: Reading, minute: Int, has_run_out: Bool
     (:exception(:cranes), reading.cranes.exception, broken),
   ]
 
-  var best: (Clause, Int) = (if has_run_out { :demurrage } else { :allowance }, 100 * cranes)
+  var best: (Ground, Int) =
+    (:clause(if has_run_out { :demurrage } else { :allowance }), 100 * cranes)
   for (clause, exception, idle) in candidates {
     if has_run_out and not exception.still_applies { continue }
     if not is_loading and not exception.applies_before_loading { continue }
     share = 100 * (cranes - idle) + exception.counts * idle
-    if share < best.1 { best = (clause, share) }
+    if share < best.1 { best = (:clause(clause), share) }
+  }
+
+  for (position, stoppage) in stoppages_during(voyage, minute) {
+    view = if party == :owner { stoppage.owner } else { stoppage.charterer }
+    if has_run_out and not view.still_applies { continue }
+    if view.counts * cranes < best.1 { best = (:stoppage(position), view.counts * cranes) }
   }
 
   best
 }
 
-pub fn model_clock(voyage: Voyage, reading: Reading) -> ModelClock {
+pub fn model_clock(voyage: Voyage, party: Party) -> ModelClock {
+  reading = if party == :owner { voyage.owner } else { voyage.charterer }
   log = voyage.log
   allowed = voyage.terms.allowance * parts_per_minute(voyage)
   var clock = ModelClock { beginning: min(minute_of(log.notice), minute_of(log.berthed)) }
@@ -180,16 +227,22 @@ pub fn model_clock(voyage: Voyage, reading: Reading) -> ModelClock {
     has_waited = clock.notice_good is some(good) and minute - good >= reading.notice.turn_time
     is_loading = minute >= minute_of(log.loading_began)
     if not has_waited and not (is_loading and reading.notice.starts_with_loading) {
-      clock.minutes.push(ModelMinute { clause: :notice, share: 0, used: 0, is_on_demurrage: false })
+      clock.minutes.push(ModelMinute {
+        ground: :clause(:notice),
+        share: 0,
+        used: 0,
+        is_on_demurrage: false,
+      })
+
       continue
     }
 
     if clock.start is none { clock.start = minute }
     is_on_demurrage = clock.used >= allowed
     if clock.runs_out is none and is_on_demurrage { clock.runs_out = minute }
-    (clause, share) = model_ruling(voyage, reading, minute, is_on_demurrage)
+    (ground, share) = model_ruling(voyage, party, minute, is_on_demurrage)
     clock.used += share
-    clock.minutes.push(ModelMinute { clause, share, used: clock.used, is_on_demurrage })
+    clock.minutes.push(ModelMinute { ground, share, used: clock.used, is_on_demurrage })
     if clock.runs_out is none and clock.used >= allowed { clock.runs_out = minute + 1 }
   }
 
@@ -198,7 +251,7 @@ pub fn model_clock(voyage: Voyage, reading: Reading) -> ModelClock {
 
 // The owner's clock, and then the charterer's.
 pub fn model_clocks(voyage: Voyage) -> [ModelClock; 2] {
-  [model_clock(voyage, voyage.owner), model_clock(voyage, voyage.charterer)]
+  [model_clock(voyage, :owner), model_clock(voyage, :charterer)]
 }
 
 // How much more the owner counts between two times.
@@ -220,6 +273,8 @@ pub fn model_cents(voyage: Voyage, used: Int) -> Int {
   Int((i128(model_over(voyage, used)) * voyage.terms.daily_rate.units + day / 2) / day)
 }
 
+fn owners_bill(voyage: Voyage) -> Int { model_cents(voyage, model_clock(voyage, :owner).used) }
+
 // Each clause, with its price in cents alone and in turn.
 pub fn model_prices(voyage: Voyage) -> List<(Clause, Int, Int)> {
   Voyage { owner, charterer, .. } = voyage
@@ -228,14 +283,14 @@ pub fn model_prices(voyage: Voyage) -> List<(Clause, Int, Int)> {
     Reading { ..owner, holidays: charterer.holidays },
     Reading { ..owner, rain: charterer.rain },
     Reading { ..owner, cranes: charterer.cranes },
-  ].map(reading => model_cents(voyage, model_clock(voyage, reading).used))
+  ].map(reading => owners_bill(Voyage { ..voyage, owner: reading }))
   in_turn = [
     owner,
     Reading { ..owner, notice: charterer.notice },
     Reading { ..charterer, rain: owner.rain, cranes: owner.cranes },
     Reading { ..charterer, cranes: owner.cranes },
     charterer,
-  ].map(reading => model_cents(voyage, model_clock(voyage, reading).used))
+  ].map(reading => owners_bill(Voyage { ..voyage, owner: reading }))
 
   clauses: [Clause; 4] = [:notice, :exception(:holidays), :exception(:rain), :exception(:cranes)]
   List.filled_by(4, i => (clauses[i], in_turn[0] - alone[i], in_turn[i] - in_turn[i + 1]))
@@ -254,16 +309,16 @@ test "every minute, both accounts and the gap match the model" (seed: u32) {
   clocks = model_clocks(voyage)
   for i, party in [Party.owner, :charterer] {
     clock = clocks[i]
-    var minutes = List<(Clause, Int, Bool)>()
+    var minutes = List<(Ground, Int, Bool)>()
     for period in actual.periods {
       Entry { phase, ruling, used } = period.entry(party)
       share = in_parts(voyage, ruling.share)
-      minutes.grow_by(period.to - period.from, (ruling.clause, share, phase == :on_demurrage))
+      minutes.grow_by(period.to - period.from, (ruling.ground, share, phase == :on_demurrage))
       expect in_parts(voyage, used) == clock.at(period.to - 1).used
     }
 
     expect minutes
-      == clock.minutes.map(minute => (minute.clause, minute.share, minute.is_on_demurrage))
+      == clock.minutes.map(minute => (minute.ground, minute.share, minute.is_on_demurrage))
 
     account = actual.account(party)
     expect account.notice_good == clock.notice_good and account.setting.start == clock.start

@@ -5,6 +5,8 @@ import ./model {
   ModelClock, ModelMinute, broken_cranes, is_during, minute_of, model_cents, model_clocks,
   model_over, model_prices, parts_per_minute,
 }
+import ./ruling { Ground }
+import ./stoppage { Stoppage }
 import ./voyage { Voyage }
 
 // Drops the spacing that lines up columns.
@@ -63,7 +65,7 @@ pub fn money_words(voyage: Voyage, cents: Int) -> Text {
   "{voyage.terms.currency} {amount_words(cents)}"
 }
 
-pub fn clause_words(voyage: Voyage, clause: Clause) -> Text {
+fn clause_words(voyage: Voyage, clause: Clause) -> Text {
   citations = voyage.terms.citations
   match clause {
     :allowance => "Allowance {citations.allowance}"
@@ -72,6 +74,18 @@ pub fn clause_words(voyage: Voyage, clause: Clause) -> Text {
     :exception(:holidays) => "Holidays {citations.holidays}"
     :exception(:rain) => "Rain {citations.rain}"
     :exception(:cranes) => "Cranes {citations.cranes}"
+  }
+}
+
+pub fn stoppage_words(stoppage: Stoppage) -> Text { "{stoppage.name} {stoppage.clause}".trim_end() }
+
+pub fn ground_words(voyage: Voyage, ground: Ground) -> Text {
+  match ground {
+    :clause(clause) => clause_words(voyage, clause)
+    :stoppage(position) => {
+      :stoppage(stoppage) = voyage.log.spells[position].cause else panic("it's a stoppage")
+      stoppage_words(stoppage)
+    }
   }
 }
 

@@ -1,6 +1,7 @@
 // The port's event log: what happened, which both parties accept, and their views of each stoppage.
+import ./contract { Party }
 import ./port_time { Minute, Time }
-import ./stoppage { Stoppage }
+import ./stoppage { Stoppage, View }
 
 // A count of the ship's cranes, or the number of one of them.
 pub type Crane = Int where 1 <= it <= max_cranes
@@ -63,6 +64,29 @@ pub fn PortLog.add(edit self, take spell: Spell) -> Size {
   at = @spells.find_where(other => other.from.minute > spell.from.minute) else @spells.size
   @spells.insert(at, spell)
   at
+}
+
+pub fn PortLog.stoppage(self, position: Size) -> read Stoppage {
+  :stoppage(stoppage) = @spells[position].cause else panic("that spell is a stoppage")
+  stoppage
+}
+
+// A view for each position in the log, which is none for a spell that isn't a stoppage.
+pub fn PortLog.views(self, party: Party) -> List<View?> {
+  claim result.size == @spells.size
+  claim every position, spell in @spells {
+    result[position] == match (spell.cause, party) {
+      (:stoppage(stoppage), :owner) => some(stoppage.owner)
+      (:stoppage(stoppage), :charterer) => some(stoppage.charterer)
+      else => none
+    }
+  }
+
+  @spells.map(spell => if spell.cause is :stoppage(stoppage) {
+    some(stoppage.view(party))
+  } else {
+    none
+  })
 }
 
 // Why the clocks can't run on a log yet.

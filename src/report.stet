@@ -3,10 +3,13 @@ import unicode
 import ./clocks { Entry }
 import ./contract { Party, Terms, clause_title }
 import ./fields
+import ./port_log { PortLog }
 import ./port_time { Minute, length_text, long_text }
 import ./statement { Statement, time_over }
 import ./voyage { Voyage }
-import ./wording { counted_text, difference_text, facts_text, money_text, period_text, share_text }
+import ./wording {
+  counted_text, difference_text, facts_text, ground_text, money_text, period_text, share_text,
+}
 
 // A table under a title. Columns past the end of `alignments` are aligned left.
 pub data Section { title: Text, rows: List<List<Text>>, alignments: List<unicode.Align> = [] }
@@ -17,7 +20,7 @@ fn Section.body(self) -> Text { unicode.format_table(@rows, @alignments) }
 pub fn full_text(voyage: Voyage, result: Statement) -> Text {
   sections = [heading(voyage.terms)]
     + summary(voyage.terms, result)
-    + [time_sheet(voyage.terms, result), readings(voyage)]
+    + [time_sheet(voyage.terms, voyage.log, result), readings(voyage)]
   sections.map(section => "{section.title.upper_ascii()}\n{section.body().trim_end()}\n").join("\n")
 }
 
@@ -69,14 +72,14 @@ fn disputes(terms: Terms, result: Statement) -> Section {
   Section { title: "The price of the disagreement", rows, alignments: [:left, :right, :right] }
 }
 
-fn time_sheet(terms: Terms, result: Statement) -> Section {
+fn time_sheet(terms: Terms, log: PortLog, result: Statement) -> Section {
   var rows: List<List<Text>> = [
     ["Period", "In port", "Owner", "Counts", "Clock", "Charterer", "Counts", "Clock", "Disputed"],
   ]
 
   for period in result.periods {
     var row: List<Text> = [period_text(period), facts_text(period.facts)]
-    for party in Party.all { row.append(entry_cells(terms, period.entry(party))) }
+    for party in Party.all { row.append(entry_cells(terms, log, period.entry(party))) }
     row.push(difference_text(period.disputed()))
     rows.push(row)
   }
@@ -95,9 +98,9 @@ fn time_sheet(terms: Terms, result: Statement) -> Section {
   Section { title: "Time sheet", rows, alignments }
 }
 
-fn entry_cells(terms: Terms, entry: Entry) -> List<Text> {
+fn entry_cells(terms: Terms, log: PortLog, entry: Entry) -> List<Text> {
   [
-    terms.citations.cite(entry.ruling.clause),
+    ground_text(entry.ruling.ground, terms, log),
     share_text(entry.ruling.share),
     counted_text(entry.used),
   ]

@@ -50,7 +50,7 @@ fn time_sheet_lines(voyage: Voyage) -> List<Text> {
       words.facts_words(voyage, last),
     ]
     for clock in clocks {
-      cells.push(words.clause_words(voyage, clock.at(last).clause))
+      cells.push(words.ground_words(voyage, clock.at(last).ground))
       cells.push(words.share_words(voyage, clock.at(last)))
       cells.push(words.counted_words(voyage, clock.at(last).used))
     }

@@ -1,5 +1,6 @@
 // How much of one minute counts under one reading, and which clause says so.
 import ./contract { Clause, Excuse, Reading, is_weekend }
+import ./stoppage { View }
 import ./timeline { Facts }
 
 // Counted time is kept in parts of a minute. This many parts divide evenly into hundredths, and
@@ -9,7 +10,11 @@ pub type Share = Int where 0 <= it <= whole_minute
 
 pub type Phase = not_started | in_allowance | on_demurrage
 
-pub data Ruling { clause: Clause, share: Share }
+// What can be cited or conceded: a clause of the contract, or the stoppage at a position in the
+// log.
+pub type Ground = clause(Clause) | stoppage(Size)
+
+pub data Ruling { ground: Ground, share: Share }
 
 // Whether an exception covers a minute, and if not, why not.
 pub type Standing = absent | worked | before_loading | lapsed | in_force(Share)
@@ -48,55 +53,107 @@ pub spec fn share_alone(excuse: Excuse, reading: Reading, facts: Facts, phase: P
   }
 }
 
+pub spec fn view_at(views: [View?], position: Int) -> View? {
+  if 0 <= position < views.size { views[position] } else { none }
+}
+
+// How much of a minute would count if this stoppage were the only exception.
+pub spec fn stoppage_share(views: [View?], position: Int, phase: Phase) -> Int {
+  claim 0 <= result <= whole_minute
+
+  view = view_at(views, position) else return whole_minute
+  if phase == :on_demurrage and not view.still_applies { return whole_minute }
+  whole_minute * view.counts / 100
+}
+
+// How much would count if these stoppages were the only exceptions.
+pub spec fn least_share(views: [View?], stoppages: [Size], phase: Phase) -> Int {
+  claim 0 <= result <= whole_minute
+  claim every position in stoppages { result <= stoppage_share(views, position, phase) }
+  claim result == whole_minute
+    or any position in stoppages { result == stoppage_share(views, position, phase) }
+
+  last = stoppages.last() else return whole_minute
+  earlier = least_share(views, stoppages[..stoppages.size - 1], phase)
+  min(earlier, stoppage_share(views, last, phase))
+}
+
 // Overlapping exceptions don't add up or multiply. The one that excuses most decides.
-pub spec fn due_share(reading: Reading, facts: Facts, phase: Phase) -> Int {
+pub spec fn due_share(reading: Reading, views: [View?], facts: Facts, phase: Phase) -> Int {
   claim 0 <= result <= whole_minute
 
   if phase == :not_started { return 0 }
   min(
-    share_alone(:holidays, reading, facts, phase),
-    min(share_alone(:rain, reading, facts, phase), share_alone(:cranes, reading, facts, phase)),
+    min(share_alone(:holidays, reading, facts, phase), share_alone(:rain, reading, facts, phase)),
+    min(share_alone(:cranes, reading, facts, phase), least_share(views, facts.stoppages, phase)),
   )
 }
 
-// The ruling counts what is due, and cites a clause that accounts for that share.
-pub spec fn is_right(ruling: Ruling, reading: Reading, facts: Facts, phase: Phase) -> Bool {
-  ruling.share == due_share(reading, facts, phase) and match ruling.clause {
-    :notice => phase == :not_started
-    :allowance => phase == :in_allowance and ruling.share == whole_minute
-    :demurrage => phase == :on_demurrage and ruling.share == whole_minute
-    :exception(excuse) => phase != :not_started
+// The ruling counts what is due, and cites a ground that accounts for that share.
+pub spec fn is_right(
+  ruling: Ruling,
+  reading: Reading,
+  views: [View?],
+  facts: Facts,
+  phase: Phase,
+) -> Bool {
+  ruling.share == due_share(reading, views, facts, phase) and match ruling.ground {
+    :clause(:notice) => phase == :not_started
+    :clause(:allowance) => phase == :in_allowance and ruling.share == whole_minute
+    :clause(:demurrage) => phase == :on_demurrage and ruling.share == whole_minute
+    :clause(:exception(excuse)) => phase != :not_started
       and ruling.share < whole_minute
       and ruling.share == share_alone(excuse, reading, facts, phase)
+    :stoppage(position) => phase != :not_started
+      and ruling.share < whole_minute
+      and facts.stoppages.has(position)
+      and ruling.share == stoppage_share(views, position, phase)
   }
 }
 
-pub fn rule(reading: Reading, facts: Facts, phase: Phase) -> Ruling {
-  claim is_right(result, reading, facts, phase)
+pub fn rule(reading: Reading, views: [View?], facts: Facts, phase: Phase) -> Ruling {
+  claim is_right(result, reading, views, facts, phase)
 
   // Once on demurrage, only an exception that is marked as still applying takes any time off.
   claim if phase == :on_demurrage and result.share < whole_minute {
-    result.clause is :exception(excuse) and reading.exception(excuse).still_applies
+    match result.ground {
+      :clause(:exception(excuse)) => reading.exception(excuse).still_applies
+      :clause(_) => false
+      :stoppage(position) => view_at(views, position) is some(view) and view.still_applies
+    }
   }
 
-  // In a tie, the holiday is cited before rain, and rain before the cranes.
-  claim if result.clause is :exception(:rain) | :exception(:cranes) {
+  // In a tie, the holiday is cited before rain, rain before the cranes, and then the stoppages from
+  // the top of the log.
+  claim if result.ground is :clause(:exception(:rain)) | :clause(:exception(:cranes)) {
     result.share < share_alone(:holidays, reading, facts, phase)
   }
 
-  claim if result.clause is :exception(:cranes) {
+  claim if result.ground is :clause(:exception(:cranes)) {
     result.share < share_alone(:rain, reading, facts, phase)
   }
 
+  claim if result.ground is :stoppage(position) {
+    (every excuse: Excuse { result.share < share_alone(excuse, reading, facts, phase) })
+      and facts.stoppages.first_where(other => stoppage_share(views, other, phase) == result.share)
+        == position
+  }
+
   var ruling = match phase {
-    :not_started => return Ruling { clause: :notice, share: 0 }
-    :in_allowance => Ruling { clause: :allowance, share: whole_minute }
-    :on_demurrage => Ruling { clause: :demurrage, share: whole_minute }
+    :not_started => return Ruling { ground: :clause(:notice), share: 0 }
+    :in_allowance => Ruling { ground: :clause(:allowance), share: whole_minute }
+    :on_demurrage => Ruling { ground: :clause(:demurrage), share: whole_minute }
   }
 
   for excuse in Excuse.all {
     if standing(excuse, reading, facts, phase) is :in_force(share) and share < ruling.share {
-      ruling = Ruling { clause: :exception(excuse), share }
+      ruling = Ruling { ground: :clause(:exception(excuse)), share }
+    }
+  }
+
+  for position in facts.stoppages {
+    if stoppage_standing(views, position, phase) is :in_force(share) and share < ruling.share {
+      ruling = Ruling { ground: :stoppage(position), share }
     }
   }
 
@@ -129,4 +186,14 @@ pub fn standing(excuse: Excuse, reading: Reading, facts: Facts, phase: Phase) ->
   } else {
     :in_force(whole_minute - lost)
   }
+}
+
+// A stoppage applies before loading begins too, and on a day off that was worked.
+pub fn stoppage_standing(views: [View?], position: Size, phase: Phase) -> Standing {
+  claim stoppage_share(views, position, phase)
+    == if result is :in_force(share) { share } else { whole_minute }
+
+  view = views[position] else panic("there's a view of each stoppage")
+  if phase == :on_demurrage and not view.still_applies { return :lapsed }
+  :in_force(whole_minute / 100 * view.counts)
 }

@@ -5,6 +5,7 @@ import ./notice
 import ./port_log { Stay, logged_stay }
 import ./port_time { Minute, minutes_per_day }
 import ./ruling { whole_minute }
+import ./stoppage { View }
 import ./timeline { Timeline }
 import ./voyage { Voyage }
 
@@ -114,16 +115,22 @@ pub fn price(terms: Terms, used: Counted) -> Money {
 }
 
 // The account is what this reading makes of the stay.
-spec fn is_right(account: Account, stay: Stay, terms: Terms, reading: Reading) -> Bool {
-  account.setting == due_setting(stay, reading, terms.allowance)
+spec fn is_right(
+  account: Account,
+  stay: Stay,
+  terms: Terms,
+  reading: Reading,
+  views: List<View?>,
+) -> Bool {
+  account.setting == due_setting(stay, reading, views, terms.allowance)
     and account.notice_good == notice.due_notice(stay, reading)
     and account.used == used_by(stay, account.setting, stay.loading_ended)
     and is_price(account.bill, terms, account.used)
 }
 
 // What the stay would cost under any one reading, in cents.
-spec fn due_cents(stay: Stay, terms: Terms, reading: Reading) -> Int {
-  used = used_by(stay, due_setting(stay, reading, terms.allowance), stay.loading_ended)
+spec fn due_cents(stay: Stay, terms: Terms, reading: Reading, views: List<View?>) -> Int {
+  used = used_by(stay, due_setting(stay, reading, views, terms.allowance), stay.loading_ended)
   over = max(used - terms.allowance * whole_minute, 0)
   (over * terms.daily_rate.units + whole_day / 2) / whole_day
 }
@@ -135,6 +142,7 @@ spec fn are_priced(
   terms: Terms,
   owner: Reading,
   charterer: Reading,
+  views: List<View?>,
 ) -> Bool {
   alone = [
     Reading { ..owner, notice: charterer.notice },
@@ -153,9 +161,11 @@ spec fn are_priced(
   disputes.map(dispute => dispute.clause)
       == [:notice, :exception(:holidays), :exception(:rain), :exception(:cranes)]
     and every i in 0..4 {
-      disputes[i].alone.units == due_cents(stay, terms, owner) - due_cents(stay, terms, alone[i])
+      disputes[i].alone.units
+          == due_cents(stay, terms, owner, views) - due_cents(stay, terms, alone[i], views)
         and disputes[i].in_turn.units
-          == due_cents(stay, terms, in_turn[i]) - due_cents(stay, terms, in_turn[i + 1])
+          == due_cents(stay, terms, in_turn[i], views)
+            - due_cents(stay, terms, in_turn[i + 1], views)
     }
 }
 
@@ -176,8 +186,14 @@ pub fn for_voyage(voyage: Voyage) -> Statement {
 
   // Each party gets the account of its own reading, and a clock that covers the whole stay.
   claim if succeeds and logged is some(stay) {
-    is_right(result.owner, stay, voyage.terms, voyage.owner)
-      and is_right(result.charterer, stay, voyage.terms, voyage.charterer)
+    is_right(result.owner, stay, voyage.terms, voyage.owner, voyage.log.views(:owner))
+      and is_right(
+        result.charterer,
+        stay,
+        voyage.terms,
+        voyage.charterer,
+        voyage.log.views(:charterer),
+      )
       and has_clocks_for(result, stay)
   }
 
@@ -187,7 +203,14 @@ pub fn for_voyage(voyage: Voyage) -> Statement {
   }
 
   claim if succeeds and logged is some(stay) {
-    are_priced(result.disputes, stay, voyage.terms, voyage.owner, voyage.charterer)
+    are_priced(
+      result.disputes,
+      stay,
+      voyage.terms,
+      voyage.owner,
+      voyage.charterer,
+      voyage.log.views(:owner),
+    )
   }
 
   claim if succeeds {
@@ -211,23 +234,29 @@ pub fn for_voyage(voyage: Voyage) -> Statement {
 
   Voyage { terms, owner, charterer, log } = voyage
   timeline = Timeline(log.stay(terms.cranes))
+  (owner_views, charterer_views) = (log.views(:owner), log.views(:charterer))
   Statement {
     periods: clocks.run(
       timeline,
-      Setting(timeline, owner, terms.allowance),
-      Setting(timeline, charterer, terms.allowance),
+      Setting(timeline, owner, owner_views, terms.allowance),
+      Setting(timeline, charterer, charterer_views, terms.allowance),
     ).periods,
-    owner: account_under(timeline, terms, owner),
-    charterer: account_under(timeline, terms, charterer),
-    disputes: price_disputes(timeline, terms, owner, charterer),
+    owner: account_under(timeline, terms, owner, owner_views),
+    charterer: account_under(timeline, terms, charterer, charterer_views),
+    disputes: price_disputes(timeline, terms, owner, charterer, owner_views),
   }
 }
 
-fn account_under(timeline: Timeline, terms: Terms, reading: Reading) -> Account {
-  claim is_right(result, timeline.stay, terms, reading)
-  claim result.bill.units == due_cents(timeline.stay, terms, reading)
+fn account_under(
+  timeline: Timeline,
+  terms: Terms,
+  reading: Reading,
+  views: List<View?>,
+) -> Account {
+  claim is_right(result, timeline.stay, terms, reading, views)
+  claim result.bill.units == due_cents(timeline.stay, terms, reading, views)
 
-  setting = Setting(timeline, reading, terms.allowance)
+  setting = Setting(timeline, reading, views, terms.allowance)
   used = clocks.run(timeline, setting, setting).owner_used
   Account {
     setting,
@@ -244,21 +273,24 @@ const disputable: [Clause; 4] = [
   :exception(:cranes),
 ]
 
-// Moves from the owner's reading to the charterer's, a clause at a time.
+// Moves from the owner's reading to the charterer's, a clause at a time. The views of the stoppages
+// stay the owner's.
 fn price_disputes(
   timeline: Timeline,
   terms: Terms,
   owner: Reading,
   charterer: Reading,
+  views: List<View?>,
 ) -> List<Dispute> {
-  claim are_priced(result, timeline.stay, terms, owner, charterer)
+  claim are_priced(result, timeline.stay, terms, owner, charterer, views)
 
-  claimed = account_under(timeline, terms, owner).bill
+  claimed = account_under(timeline, terms, owner, views).bill
   var disputes = List<Dispute>(), reading = owner, remaining = claimed
   for clause in disputable {
     reading = conceding(reading, clause, charterer)
-    after = account_under(timeline, terms, reading).bill
-    alone = claimed - account_under(timeline, terms, conceding(owner, clause, charterer)).bill
+    after = account_under(timeline, terms, reading, views).bill
+    alone =
+      claimed - account_under(timeline, terms, conceding(owner, clause, charterer), views).bill
     disputes.push(Dispute { clause, alone, in_turn: remaining - after })
     remaining = after
   }

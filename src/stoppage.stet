@@ -1,6 +1,6 @@
 // An interruption such as shifting or a strike, which the parties argue over entry by entry.
 import unicode
-import ./contract { Percent }
+import ./contract { Party, Percent }
 
 pub type Name = Text where not unicode.trim(it).is_empty(), "can't be blank"
 
@@ -18,4 +18,13 @@ pub data Stoppage {
   clause: Text = "",
   owner: View = View {},
   charterer: View = View {},
+}
+
+pub fn Stoppage.view(self, party: Party) -> View {
+  if party == :owner { @owner } else { @charterer }
+}
+
+// As in "Shifting cl. 12".
+pub fn Stoppage.cite(self) -> Text {
+  if @clause.is_empty() { @name } else { "{@name} {@clause}" }
 }

@@ -62,10 +62,11 @@ fn current_screen(edit app: App) {
   voyage = copy app.book.voyage
   outcome = copy app.book.outcome
   terms = abridged(voyage.value.terms)
+  log = voyage.value.log
   match app.screen {
-    :log => log_screen.show(edit app, voyage.value.log, outcome.value)
+    :log => log_screen.show(edit app, log, outcome.value)
     :terms => terms_screen.show(edit app, voyage.value)
-    :clocks => if_ready(outcome.value, result => clocks_screen.show(edit app, terms, result))
+    :clocks => if_ready(outcome.value, result => clocks_screen.show(edit app, terms, log, result))
     :statement => if_ready(outcome.value, result => statement_screen.show(terms, result))
   }
 }

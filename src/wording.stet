@@ -1,8 +1,9 @@
 // Puts times, shares, money and facts into words, for the screen and the printed statement.
 import ./clocks { Counted, Period }
 import ./contract { Money, Terms }
+import ./port_log { PortLog }
 import ./port_time { clock_text, day_text, length_text, minutes_per_day, start_of_day }
-import ./ruling { Share, whole_minute }
+import ./ruling { Ground, Share, whole_minute }
 import ./timeline { Facts }
 
 // As in "2d 4h 30m". A part of a minute is shown to the nearest hundredth, as in "1h 5.25m".
@@ -29,6 +30,14 @@ pub fn share_text(share: Share) -> Text {
 
 pub fn money_text(amount: Money, terms: Terms) -> Text {
   "{terms.currency} {amount.text().with_commas()}".trim_start()
+}
+
+// As in "Rain cl. 8" or "Shifting cl. 12".
+pub fn ground_text(ground: Ground, terms: Terms, log: PortLog) -> Text {
+  match ground {
+    :clause(clause) => terms.citations.cite(clause)
+    :stoppage(position) => log.stoppage(position).cite()
+  }
 }
 
 // As in "Thu 25 Mar 13:30-24:00".

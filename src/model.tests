@@ -6,11 +6,11 @@ import ./contract {
   Clause, CraneTerms, Exception, HolidayTerms, Money, NoticeTerms, OfficeHours, Party, Reading,
   Terms, Weekend,
 }
-import ./helpers { at }
+import ./helpers { at, stopped }
 import ./port_log { Cause, PortLog, Spell }
 import ./port_time { Time }
-import ./ruling { Ground, whole_minute }
-import ./statement
+import ./ruling { Ground, Phase, whole_minute }
+import ./statement { Dispute, Statement }
 import ./stoppage { Stoppage, View }
 import ./voyage { Voyage }
 
@@ -275,8 +275,8 @@ pub fn model_cents(voyage: Voyage, used: Int) -> Int {
 
 fn owners_bill(voyage: Voyage) -> Int { model_cents(voyage, model_clock(voyage, :owner).used) }
 
-// Each clause, with its price in cents alone and in turn.
-pub fn model_prices(voyage: Voyage) -> List<(Clause, Int, Int)> {
+// Each clause and each disputed stoppage, with its price in cents alone and in turn.
+pub fn model_prices(voyage: Voyage) -> List<(Ground, Int, Int)> {
   Voyage { owner, charterer, .. } = voyage
   alone = [
     Reading { ..owner, notice: charterer.notice },
@@ -293,7 +293,36 @@ pub fn model_prices(voyage: Voyage) -> List<(Clause, Int, Int)> {
   ].map(reading => owners_bill(Voyage { ..voyage, owner: reading }))
 
   clauses: [Clause; 4] = [:notice, :exception(:holidays), :exception(:rain), :exception(:cranes)]
-  List.filled_by(4, i => (clauses[i], in_turn[0] - alone[i], in_turn[i] - in_turn[i + 1]))
+  var prices: List<(Ground, Int, Int)> = List.filled_by(
+    4,
+    i => (Ground.clause(clauses[i]), in_turn[0] - alone[i], in_turn[i] - in_turn[i + 1]),
+  )
+
+  var so_far = Voyage { ..voyage, owner: charterer }
+  for position, spell in voyage.log.spells {
+    if spell.cause is :stoppage(stoppage) and stoppage.owner != stoppage.charterer {
+      before = owners_bill(so_far)
+      so_far = with_conceded(so_far, position)
+      prices.push(
+        (
+          :stoppage(position),
+          in_turn[0] - owners_bill(with_conceded(voyage, position)),
+          before - owners_bill(so_far),
+        )
+      )
+    }
+  }
+
+  prices
+}
+
+// Gives the owner the charterer's view of one entry, as an analyst would by editing it.
+fn with_conceded(take voyage: Voyage, position: Size) -> Voyage {
+  if edit voyage.log.spells[position].cause is :stoppage(stoppage) {
+    stoppage.owner = stoppage.charterer
+  }
+
+  voyage
 }
 
 // Converts the program's counted time to the model's parts, which has to leave nothing over.
@@ -331,10 +360,63 @@ test "every minute, both accounts and the gap match the model" (seed: u32) {
     == model_cents(voyage, clocks[0].used) - model_cents(voyage, clocks[1].used)
 }
 
-test "each clause's price matches the model" (seed: u32) {
+test "each clause's and each stoppage's price matches the model" (seed: u32) {
   set_time_limit(120s)
   voyage = random_voyage(seed)
   expect statement.for_voyage(voyage).disputes
-      .map(dispute => (dispute.clause, dispute.alone.units, dispute.in_turn.units))
+      .map(dispute => (dispute.ground, dispute.alone.units, dispute.in_turn.units))
     == model_prices(voyage)
+}
+
+test "a stoppage's price alone is what editing it takes off the bill, and the prices in turn add up" (
+  seed: u32,
+) {
+  set_time_limit(120s)
+  voyage = random_voyage(seed)
+  actual = statement.for_voyage(voyage)
+  expect actual.disputes.sum(dispute => dispute.in_turn.units) == actual.gap().units
+  for dispute in actual.disputes {
+    :stoppage(position) = dispute.ground else continue
+    edited = statement.for_voyage(with_conceded(voyage, position))
+    expect dispute.alone == actual.owner.bill - edited.owner.bill
+  }
+}
+
+// What a party's clock does in each minute of the stay.
+fn minutes_of(result: Statement, party: Party) -> List<(Phase, Int)> {
+  result.periods.flat_map(period => {
+    entry = period.entry(party)
+    List.filled(period.to - period.from, (entry.phase, Int(entry.ruling.share)))
+  })
+}
+
+test "a stoppage that both parties count at 100% changes no clock, bill or price" (seed: u32) {
+  set_time_limit(120s)
+  var voyage = random_voyage(seed), rng = random.new(seed)
+  before = statement.for_voyage(voyage)
+  position = rng.below(voyage.log.spells.size + 1)
+  from = minute_of(voyage.log.berthed) + rng.below(3000) - 500
+  [owner, charterer] = [toss(edit rng), toss(edit rng)]
+  voyage.log.spells.insert(position, Spell {
+    cause: stopped(
+      "Void",
+      View { counts: 100, still_applies: owner },
+      View { counts: 100, still_applies: charterer },
+    ),
+    from: Time { minute: from },
+    to: Time { minute: from + 1 + rng.below(3000) },
+  })
+
+  after = statement.for_voyage(voyage)
+  for party in Party.all {
+    expect minutes_of(after, party) == minutes_of(before, party)
+    expect after.runs_out(party) == before.runs_out(party)
+    expect after.account(party).bill == before.account(party).bill
+  }
+
+  // It has a row of its own if its views differ about demurrage, and that's worth nothing.
+  own_row = Dispute { ground: :stoppage(position), alone: 0, in_turn: 0 }
+  expect after.disputes.has(own_row) == (owner != charterer)
+  expect after.disputes.filter(row => row != own_row).map(row => (row.alone, row.in_turn))
+    == before.disputes.map(row => (row.alone, row.in_turn))
 }

@@ -201,9 +201,9 @@ pub fn gap_words(voyage: Voyage, owner_used: Int, charterer_used: Int) -> Text {
 
 pub fn prices_lines(voyage: Voyage) -> List<Text> {
   var lines: List<Text> = ["If the owner concedes This alone Each in turn"]
-  for (clause, alone, in_turn) in model_prices(voyage) {
+  for (ground, alone, in_turn) in model_prices(voyage) {
     prices = "{money_words(voyage, alone)} {money_words(voyage, in_turn)}"
-    lines.push("{clause_words(voyage, clause)} {prices}")
+    lines.push("{ground_words(voyage, ground)} {prices}")
   }
 
   clocks = model_clocks(voyage)

@@ -19,14 +19,14 @@ fn Section.body(self) -> Text { unicode.format_table(@rows, @alignments) }
 // The whole statement, to print or to send to the other party.
 pub fn full_text(voyage: Voyage, result: Statement) -> Text {
   sections = [heading(voyage.terms)]
-    + summary(voyage.terms, result)
+    + summary(voyage.terms, voyage.log, result)
     + [time_sheet(voyage.terms, voyage.log, result), readings(voyage)]
   sections.map(section => "{section.title.upper_ascii()}\n{section.body().trim_end()}\n").join("\n")
 }
 
 // Each row is a title and two figures.
-pub fn summary(terms: Terms, result: Statement) -> List<Section> {
-  [bills(terms, result), disputes(terms, result)]
+pub fn summary(terms: Terms, log: PortLog, result: Statement) -> List<Section> {
+  [bills(terms, result), disputes(terms, log, result)]
 }
 
 fn heading(terms: Terms) -> Section {
@@ -58,11 +58,11 @@ fn time_text(time: Minute?) -> Text {
   if time is some(minute) { long_text(minute) } else { "not in this stay" }
 }
 
-fn disputes(terms: Terms, result: Statement) -> Section {
+fn disputes(terms: Terms, log: PortLog, result: Statement) -> Section {
   var rows: List<List<Text>> = [["If the owner concedes", "This alone", "Each in turn"]]
   for dispute in result.disputes {
     rows.push([
-      terms.citations.cite(dispute.clause),
+      ground_text(dispute.ground, terms, log),
       money_text(dispute.alone, terms),
       money_text(dispute.in_turn, terms),
     ])

@@ -1,10 +1,11 @@
-// Turns the two clocks into two bills, and puts a price on each clause that the parties dispute.
+// Turns the two clocks into two bills, and puts a price on each clause and stoppage that the
+// parties dispute.
 import ./clocks { Counted, Period, Setting, are_faithful, due_setting, tiles, used_by }
 import ./contract { Clause, Money, Party, Reading, Terms }
 import ./notice
-import ./port_log { Stay, logged_stay }
+import ./port_log { PortLog, Stay, logged_stay }
 import ./port_time { Minute, minutes_per_day }
-import ./ruling { whole_minute }
+import ./ruling { Ground, whole_minute }
 import ./stoppage { View }
 import ./timeline { Timeline }
 import ./voyage { Voyage }
@@ -14,12 +15,12 @@ const whole_day = minutes_per_day * whole_minute
 // One party's result.
 pub data Account { setting: Setting, notice_good: Minute?, used: Counted, bill: Money }
 
-// What the owner's bill would fall by if the charterer's reading of one clause won.
+// What the owner's bill would fall by if the charterer's reading of one clause or stoppage won.
 pub data Dispute {
-  clause: Clause,
-  // With no other clause conceded.
+  ground: Ground,
+  // With nothing else conceded.
   alone: Money,
-  // With the earlier clauses conceded too. Clauses affect each other, so only these add up.
+  // With the earlier disputes conceded too. They affect each other, so only these add up.
   in_turn: Money,
 }
 
@@ -158,8 +159,12 @@ spec fn are_priced(
     charterer,
   ]
 
-  disputes.map(dispute => dispute.clause)
-      == [:notice, :exception(:holidays), :exception(:rain), :exception(:cranes)]
+  disputes.map(dispute => dispute.ground) == [
+    :clause(:notice),
+    :clause(:exception(:holidays)),
+    :clause(:exception(:rain)),
+    :clause(:exception(:cranes)),
+  ]
     and every i in 0..4 {
       disputes[i].alone.units
           == due_cents(stay, terms, owner, views) - due_cents(stay, terms, alone[i], views)
@@ -169,13 +174,21 @@ spec fn are_priced(
     }
 }
 
-spec fn is_agreed(clause: Clause, owner: Reading, charterer: Reading) -> Bool {
-  match clause {
-    :allowance | :demurrage => true
-    :notice => owner.notice == charterer.notice
-    :exception(:holidays) => owner.holidays == charterer.holidays
-    :exception(:rain) => owner.rain == charterer.rain
-    :exception(:cranes) => owner.cranes == charterer.cranes
+spec fn has_disputed_stoppage(log: PortLog, position: Int) -> Bool {
+  0 <= position < log.spells.size
+    and log.spells[position].cause is :stoppage(stoppage)
+    and stoppage.owner != stoppage.charterer
+}
+
+spec fn is_agreed(ground: Ground, voyage: Voyage) -> Bool {
+  Voyage { owner, charterer, log, .. } = voyage
+  match ground {
+    :clause(:allowance) | :clause(:demurrage) => true
+    :clause(:notice) => owner.notice == charterer.notice
+    :clause(:exception(:holidays)) => owner.holidays == charterer.holidays
+    :clause(:exception(:rain)) => owner.rain == charterer.rain
+    :clause(:exception(:cranes)) => owner.cranes == charterer.cranes
+    :stoppage(position) => not has_disputed_stoppage(log, position)
   }
 }
 
@@ -203,14 +216,15 @@ pub fn for_voyage(voyage: Voyage) -> Statement {
   }
 
   claim if succeeds and logged is some(stay) {
-    are_priced(
-      result.disputes,
-      stay,
-      voyage.terms,
-      voyage.owner,
-      voyage.charterer,
-      voyage.log.views(:owner),
-    )
+    result.disputes.size >= 4
+      and are_priced(
+        result.disputes[..4],
+        stay,
+        voyage.terms,
+        voyage.owner,
+        voyage.charterer,
+        voyage.log.views(:owner),
+      )
   }
 
   claim if succeeds {
@@ -219,16 +233,16 @@ pub fn for_voyage(voyage: Voyage) -> Statement {
   }
 
   // Parties who agree are never told that money is in dispute.
-  claim if succeeds and voyage.owner == voyage.charterer {
+  claim if succeeds
+      and voyage.owner == voyage.charterer
+      and voyage.log.views(:owner) == voyage.log.views(:charterer) {
     every dispute in result.disputes { dispute.alone == 0 and dispute.in_turn == 0 }
   }
 
-  // Money is never put on a clause that the parties read alike.
+  // Money is never put on a clause or a stoppage that the parties read alike.
   claim if succeeds {
     every dispute in result.disputes {
-      if is_agreed(dispute.clause, voyage.owner, voyage.charterer) {
-        dispute.alone == 0 and dispute.in_turn == 0
-      }
+      if is_agreed(dispute.ground, voyage) { dispute.alone == 0 and dispute.in_turn == 0 }
     }
   }
 
@@ -243,7 +257,8 @@ pub fn for_voyage(voyage: Voyage) -> Statement {
     ).periods,
     owner: account_under(timeline, terms, owner, owner_views),
     charterer: account_under(timeline, terms, charterer, charterer_views),
-    disputes: price_disputes(timeline, terms, owner, charterer, owner_views),
+    disputes: price_clauses(timeline, terms, owner, charterer, owner_views)
+      + price_stoppages(timeline, terms, owner, charterer, owner_views, charterer_views),
   }
 }
 
@@ -275,7 +290,7 @@ const disputable: [Clause; 4] = [
 
 // Moves from the owner's reading to the charterer's, a clause at a time. The views of the stoppages
 // stay the owner's.
-fn price_disputes(
+fn price_clauses(
   timeline: Timeline,
   terms: Terms,
   owner: Reading,
@@ -291,7 +306,35 @@ fn price_disputes(
     after = account_under(timeline, terms, reading, views).bill
     alone =
       claimed - account_under(timeline, terms, conceding(owner, clause, charterer), views).bill
-    disputes.push(Dispute { clause, alone, in_turn: remaining - after })
+    disputes.push(Dispute { ground: :clause(clause), alone, in_turn: remaining - after })
+    remaining = after
+  }
+
+  disputes
+}
+
+// With all four clauses conceded, moves from the owner's views to the charterer's, a stoppage at a
+// time.
+fn price_stoppages(
+  timeline: Timeline,
+  terms: Terms,
+  owner: Reading,
+  charterer: Reading,
+  owner_views: List<View?>,
+  charterer_views: List<View?>,
+) -> List<Dispute> {
+  claimed = account_under(timeline, terms, owner, owner_views).bill
+  var disputes = List<Dispute>(), views = owner_views
+  var remaining = account_under(timeline, terms, charterer, views).bill
+  for position, conceded in charterer_views {
+    if conceded == owner_views[position] { continue }
+    views[position] = conceded
+    after = account_under(timeline, terms, charterer, views).bill
+
+    var just_this = owner_views
+    just_this[position] = conceded
+    alone = claimed - account_under(timeline, terms, owner, just_this).bill
+    disputes.push(Dispute { ground: :stoppage(position), alone, in_turn: remaining - after })
     remaining = after
   }
 

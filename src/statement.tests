@@ -1,5 +1,5 @@
 import ./contract { Exception, NoticeTerms }
-import ./helpers { march, spell }
+import ./helpers { march, spell, stopped }
 import ./port_log { PortLog }
 import ./port_time { last_minute }
 
@@ -32,7 +32,16 @@ test "a late start is worth more than its hours if it keeps the rain inside the 
 test "a clause can be worth something alone and nothing in turn" {
   charterer = Reading { ..late_start, rain: Exception { still_applies: true } }
   expect for_voyage(wet_voyage(Reading {}, charterer)).disputes[2]
-    == Dispute { clause: :exception(:rain), alone: 1000, in_turn: 0 }
+    == Dispute { ground: :clause(:exception(:rain)), alone: 1000, in_turn: 0 }
+}
+
+test "a stoppage is priced after the clauses, and only if its views differ" {
+  var voyage = wet_voyage(Reading {}, Reading { rain: Exception { still_applies: true } })
+  strike = stopped("Strike", View {}, View { still_applies: true })
+  voyage.log.spells.push(spell(stopped("Survey"), "03 00:00", "03 01:00"))
+  voyage.log.spells.push(spell(strike, "03 01:00", "03 04:00"))
+  expect for_voyage(voyage).disputes[4..]
+    == [Dispute { ground: :stoppage(2), alone: 300, in_turn: 100 }]
 }
 
 test "the gap is negative if the charterer's reading is the harsher one" {

@@ -1,15 +1,16 @@
-// The two bills, and the price of each disputed clause.
+// The two bills, and the price of each disputed clause and stoppage.
 import unicode
 import extra/term_ui as ui
 import extra/tui { Style }
 import ./contract { Terms }
 import ./look
+import ./port_log { PortLog }
 import ./report
 import ./statement { Statement }
 
-pub fn show(terms: Terms, result: Statement) {
+pub fn show(terms: Terms, log: PortLog, result: Statement) {
   ui.scroll("statement", () => {
-    for section in report.summary(terms, result) {
+    for section in report.summary(terms, log, result) {
       ui.panel(section.title, padding: (1, 0), () => show_table(section.rows))
     }
 

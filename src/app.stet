@@ -88,6 +88,8 @@ fn App.nearby_time(self) -> Time? {
 
 pub fn App.add_spell(edit self, cause: Cause) { @form = form.for_new_spell(cause, @nearby_time()) }
 
+pub fn App.add_stoppage(edit self) { @form = form.for_new_stoppage(@nearby_time()) }
+
 pub fn App.change_log_row(edit self) {
   @form = match log_row_at(@log_row) {
     :milestone(milestone) => form.for_milestone(@voyage().log, milestone, @nearby_time())

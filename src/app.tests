@@ -2,9 +2,10 @@
 // entry has to change just what it names, and undo has to pass through every version.
 import random { Rng }
 import ./contract { Excuse }
-import ./driver { Driver, clear, down, home, left, right }
+import ./driver { Driver, clear, down, home, left, right, spell_keys }
 import ./fields { Field }
-import ./helpers { at }
+import ./helpers { at, stopped }
+import ./model { random_stoppage }
 import ./port_log { PortLog, Spell }
 
 // There are few times, so that spells often begin together.
@@ -13,16 +14,15 @@ fn random_time(edit rng: Rng) -> Time { Time { minute: at("24 11:00") + rng.belo
 fn random_spell(edit rng: Rng, cause: Cause) -> Spell {
   from = random_time(edit rng)
   Spell {
-    cause: if cause is :breakdown(_) { :breakdown(1 + rng.below(4)) } else { cause },
+    cause: match cause {
+      :breakdown(_) => :breakdown(1 + rng.below(4))
+      :stoppage(_) => :stoppage(random_stoppage(edit rng))
+      else => cause
+    },
     from,
     to: Time { minute: from.minute + 1 + rng.below(2000) },
     remark: "Remark {rng.below(100)}",
   }
-}
-
-fn spell_keys(spell: Spell) -> Text {
-  crane: Text = if spell.cause is :breakdown(number) { "{clear}{number}\r" } else { "" }
-  "{crane}{clear}{spell.from}\r{clear}{spell.to}\r{clear}{spell.remark}\r"
 }
 
 fn log_row_keys(row: Int) -> Text { "1{home}{down.repeat(row)}" }
@@ -39,8 +39,14 @@ fn add_in_order(edit log: PortLog, take spell: Spell) {
 
 // Each of these changes `voyage`, and returns the keys that should do the same.
 fn new_spell(edit rng: Rng, edit voyage: Voyage) -> Text {
-  kinds: [(Str, Cause); 4] = [("r", :rain), ("h", :holiday), ("w", :worked), ("c", :breakdown(1))]
-  (key, cause) = kinds[rng.below(4)]
+  kinds: [(Str, Cause); 5] = [
+    ("r", :rain),
+    ("h", :holiday),
+    ("w", :worked),
+    ("c", :breakdown(1)),
+    ("s", stopped("Any")),
+  ]
+  (key, cause) = kinds[rng.below(5)]
   spell = random_spell(edit rng, cause)
   add_in_order(edit voyage.log, spell)
   "1{key}{spell_keys(spell)}"

@@ -2,6 +2,7 @@
 import extra/term_ui as ui
 import ./app { App, Screen }
 import ./model_words { squeezed }
+import ./port_log { Spell }
 import ./view
 import ./voyage { Voyage }
 
@@ -40,6 +41,21 @@ pub fn Driver.wait(edit self, time: Duration) -> Text {
 pub fn screen_after(keys: Str) -> Text {
   var driver = Driver()
   driver.press(keys)
+}
+
+// Fills in the open form for this spell, over whatever it holds.
+pub fn spell_keys(spell: Spell) -> Text {
+  var texts: List<Text> = ["{spell.from}", "{spell.to}", spell.remark]
+  if spell.cause is :breakdown(crane) { texts.insert(0, "{crane}") }
+  if spell.cause is :stoppage(stoppage) {
+    texts.insert(0, stoppage.name)
+    texts.insert(3, stoppage.clause)
+    for view in [stoppage.owner, stoppage.charterer] {
+      texts.append(["{view.counts}", if view.still_applies { "yes" } else { "no" }])
+    }
+  }
+
+  texts.map(text => "{clear}{text}\r").join("")
 }
 
 // Opens a screen on a terminal that is large enough to show all of it.

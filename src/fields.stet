@@ -111,8 +111,16 @@ pub fn Point.value(self, reading: Reading) -> Text {
   }
 }
 
-fn yes_or_no(answer: Bool) -> Str {
+pub fn yes_or_no(answer: Bool) -> Str {
   if answer { "yes" } else { "no" }
+}
+
+pub fn parse_yes_or_no(text: Str) -> Bool? {
+  match text.lower_ascii() {
+    "yes" | "y" => true
+    "no" | "n" => false
+    else => none
+  }
 }
 
 // Fails with a Refusal, and changes nothing, if the text isn't a value for this term.
@@ -183,7 +191,9 @@ fn parse_rate(text: Str) -> DailyRate? {
   DailyRate.of(try Money.read(plain))
 }
 
-fn parse_percent(text: Str) -> Percent? { Percent.of(try text.trim_suffix("%").trim().to_int()) }
+pub fn parse_percent(text: Str) -> Percent? {
+  Percent.of(try text.trim_suffix("%").trim().to_int())
+}
 
 fn parse_office_hours(text: Str) -> OfficeHours? {
   (before, after) = text.cut('-')

@@ -1,9 +1,12 @@
 // A few lines of text that the analyst fills in to change a voyage.
 import unicode
 import ./contract { Party }
-import ./fields { Field, Point, Refusal, Term, parse_crane }
+import ./fields {
+  Field, Point, Refusal, Term, parse_crane, parse_percent, parse_yes_or_no, yes_or_no,
+}
 import ./port_log { Cause, Milestone, PortLog, Spell }
 import ./port_time { Time, date_of, minutes_per_day, parse_time, start_of_day }
+import ./stoppage { Name, Stoppage, View }
 import ./voyage { Voyage }
 
 pub type Target =
@@ -12,6 +15,7 @@ pub type Target =
   | milestone(Milestone)
   // `replaces` is the spell's position in the log, or none for a new one.
   | spell(Cause, replaces: Size?)
+  | stoppage(replaces: Size?)
 
 pub data Input { label: Text, text: Text, placeholder: Text = "" }
 
@@ -25,6 +29,8 @@ pub data Form {
   // Why the form was last refused.
   refusal: Text = "",
 }
+
+const share_hint = "0% stops the clock, 50% halves it, and 100% excuses nothing."
 
 pub fn for_term(voyage: Voyage, term: Term) -> Form {
   Form {
@@ -46,7 +52,7 @@ pub fn for_point(voyage: Voyage, party: Party, point: Point) -> Form {
     inputs: [Input { label: party.title, text: point.value(voyage.reading(party)) }],
     hint: match point {
       :office_hours => "Such as 08:00-17:00, on working days. Empty means any time."
-      :counts(_) => "0% stops the clock, 50% halves it, and 100% excuses nothing."
+      :counts(_) => share_hint
       else => "A length, such as 6h or 90m."
     },
   }
@@ -64,12 +70,7 @@ pub fn for_milestone(log: PortLog, milestone: Milestone, nearby: Time?) -> Form 
 }
 
 pub fn for_new_spell(cause: Cause, nearby: Time?) -> Form {
-  var inputs: List<Input> = [
-    Input { label: "From", text: "" },
-    Input { label: "To", text: "", placeholder: "a time alone is on the same day as From" },
-    Input { label: "Remark", text: "", placeholder: "optional" },
-  ]
-
+  var inputs = spell_inputs()
   if cause is :breakdown(_) {
     inputs.insert(0, Input { label: "Crane", text: "", placeholder: "its number" })
   }
@@ -83,8 +84,56 @@ pub fn for_new_spell(cause: Cause, nearby: Time?) -> Form {
   }
 }
 
+fn spell_inputs() -> List<Input> {
+  [
+    Input { label: "From", text: "" },
+    Input { label: "To", text: "", placeholder: "a time alone is on the same day as From" },
+    Input { label: "Remark", text: "", placeholder: "optional" },
+  ]
+}
+
+pub fn for_new_stoppage(nearby: Time?) -> Form {
+  var inputs = spell_inputs()
+  inputs.insert(0, Input { label: "Name", text: "", placeholder: "such as Shifting or Strike" })
+  inputs.insert(3, Input { label: "Clause", text: "", placeholder: "optional, such as cl. 12" })
+  for party in Party.all {
+    inputs.push(Input { label: "{party.title} counts", text: "0%" })
+    inputs.push(Input {
+      label: "  Still applies on demurrage",
+      text: "no",
+      placeholder: "yes or no",
+    })
+  }
+
+  Form {
+    title: "Stoppage",
+    target: :stoppage(none),
+    inputs,
+    hint: "{time_hint(nearby)}\n{share_hint}",
+    nearby,
+  }
+}
+
+fn for_stoppage(spell: Spell, stoppage: Stoppage, position: Size) -> Form {
+  var form = Form { ..for_new_stoppage(spell.from), target: :stoppage(position) }
+  var texts: List<Text> = [
+    stoppage.name,
+    "{spell.from}",
+    "{spell.to}",
+    stoppage.clause,
+    spell.remark,
+  ]
+  for view in [stoppage.owner, stoppage.charterer] {
+    texts.append(["{view.counts}%", yes_or_no(view.still_applies)])
+  }
+
+  for i, text in texts { form.inputs[i].text = text }
+  form
+}
+
 pub fn for_spell(log: PortLog, position: Size) -> Form {
   spell = log.spells[position]
+  if spell.cause is :stoppage(stoppage) { return for_stoppage(spell, stoppage, position) }
   var form = Form {
     ..for_new_spell(spell.cause, spell.from),
     target: :spell(spell.cause, position),
@@ -124,21 +173,27 @@ pub fn Form.apply(self, edit voyage: Voyage) -> Size? {
     :milestone(milestone) => voyage.log.set_time(milestone, @inputs[0].milestone_time(@nearby))
     :spell(cause, replaces) => {
       spell = @spell(cause, voyage.terms.cranes)
-      if replaces is some(position) {
-        // A spell that keeps its start keeps its place, among others that start then too.
-        if voyage.log.spells[position].from == spell.from {
-          voyage.log.spells[position] = spell
-          return position
-        }
-
-        _ = voyage.log.spells.remove(position)
-      }
-
-      return voyage.log.add(spell)
+      return log_spell(edit voyage.log, spell, replaces)
     }
+    :stoppage(replaces) => return log_spell(edit voyage.log, @stoppage(), replaces)
   }
 
   none
+}
+
+// Returns the spell's position.
+fn log_spell(edit log: PortLog, take spell: Spell, replaces: Size?) -> Size {
+  if replaces is some(position) {
+    // A spell that keeps its start keeps its place, among others that start then too.
+    if log.spells[position].from == spell.from {
+      log.spells[position] = spell
+      return position
+    }
+
+    _ = log.spells.remove(position)
+  }
+
+  log.add(spell)
 }
 
 fn Form.spell(self, kind: Cause, cranes: Int) -> Spell {
@@ -155,6 +210,43 @@ fn Form.spell(self, kind: Cause, cranes: Int) -> Spell {
   }
 
   [start, finish, remark] = @inputs.last_items(3) else panic("a spell's form ends with these")
+  @timed_spell(cause, start, finish, remark)
+}
+
+fn Form.stoppage(self) -> Spell {
+  [
+    name,
+    start,
+    finish,
+    clause,
+    remark,
+    owner_counts,
+    owner_applies,
+    charterer_counts,
+    charterer_applies,
+  ] = @inputs else panic("a stoppage's form has these")
+  stoppage = Stoppage {
+    name: Name.of(unicode.trim(name.text)) else fail Refusal { message: "Name can't be blank." },
+    clause: unicode.trim(clause.text),
+    owner: read_view(:owner, owner_counts, owner_applies),
+    charterer: read_view(:charterer, charterer_counts, charterer_applies),
+  }
+
+  @timed_spell(:stoppage(stoppage), start, finish, remark)
+}
+
+fn read_view(party: Party, counts: Input, still_applies: Input) -> View {
+  View {
+    counts: parse_percent(unicode.trim(counts.text)) else fail Refusal {
+      message: "{party.title}'s share needs a whole percentage from 0 to 100.",
+    },
+    still_applies: parse_yes_or_no(unicode.trim(still_applies.text)) else fail Refusal {
+      message: "{party.title}'s “still applies on demurrage” needs yes or no.",
+    },
+  }
+}
+
+fn Form.timed_spell(self, take cause: Cause, start: Input, finish: Input, remark: Input) -> Spell {
   from = start.time(@nearby)
   to = finish.time(from)
   if to.minute <= from.minute {

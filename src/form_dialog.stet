@@ -6,11 +6,14 @@ import ./look
 pub fn show(edit app: App) {
   edit form = app.form else return
   var is_submitted = false, is_canceled = false
-  ui.dialog("form", copy form.title, width: :fixed(68), () => {
+
+  // The dialog grows with its labels, so that the inputs keep their room.
+  label_width = max(11, form.inputs.map(input => input.label.size + 2).max() else 0)
+  ui.dialog("form", copy form.title, width: :fixed(max(68, label_width + 46)), () => {
     count = form.inputs.size
     for i in 0..count {
       ui.row(() => {
-        ui.label(form.inputs[i].label, style: look.strong, width: :fixed(11))
+        ui.label(form.inputs[i].label, style: look.strong, width: :fixed(label_width))
         placeholder = copy form.inputs[i].placeholder
         if ui.text_input("input {i}", edit form.inputs[i].text, placeholder: placeholder) {
           if i + 1 < count { ui.focus("input {i + 1}") } else { is_submitted = true }

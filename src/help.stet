@@ -4,17 +4,24 @@ import ./app { App }
 import ./chart
 import ./look
 
-const topics: [(Str, Str); 5] = [
+const topics: [(Str, Str); 6] = [
   (
     "1 Log",
     "What happened in port. Give the first four rows a time, then add rain, holidays, broken cranes, and work done on days off. Entries may overlap.",
+  ),
+  (
+    "Stoppages",
+    "On the Log, s adds any other stoppage, such as a strike, with each party's view of it. ≠ marks one whose views differ.",
   ),
   ("2 Terms", "The contract, and how each party reads it. ≠ marks a dispute."),
   (
     "3 Clocks",
     "Step through the stay with the arrows, Home and End. The clocks show the end of the selected period. Disputed is how much more of it the owner counts.",
   ),
-  ("4 Statement", "Both bills, and what each disputed clause is worth."),
+  (
+    "4 Statement",
+    "Both bills, and what each disputed clause and stoppage is worth. The arrows, Home and End scroll it.",
+  ),
   ("Overlaps", "A minute is excused once, by the exception that excuses most."),
 ]
 

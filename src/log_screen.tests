@@ -1,8 +1,10 @@
-import ./driver { Driver, clear, down, end, escape, words_on }
-import ./helpers { march, spell }
-import ./model { minute_of, random_voyage }
+import random
+import ./driver { Driver, clear, down, end, escape, spell_keys, words_on }
+import ./helpers { march, spell, stopped }
+import ./model { minute_of, random_stoppage, random_voyage }
 import ./model_words { length_words, time_words }
 import ./port_time { Time }
+import ./stoppage { View }
 import ./voyage { Voyage }
 
 // Types the four milestones into a new voyage, for a stay from the 1st to the 5th.
@@ -127,6 +129,47 @@ test "a spell that can't have happened is refused" {
   expect tester.press(keys).contains(reason)
   _ = tester.press(escape)
   expect tester.voyage() == with_milestones().voyage()
+}
+
+test "s adds a stoppage with short times, whose views start at 0% and no" {
+  var tester = with_milestones()
+  _ = tester.press("s")
+  _ = tester.press(" Shifting \r3 22:00\r2300\r\r\r\r\r\r\r")
+  view = View { counts: 0, still_applies: false }
+  expect tester.voyage().log.spells
+    == [spell(stopped("Shifting", view, view), "03 22:00", "03 23:00")]
+}
+
+test "a stoppage that is refused says why, stays open as typed, and changes nothing" {
+  (input, typed, reason) = each(
+    (0, "   ", "Name can't be blank"),
+    (0, "\u{a0}", "Name can't be blank"),
+    (2, "10:00", "To has to be after From"),
+    (5, "101", "Owner's share needs a whole percentage from 0 to 100"),
+    (7, "12.5", "Charterer's share needs a whole percentage from 0 to 100"),
+    (7, "", "Charterer's share needs a whole percentage from 0 to 100"),
+    (6, "maybe", "Owner's “still applies on demurrage” needs yes or no"),
+  )
+
+  var texts: List<Text> = [
+    "Strike", "2 10:00", "12:00", "cl. 14", "Dockers", "100", "N", "0%", "Yes",
+  ]
+  texts[input] = typed
+  var tester = with_milestones()
+  expect tester.press("s" + texts.map(text => "{clear}{text}\r").join("")).contains(reason)
+  expect tester.app.form is some(form) and form.inputs.map(filled => filled.text) == texts
+  expect tester.voyage() == with_milestones().voyage()
+}
+
+test "a stoppage's form opens with all that it holds" (seed: u32) {
+  var rng = random.new(seed), tester = with_milestones()
+  entry = Spell {
+    ..spell(:stoppage(random_stoppage(edit rng)), "02 10:00", "04 12:00"),
+    remark: "Tugs",
+  }
+
+  _ = tester.press("s{spell_keys(entry)}{"\r".repeat(10)}")
+  expect tester.app.form is none and tester.voyage().log.spells == [entry]
 }
 
 test "a To whose day is taken for last month's says so" {

@@ -28,3 +28,5 @@ pub fn Stoppage.view(self, party: Party) -> View {
 pub fn Stoppage.cite(self) -> Text {
   if @clause.is_empty() { @name } else { "{@name} {@clause}" }
 }
+
+pub fn Stoppage.is_disputed(self) -> Bool { @owner != @charterer }

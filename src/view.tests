@@ -19,6 +19,16 @@ test "? opens the help, and Esc closes it" {
   expect not tester.press(escape).contains("partly counted")
 }
 
+test "all of the help fits at 80 by 24, and it explains s" {
+  expect screen_after("?")
+    .contains(each("The Port Time Clock", "s adds any other stoppage", "escape close"))
+}
+
+test "the Log shows the key for each kind of spell" {
+  expect screen_after("1").lines()[22].trim_end()
+    == "r rain  h holiday  c crane  w worked  s stoppage"
+}
+
 test "every screen's keys fit on the bottom line" {
   expect screen_after(each("1", "2", "3", "4")).lines()[23].trim_end().ends_with("? help  q quit")
 }
@@ -84,6 +94,7 @@ const moves: List<Text> = [
   "r01:00\r23:00\r\r",
   "h00:00\r24:00\r\r",
   "c4\r03:00\r03:01\r\r",
+  "sStrike\r02:00\r22:00\r\r\r{clear}50\r\r\r{clear}y\r",
 ]
 
 test "no keys break the interface at any size, and undo always leads back" (seed: u32) {

@@ -1,13 +1,16 @@
 // The port's event log.
 import extra/term_ui as ui
 import ./app { App, log_row_at }
+import ./contract { Party }
 import ./look
 import ./port_log { PortLog, Spell }
 import ./port_time { length_text, long_text, short_text }
+import ./stoppage { Stoppage }
+import ./wording { view_text }
 import ./workbook { Outcome }
 
 const columns = [
-  ui.TableColumn { title: "Event", width: :fixed(15) },
+  ui.TableColumn { title: "Event", width: :fixed(17) },
   ui.TableColumn { title: "From", width: :fixed(21) },
   ui.TableColumn { title: "To", width: :fixed(16) },
   ui.TableColumn { title: "Remark" },
@@ -30,6 +33,7 @@ pub fn show(edit app: App, log: PortLog, outcome: Outcome) {
     (:incomplete(problem), _) => ui.text(problem.message(), style: look.disputed)
     (_, :spell(position)) => {
       spell = log.spells[position]
+      if spell.cause is :stoppage(stoppage) { show_views(stoppage) }
       ui.text(
         "Lasts {length_text(spell.to.minute - spell.from.minute)}. {spell.remark}",
         style: look.muted,
@@ -49,9 +53,22 @@ pub fn show(edit app: App, log: PortLog, outcome: Outcome) {
   if ui.is_pressed(:char('d'), help: "del") or ui.is_pressed(:delete) { app.delete_log_row() }
 }
 
+fn show_views(stoppage: Stoppage) {
+  ui.label(stoppage.cite(), style: look.strong)
+  style = if stoppage.is_disputed() { look.disputed } else { look.plain }
+  for party in Party.all {
+    ui.label("{party.title.pad_end(10)} {view_text(stoppage.view(party))}", style: style)
+  }
+}
+
 fn spell_cell(spell: Spell, column: Size, outcome: Outcome) {
   match column {
-    0 => ui.label(spell.cause.title())
+    0 => ui.row(gap: 1, () => {
+      ui.label(spell.cause.title(), width: :fill)
+      if spell.cause is :stoppage(stoppage) and stoppage.is_disputed() {
+        ui.label("≠", style: look.disputed)
+      }
+    })
     1 => ui.label(long_text(spell.from.minute))
     2 => ui.label(short_text(spell.to.minute))
     _ if is_outside_stay(spell, outcome) => ui.label("outside the stay", style: look.warning)

@@ -2,7 +2,7 @@ import random
 import ./driver { Driver, clear, down, end, escape, spell_keys, words_on }
 import ./helpers { march, spell, stopped }
 import ./model { minute_of, random_stoppage, random_voyage }
-import ./model_words { length_words, time_words }
+import ./model_words { length_words, stoppage_words, time_words, view_words }
 import ./port_time { Time }
 import ./stoppage { View }
 import ./voyage { Voyage }
@@ -232,7 +232,8 @@ fn model_rows(log: PortLog) -> List<Text> {
       :holiday => "Holiday"
       :worked => "Day off worked"
       :breakdown(crane) => "Crane {crane} broken"
-      :stoppage(stoppage) => stoppage.name
+      :stoppage(stoppage) if stoppage.owner == stoppage.charterer => stoppage.name
+      :stoppage(stoppage) => "{stoppage.name} ≠"
     }
 
     is_in_stay = max(from.minute, beginning) < min(to.minute, minute_of(log.loading_ended))
@@ -253,6 +254,31 @@ test "the log shows each entry, and which spells lie outside the stay" (seed: u3
   if voyage.log.spells.last() is some(last) {
     expect lines.has("Lasts {length_words(last.to.minute - last.from.minute)}. {last.remark}")
   }
+}
+
+test "the log shows both views of the stoppage under the cursor" (seed: u32) {
+  set_time_limit(120s)
+  voyage = random_voyage(seed)
+  var tester = Driver(voyage)
+  _ = tester.press("1{down.repeat(3)}")
+  for entry in voyage.log.spells {
+    lines = words_on(tester.press(down))
+    :stoppage(stoppage) = entry.cause else continue
+    expect lines[18..21] == [
+      stoppage_words(stoppage),
+      "Owner {view_words(stoppage.owner)}",
+      "Charterer {view_words(stoppage.charterer)}",
+    ]
+  }
+}
+
+test "a long name or remark hides neither the mark of a dispute nor the views" {
+  var tester = with_milestones()
+  cause = stopped("Shore breakdown ".repeat(9), View {}, View { still_applies: true })
+  entry = Spell { ..spell(cause, "02 10:00", "02 12:00"), remark: "Belt torn. ".repeat(50) }
+  lines = words_on(tester.press("s{spell_keys(entry)}"))
+  expect lines[6].contains("… ≠ Tue 02 Mar 2027 10:00")
+  expect lines.has("Charterer 0% counts, still applies on demurrage")
 }
 
 test "an impossible log says what is wrong with it" {

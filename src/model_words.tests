@@ -6,7 +6,7 @@ import ./model {
   model_over, model_prices, parts_per_minute,
 }
 import ./ruling { Ground }
-import ./stoppage { Stoppage }
+import ./stoppage { Stoppage, View }
 import ./voyage { Voyage }
 
 // Drops the spacing that lines up columns.
@@ -78,6 +78,11 @@ fn clause_words(voyage: Voyage, clause: Clause) -> Text {
 }
 
 pub fn stoppage_words(stoppage: Stoppage) -> Text { "{stoppage.name} {stoppage.clause}".trim_end() }
+
+pub fn view_words(view: View) -> Text {
+  if view.still_applies { return "{view.counts}% counts, still applies on demurrage" }
+  "{view.counts}% counts, doesn't apply on demurrage"
+}
 
 pub fn ground_words(voyage: Voyage, ground: Ground) -> Text {
   match ground {

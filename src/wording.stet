@@ -4,6 +4,7 @@ import ./contract { Money, Terms }
 import ./port_log { PortLog }
 import ./port_time { clock_text, day_text, length_text, minutes_per_day, start_of_day }
 import ./ruling { Ground, Share, whole_minute }
+import ./stoppage { View }
 import ./timeline { Facts }
 
 // As in "2d 4h 30m". A part of a minute is shown to the nearest hundredth, as in "1h 5.25m".
@@ -38,6 +39,12 @@ pub fn ground_text(ground: Ground, terms: Terms, log: PortLog) -> Text {
     :clause(clause) => terms.citations.cite(clause)
     :stoppage(position) => log.stoppage(position).cite()
   }
+}
+
+// As in "50% counts, still applies on demurrage".
+pub fn view_text(view: View) -> Text {
+  applies = if view.still_applies { "still applies" } else { "doesn't apply" }
+  "{view.counts}% counts, {applies} on demurrage"
 }
 
 // As in "Thu 25 Mar 13:30-24:00".

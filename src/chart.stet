@@ -10,8 +10,9 @@ pub const height = 5
 const row_titles = ["", "In port", "Owner", "Charterer", "Disputed"]
 const margin = 11
 
-pub const legend: [Str; 2] = [
+pub const legend: [Str; 3] = [
   "In port: ~ waiting  - loading  / rain  c crane  H holiday  w worked",
+  "         s stoppage",
   "Clocks:  █ counted  ▓ on demurrage  ▄ partly counted  · excused",
 ]
 
@@ -90,6 +91,7 @@ fn draw_days(edit frame: Frame, scale: Scale) {
 fn facts_mark(facts: Facts) -> Str {
   if facts.is_raining { return "/" }
   if facts.cranes_down > 0 { return "c" }
+  if not facts.stoppages.is_empty() { return "s" }
   if facts.is_worked { return "w" }
   if facts.is_holiday { return "H" }
   if facts.has_loading_begun { "-" } else { "~" }

@@ -47,6 +47,7 @@ test "the chart fits any width, even one with more cells than minutes" {
 fn model_facts_mark(voyage: Voyage, minute: Int) -> Str {
   if is_during(voyage, :rain, minute) { return "/" }
   if model.broken_cranes(voyage, minute) > 0 { return "c" }
+  if not model.stoppages_during(voyage, minute).is_empty() { return "s" }
   if is_during(voyage, :worked, minute) { return "w" }
   if is_during(voyage, :holiday, minute) { return "H" }
   if minute < model.minute_of(voyage.log.loading_began) { "~" } else { "-" }

@@ -34,7 +34,7 @@ pub fn show(edit app: App, terms: Terms, log: PortLog, result: Statement) {
   }
 
   period = result.periods[app.period]
-  headline(terms, period)
+  headline(terms, log, period)
   ui.row(
     height: :fixed(9),
     () => for party in Party.all { clock_panel(terms, log, result, period, party) },
@@ -62,11 +62,11 @@ pub fn show(edit app: App, terms: Terms, log: PortLog, result: Statement) {
   if app.is_playing and ui.every("play", play_interval) { app.play_step() }
 }
 
-fn headline(terms: Terms, period: Period) {
+fn headline(terms: Terms, log: PortLog, period: Period) {
   gap = price(terms, period.owner.used) - price(terms, period.charterer.used)
   ui.row(gap: 1, padding: (1, 0), () => {
     ui.label(period_text(period), style: look.strong)
-    ui.label(facts_text(period.facts), style: look.excused, width: :fill)
+    ui.label(facts_text(period.facts, log), style: look.excused, width: :fill)
     ui.label(
       "Gap so far {money_text(gap, terms)}",
       style: if gap == 0 { look.muted } else { look.disputed },

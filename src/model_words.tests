@@ -3,7 +3,7 @@ import ./contract { Clause, Exception, Reading, Weekend }
 import ./helpers { at }
 import ./model {
   ModelClock, ModelMinute, broken_cranes, is_during, minute_of, model_cents, model_clocks,
-  model_over, model_prices, parts_per_minute,
+  model_over, model_prices, parts_per_minute, stoppages_during,
 }
 import ./ruling { Ground }
 import ./stoppage { Stoppage, View }
@@ -96,12 +96,14 @@ pub fn ground_words(voyage: Voyage, ground: Ground) -> Text {
 
 pub fn facts_words(voyage: Voyage, minute: Int) -> Text {
   broken = broken_cranes(voyage, minute)
+  names = stoppages_during(voyage, minute).map(((_, stoppage)) => Text(stoppage.name))
   facts: List<(Bool, Text)> = [
     (is_during(voyage, :holiday, minute), "holiday"),
     (is_during(voyage, :worked, minute), "worked"),
     (is_during(voyage, :rain, minute), "rain"),
     (broken == 1, "1 crane down"),
     (broken > 1, "{broken} cranes down"),
+    (not names.is_empty(), names.join(", ")),
     (minute < minute_of(voyage.log.loading_began), "waiting"),
   ]
 

@@ -20,8 +20,9 @@ test "? opens the help, and Esc closes it" {
 }
 
 test "all of the help fits at 80 by 24, and it explains s" {
-  expect screen_after("?")
-    .contains(each("The Port Time Clock", "s adds any other stoppage", "escape close"))
+  expect screen_after("?").contains(
+    each("The Port Time Clock", "s adds any other stoppage", "s stoppage", "escape close")
+  )
 }
 
 test "the Log shows the key for each kind of spell" {

@@ -53,8 +53,8 @@ pub fn period_text(period: Period) -> Text {
   "{day_text(period.from)} {clock_text(period.from % minutes_per_day)}-{clock_text(to)}"
 }
 
-// As in "holiday, rain, 2 cranes down".
-pub fn facts_text(facts: Facts) -> Text {
+// As in "holiday, rain, 2 cranes down, Shifting".
+pub fn facts_text(facts: Facts, log: PortLog) -> Text {
   var parts = List<Text>()
   if facts.is_holiday { parts.push("holiday") }
   if facts.is_worked { parts.push("worked") }
@@ -63,6 +63,7 @@ pub fn facts_text(facts: Facts) -> Text {
     parts.push("{facts.cranes_down.with_noun("crane", "cranes")} down")
   }
 
+  for position in facts.stoppages { parts.push(log.stoppage(position).name) }
   if not facts.has_loading_begun { parts.push("waiting") }
   parts.join(", ")
 }

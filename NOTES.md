@@ -27,6 +27,8 @@ None.
 - On each clock a stoppage is one more exception, under that party's view. It applies before loading begins too, but never before that clock starts. Work on a day off doesn't cancel it.
 - A period ends wherever a stoppage begins or ends, and names it among what's happening in port, even where it excuses nothing.
 - A stoppage whose views differ in either point is marked ≠, and has its own row in the price, below Cranes and in the log's order, even if it's worth nothing. Conceding it changes the owner's view of that entry alone, and conceding a clause changes no view of a stoppage.
+- A clock's panel grows to say why each stoppage doesn't excuse the period. If that would take more than 11 lines of notes, stoppages that share a reason are counted and not named.
+- The chart shows one mark at a time: rain, then a crane, then a stoppage, then work on a day off, then a holiday.
 - The printed statement lists every stoppage after the time sheet, and has no such section if there are none.
 - A crane that is logged twice for the same minute is one broken crane. A crane that the ship doesn't have is refused.
 - A notice given outside office hours takes effect when the office next opens. It's closed on logged holidays and on that reading's weekend, so conceding the holidays clause can move the start too.

@@ -21,6 +21,13 @@ const play_interval = 700ms
 // On a short screen, the chart gives way to the list.
 const min_list_rows = 4
 
+// A panel grows only if stoppages give it more notes than usual.
+const min_note_rows = 3
+const rows_besides_notes = 6
+
+// The columns that a panel's border and padding take.
+const panel_edges = 4
+
 const period_columns = [
   ui.TableColumn { title: "Period", width: :fixed(22) },
   ui.TableColumn { title: "Owner counts" },
@@ -35,13 +42,17 @@ pub fn show(edit app: App, terms: Terms, log: PortLog, result: Statement) {
 
   period = result.periods[app.period]
   headline(terms, log, period)
-  ui.row(
-    height: :fixed(9),
-    () => for party in Party.all { clock_panel(terms, log, result, period, party) },
-  )
+  ui.with_size((columns, rows) => {
+    notes = Party.all.map(
+      party => explain.notes(result.account(party), log, period, party, columns / 2 - panel_edges)
+    )
+    panel_rows = rows_besides_notes + max(min_note_rows, max(notes[0].size, notes[1].size))
+    ui.row(
+      height: :fixed(panel_rows),
+      () => for i, party in Party.all { clock_panel(terms, log, result, period, party, notes[i]) },
+    )
 
-  ui.with_size((_, rows) => {
-    if rows >= chart.height + min_list_rows {
+    if rows - panel_rows >= chart.height + min_list_rows {
       ui.canvas(
         height: :fixed(chart.height),
         (edit frame) => chart.draw(edit frame, result.periods, app.period),
@@ -74,7 +85,14 @@ fn headline(terms: Terms, log: PortLog, period: Period) {
   })
 }
 
-fn clock_panel(terms: Terms, log: PortLog, result: Statement, period: Period, party: Party) {
+fn clock_panel(
+  terms: Terms,
+  log: PortLog,
+  result: Statement,
+  period: Period,
+  party: Party,
+  notes: [Text],
+) {
   entry = period.entry(party)
   border = if period.disputed() == 0 { look.plain } else { look.disputed }
   ui.panel(party.title, width: :fill, padding: (1, 0), border_style: border, () => {
@@ -100,7 +118,7 @@ fn clock_panel(terms: Terms, log: PortLog, result: Statement, period: Period, pa
       "{verdict(entry)}: {ground_text(entry.ruling.ground, terms, log)}",
       style: look.of_entry(entry),
     )
-    for note in explain.notes(result.account(party), period, party) { ui.label(note) }
+    for note in notes { ui.label(note) }
   })
 }
 

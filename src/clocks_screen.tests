@@ -1,11 +1,13 @@
-import ./contract { Clause, Exception, Reading }
+import ./contract { Exception }
 import ./driver { Driver, down, end, left, right, screen_after, words_on }
-import ./helpers { march }
+import ./helpers { march, spell, stopped }
 import ./model {
   ModelClock, ModelMinute, is_during, minute_of, model_clocks, parts_per_minute, random_voyage,
 }
 import ./model_words as words { squeezed }
 import ./port_log { Milestone }
+import ./ruling { Ground }
+import ./stoppage { View }
 import ./voyage { Voyage }
 
 // The period that the clocks have reached is on the second line.
@@ -62,8 +64,55 @@ test "a stay that took no time has no clocks to step through" {
   expect player.press("np " + right).contains("took no time")
 }
 
+// The words on the screen at 80 by 24, while these stoppages overlap rain and two broken cranes.
+// The parties have the same view of each, and both are on demurrage.
+fn words_during(stoppages: [(Str, View)]) -> List<Text> {
+  var voyage = Voyage.example()
+  voyage.terms.allowance = 0
+  for (name, view) in stoppages {
+    _ = voyage.log.add(spell(stopped(name, view, view), "30 17:00", "30 19:00"))
+  }
+
+  var tester = Driver(voyage)
+  screen = tester.press(end + left.repeat(4))
+  expect reached(screen) == "Tue 30 Mar 17:00-19:00"
+  expect words_on(screen).any(line => line.starts_with("Tue 30 Mar 17:00-19:00 0% "))
+  words_on(screen)
+}
+
+const lasting = View { still_applies: true }
+
+test "a panel grows to say why each stoppage doesn't excuse the period" {
+  lines = words_during([("Strike", lasting), ("Conveyor", lasting), ("Survey", View {})])
+  expect lines[6..14] == [
+    "Excused: Strike Excused: Strike",
+    "Rain: not excused on demurrage Rain: not excused on demurrage",
+    "Cranes: not excused on demurrage Cranes: overlaps, not excused twice",
+    "Strike: still applies on demurrage Strike: still applies on demurrage",
+    "Conveyor: Conveyor:",
+    "overlaps, not excused twice overlaps, not excused twice",
+    "Survey: not excused on demurrage Survey: not excused on demurrage",
+    "",
+  ]
+}
+
+test "stoppages that are too many to name are counted by their reason" {
+  views = [lasting, View {}, View { counts: 100, still_applies: true }]
+  lines = words_during(List.filled_by(100, i => ("Trucks"[..], views[i % 3])))
+  expect lines[9..16] == [
+    "Trucks: still applies on demurrage Trucks: still applies on demurrage",
+    "33 stoppages: 33 stoppages:",
+    "not excused on demurrage not excused on demurrage",
+    "33 stoppages: never excused 33 stoppages: never excused",
+    "33 stoppages: 33 stoppages:",
+    "overlaps, not excused twice overlaps, not excused twice",
+    "",
+  ]
+}
+
 // What a clock's panel should say of each exception that happened in this minute.
-fn model_notes(voyage: Voyage, reading: Reading, clock: ModelClock, minute: Int) -> List<Text> {
+fn model_notes(voyage: Voyage, party: Party, clock: ModelClock, minute: Int) -> List<Text> {
+  reading = voyage.reading(party)
   now = clock.at(minute)
   if now.ground == :clause(:notice) {
     return [
@@ -75,26 +124,37 @@ fn model_notes(voyage: Voyage, reading: Reading, clock: ModelClock, minute: Int)
   is_loading = minute >= minute_of(voyage.log.loading_began)
   is_day_off = model.is_day_off(voyage, reading, minute)
   is_worked = reading.holidays.unless_worked and is_during(voyage, :worked, minute)
-  exceptions: List<(Text, Clause, Exception, Bool)> = [
-    ("Day off", :exception(:holidays), reading.holidays.exception, is_day_off),
-    ("Rain", :exception(:rain), reading.rain, is_during(voyage, :rain, minute)),
+  var exceptions: List<(Text, Ground, Exception, Bool)> = [
+    ("Day off", :clause(:exception(:holidays)), reading.holidays.exception, is_day_off),
+    ("Rain", :clause(:exception(:rain)), reading.rain, is_during(voyage, :rain, minute)),
     (
       "Cranes",
-      :exception(:cranes),
+      :clause(:exception(:cranes)),
       reading.cranes.exception,
       model.broken_cranes(voyage, minute) > 0,
     ),
   ]
 
+  for (position, stoppage) in model.stoppages_during(voyage, minute) {
+    view = if party == :owner { stoppage.owner } else { stoppage.charterer }
+    exception = Exception {
+      counts: view.counts,
+      applies_before_loading: true,
+      still_applies: view.still_applies,
+    }
+
+    exceptions.push((stoppage.name, :stoppage(position), exception, true))
+  }
+
   var notes = List<Text>()
-  for (subject, clause, exception, has_happened) in exceptions {
+  for (subject, ground, exception, has_happened) in exceptions {
     // The first reason that holds is given.
     reasons: List<(Bool, Text)> = [
-      (clause == :exception(:holidays) and is_worked, "worked, so not excused"),
+      (ground == :clause(:exception(:holidays)) and is_worked, "worked, so not excused"),
       (not is_loading and not exception.applies_before_loading, "not excused before loading"),
       (now.is_on_demurrage and not exception.still_applies, "not excused on demurrage"),
       (exception.counts == 100, "never excused"),
-      (now.ground != :clause(clause), "overlaps, not excused twice"),
+      (now.ground != ground, "overlaps, not excused twice"),
       (now.is_on_demurrage, "still applies on demurrage"),
     ]
 
@@ -115,10 +175,10 @@ fn model_bar(used: Int, allowed: Int, longest: Int) -> Text {
   cells.join("")
 }
 
-// The seven lines of one party's panel, when this minute has ended.
+// The lines of one party's panel, when this minute has ended.
 fn model_panel(
   voyage: Voyage,
-  reading: Reading,
+  party: Party,
   clock: ModelClock,
   longest: Int,
   minute: Int,
@@ -139,8 +199,7 @@ fn model_panel(
     "{verdict}: {words.ground_words(voyage, now.ground)}",
   ]
 
-  lines.append(model_notes(voyage, reading, clock, minute))
-  lines.grow_to(7, "")
+  lines.append(model_notes(voyage, party, clock, minute))
   lines
 }
 
@@ -155,9 +214,10 @@ fn model_clock_lines(voyage: Voyage, clocks: [ModelClock; 2], period: Period) ->
   ]
 
   longest = max(voyage.terms.allowance * parts_per_minute(voyage), max(owner.used, charterer.used))
-  charterer_panel = model_panel(voyage, voyage.charterer, charterer, longest, last)
-  for i, line in model_panel(voyage, voyage.owner, owner, longest, last) {
-    lines.push("{line} {charterer_panel[i]}")
+  owner_panel = model_panel(voyage, :owner, owner, longest, last)
+  charterer_panel = model_panel(voyage, :charterer, charterer, longest, last)
+  for i in 0..max(7, max(owner_panel.size, charterer_panel.size)) {
+    lines.push("{owner_panel.get(i) else ""} {charterer_panel.get(i) else ""}")
   }
 
   lines.map(squeezed)
@@ -182,9 +242,10 @@ test "at every step, both clocks and the list of periods match the model" (seed:
   var tester = Driver.large(voyage, :clocks)
   for period in periods {
     lines = words_on(tester.screen())
-    expect lines[1..10] == model_clock_lines(voyage, clocks, period)
-    expect lines[16] == "Period Owner counts Charterer counts Disputed"
-    expect lines[17..].first_items(rows.size) == rows
+    top = model_clock_lines(voyage, clocks, period)
+    expect lines[1..=top.size] == top
+    expect lines[top.size + 7] == "Period Owner counts Charterer counts Disputed"
+    expect lines[top.size + 8..].first_items(rows.size) == rows
     _ = tester.press(right)
   }
 }

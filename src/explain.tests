@@ -4,7 +4,7 @@ import ./voyage { Voyage }
 fn notes_at(party: Party, time: Str) -> Text {
   result = statement.for_voyage(Voyage.example())
   period = result.periods.first_where(p => p.to > at(time)) else panic("that's in the stay")
-  notes(result.account(party), period, party).join("; ")
+  notes(result.account(party), Voyage.example().log, period, party, 36).join("; ")
 }
 
 test "a clock that hasn't started says when it will" {

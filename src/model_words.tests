@@ -210,7 +210,12 @@ pub fn prices_lines(voyage: Voyage) -> List<Text> {
   var lines: List<Text> = ["If the owner concedes This alone Each in turn"]
   for (ground, alone, in_turn) in model_prices(voyage) {
     prices = "{money_words(voyage, alone)} {money_words(voyage, in_turn)}"
-    lines.push("{ground_words(voyage, ground)} {prices}")
+    var title = ground_words(voyage, ground)
+    if ground is :stoppage(position) {
+      title.add(", {time_words(voyage.log.spells[position].from.minute, year: "")}")
+    }
+
+    lines.push("{title} {prices}")
   }
 
   clocks = model_clocks(voyage)

@@ -4,7 +4,7 @@ import ./clocks { Entry }
 import ./contract { Party, Terms, clause_title }
 import ./fields
 import ./port_log { PortLog }
-import ./port_time { Minute, length_text, long_text }
+import ./port_time { Minute, length_text, long_text, short_text }
 import ./statement { Statement, time_over }
 import ./voyage { Voyage }
 import ./wording {
@@ -12,20 +12,40 @@ import ./wording {
 }
 
 // A table under a title. Columns past the end of `alignments` are aligned left.
-pub data Section { title: Text, rows: List<List<Text>>, alignments: List<unicode.Align> = [] }
+data Section { title: Text, rows: List<List<Text>>, alignments: List<unicode.Align> = [] }
 
 fn Section.body(self) -> Text { unicode.format_table(@rows, @alignments) }
+
+// A title and two figures. A stoppage's title ends with its From, which a screen keeps if it has to
+// cut the words.
+pub data Row { words: Text, from: Text = "", figures: List<Text> }
+
+pub fn Row.title(self) -> Text {
+  if @from.is_empty() { @words } else { "{@words} {@from}" }
+}
+
+fn Row.cells(self) -> List<Text> { [@title()] + @figures }
+
+// A table that is on the Statement screen too.
+pub data Summary { title: Text, rows: List<Row> }
+
+fn Summary.section(self) -> Section {
+  Section {
+    title: @title,
+    rows: @rows.map(row => row.cells()),
+    alignments: [:left, :right, :right],
+  }
+}
 
 // The whole statement, to print or to send to the other party.
 pub fn full_text(voyage: Voyage, result: Statement) -> Text {
   sections = [heading(voyage.terms)]
-    + summary(voyage.terms, voyage.log, result)
+    + summary(voyage.terms, voyage.log, result).map(part => part.section())
     + [time_sheet(voyage.terms, voyage.log, result), readings(voyage)]
   sections.map(section => "{section.title.upper_ascii()}\n{section.body().trim_end()}\n").join("\n")
 }
 
-// Each row is a title and two figures.
-pub fn summary(terms: Terms, log: PortLog, result: Statement) -> List<Section> {
+pub fn summary(terms: Terms, log: PortLog, result: Statement) -> List<Summary> {
   [bills(terms, result), disputes(terms, log, result)]
 }
 
@@ -34,9 +54,9 @@ fn heading(terms: Terms) -> Section {
   Section { title: "Statement of time in port", rows }
 }
 
-fn bills(terms: Terms, result: Statement) -> Section {
-  rows: List<List<Text>> = [
-    ["", "Owner", "Charterer"],
+fn bills(terms: Terms, result: Statement) -> Summary {
+  rows: List<Row> = [
+    Row { words: "", figures: ["Owner", "Charterer"] },
     row_for_both("Notice takes effect", party => time_text(result.account(party).notice_good)),
     row_for_both("Clock starts", party => time_text(result.account(party).setting.start)),
     row_for_both("Allowance runs out", party => time_text(result.runs_out(party))),
@@ -47,29 +67,40 @@ fn bills(terms: Terms, result: Statement) -> Section {
     row_for_both("Demurrage", party => money_text(result.account(party).bill, terms)),
   ]
 
-  Section { title: "The two bills", rows, alignments: [:left, :right, :right] }
+  Summary { title: "The two bills", rows }
 }
 
-fn row_for_both(title: Str, cell: fn(Party) -> Text) -> List<Text> {
-  [title, cell(:owner), cell(:charterer)]
+fn row_for_both(title: Str, cell: fn(Party) -> Text) -> Row {
+  Row { words: title, figures: [cell(:owner), cell(:charterer)] }
 }
 
 fn time_text(time: Minute?) -> Text {
   if time is some(minute) { long_text(minute) } else { "not in this stay" }
 }
 
-fn disputes(terms: Terms, log: PortLog, result: Statement) -> Section {
-  var rows: List<List<Text>> = [["If the owner concedes", "This alone", "Each in turn"]]
+fn disputes(terms: Terms, log: PortLog, result: Statement) -> Summary {
+  var rows: List<Row> = [
+    Row { words: "If the owner concedes", figures: ["This alone", "Each in turn"] },
+  ]
   for dispute in result.disputes {
-    rows.push([
-      ground_text(dispute.ground, terms, log),
-      money_text(dispute.alone, terms),
-      money_text(dispute.in_turn, terms),
-    ])
+    words = ground_text(dispute.ground, terms, log)
+    figures: List<Text> = [money_text(dispute.alone, terms), money_text(dispute.in_turn, terms)]
+    rows.push(match dispute.ground {
+      :clause(_) => Row { words, figures }
+      :stoppage(position) => Row {
+        words: "{words},",
+        from: short_text(log.spells[position].from.minute),
+        figures,
+      }
+    })
   }
 
-  rows.push(["Owner's bill less charterer's", "", money_text(result.gap(), terms)])
-  Section { title: "The price of the disagreement", rows, alignments: [:left, :right, :right] }
+  rows.push(Row {
+    words: "Owner's bill less charterer's",
+    figures: ["", money_text(result.gap(), terms)],
+  })
+
+  Summary { title: "The price of the disagreement", rows }
 }
 
 fn time_sheet(terms: Terms, log: PortLog, result: Statement) -> Section {
@@ -109,10 +140,12 @@ fn entry_cells(terms: Terms, log: PortLog, entry: Entry) -> List<Text> {
 fn readings(voyage: Voyage) -> Section {
   var rows: List<List<Text>> = [["", "Owner", "Charterer"]]
   for field in fields.all {
-    rows.push(match field {
+    row = match field {
       :agreed(term) => row_for_both(field.title(), _ => term.value(voyage.terms))
       :read(point) => row_for_both(field.title(), party => point.value(voyage.reading(party)))
-    })
+    }
+
+    rows.push(row.cells())
   }
 
   Section { title: "Terms and readings", rows }

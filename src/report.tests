@@ -90,7 +90,7 @@ test "the example's statement matches the model, whichever party has the harsher
 
 test "the gap stands under the column that adds up to it" {
   voyage = Voyage.example()
-  lines = disputes(voyage.terms, voyage.log, statement.for_voyage(voyage)).body().lines()
+  lines = disputes(voyage.terms, voyage.log, statement.for_voyage(voyage)).section().body().lines()
   expect lines[0] == "If the owner concedes             This alone   Each in turn"
   expect lines[5] == "Owner's bill less charterer's                 USD 33,338.54"
 }

@@ -5,7 +5,7 @@ import extra/tui { Style }
 import ./contract { Terms }
 import ./look
 import ./port_log { PortLog }
-import ./report
+import ./report { Row }
 import ./statement { Statement }
 
 pub fn show(terms: Terms, log: PortLog, result: Statement) {
@@ -25,17 +25,27 @@ pub fn show(terms: Terms, log: PortLog, result: Statement) {
 }
 
 // Where a row doesn't fit, its title is cut short, and its figures are kept.
-fn show_table(rows: [List<Text>]) {
-  titles = unicode.format_table(rows.map(row => copy row[..1]), [])
-  figures = unicode.format_table(rows.map(row => copy row[1..]), [:right, :right])
+fn show_table(rows: [Row]) {
+  titles = unicode.format_table(rows.map(row => List.filled(1, row.title())), [])
+  figures = unicode.format_table(rows.map(row => row.figures), [:right, :right])
   ui.with_size(height: :fixed(rows.size), (columns, _) => {
     title_width = min(width_of(titles), max(columns - width_of(figures) - 2, 0))
     for i, line in figures.lines() {
       // A table begins with its headings, and ends with its result.
       style = Style { dim: i == 0, bold: i == rows.size - 1 }
-      ui.label("{unicode.fit(titles.lines()[i], title_width)}  {line}", style: style)
+      ui.label("{unicode.fit(cut_title(rows[i], title_width), title_width)}  {line}", style: style)
     }
   })
+}
+
+// A stoppage's name and clause are cut before its From, and then the weekday before the time.
+fn cut_title(row: Row, columns: Int) -> Text {
+  // A table's cell replaces any control characters, as in the printed statement.
+  words = unicode.format_table([[row.words]], []).trim_end()
+  if row.from.is_empty() { return words }
+  room = columns - row.from.size - 1
+  if room < 1 { return unicode.truncate_start(row.from, columns) }
+  "{unicode.truncate(words, room)} {row.from}"
 }
 
 fn width_of(text: Str) -> Int { text.lines().map(unicode.display_width).max() else 0 }

@@ -1,6 +1,8 @@
 import ./driver { Driver, words_on }
+import ./helpers { spell }
 import ./model { model_clocks, random_voyage }
 import ./model_words as words
+import ./stoppage { Stoppage, View }
 import ./voyage { Voyage }
 
 test "the statement screen and the gap above it match the model" (seed: u32) {
@@ -28,4 +30,18 @@ test "a long citation doesn't push the prices off a terminal of 80 by 24" {
   lines = words_on(tester.press("4"))
   expect lines.any(line => line.starts_with("Holidays") and line.ends_with("USD 6,166.66"))
   expect lines.has("Owner's bill less charterer's USD 33,338.54")
+}
+
+test "a stoppage's name and clause are cut before its From and its prices" {
+  long = each("x", "船", "\t", "\u{200f}x").repeat(90)
+  (name, clause) = each(("Strike {long}", "cl. 12"), ("Strike", long))
+  var voyage = Voyage.example()
+  strike = Stoppage { name, clause, owner: View { counts: 100 } }
+  _ = voyage.log.add(spell(:stoppage(strike), "25 14:00", "25 16:00"))
+  var tester = Driver(voyage)
+  line = words_on(tester.press("4")).first_where(line => line.starts_with("Strike"))
+    else panic("it has no row")
+
+  // Alone, its two hours also keep eight hours of Sunday inside the allowance.
+  expect line.contains("… Thu 25 Mar 14:00 USD 7,708.34 USD 1,541.67")
 }

@@ -41,16 +41,27 @@ fn figures_on(screen: Str) -> List<List<Text>> {
   }))
 }
 
+// Adds to every stoppage's name, and replaces its clause.
+fn extend_stoppages(edit voyage: Voyage, more_name: Str, clause: Str) {
+  for edit spell in voyage.log.spells {
+    if edit spell.cause is :stoppage(stoppage) {
+      stoppage.name = "{stoppage.name}{more_name}"
+      stoppage.clause = clause
+    }
+  }
+}
+
 test "however long the analyst's words are, they push no figure off the screen" (seed: u32) {
   set_time_limit(120s)
   var plain = random_voyage(seed), rng = random.new(seed)
   plain.terms.citations = Citations {}
+  extend_stoppages(edit plain, "", clause: "")
 
   // A rate in rupiah has four more digits.
   plain.terms.daily_rate *= [1, 10_000][rng.below(2)]
 
   var wordy = plain
-  words = List.filled_by(7, _ => ["x", "船", "\t"][rng.below(3)].repeat(rng.below(90)))
+  words = List.filled_by(9, _ => ["x", "船", "\t"][rng.below(3)].repeat(rng.below(90)))
   (wordy.terms.ship, wordy.terms.currency) = (words[0], words[1])
   wordy.terms.citations = Citations {
     allowance: words[2],
@@ -61,8 +72,21 @@ test "however long the analyst's words are, they push no figure off the screen" 
     cranes: words[6],
   }
 
+  extend_stoppages(edit wordy, "", clause: words[7])
+
   var expected = Driver(plain), actual = Driver(wordy)
-  for keys in ["3", end, "4"] {
+  for keys in ["3", end, "4", end] {
+    expect figures_on(actual.press(keys)) == figures_on(expected.press(keys))
+  }
+
+  // A long name takes another line in a clock's panel, so what is below its verdict moves down.
+  extend_stoppages(edit wordy, words[8], clause: words[7])
+  (expected, actual) = (Driver(plain), Driver(wordy))
+  for keys in ["3", "n", "n", end] {
+    expect figures_on(actual.press(keys))[..7] == figures_on(expected.press(keys))[..7]
+  }
+
+  for keys in ["4", end] {
     expect figures_on(actual.press(keys)) == figures_on(expected.press(keys))
   }
 }

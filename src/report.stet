@@ -9,6 +9,7 @@ import ./statement { Statement, time_over }
 import ./voyage { Voyage }
 import ./wording {
   counted_text, difference_text, facts_text, ground_text, money_text, period_text, share_text,
+  view_text,
 }
 
 // A table under a title. Columns past the end of `alignments` are aligned left.
@@ -39,9 +40,11 @@ fn Summary.section(self) -> Section {
 
 // The whole statement, to print or to send to the other party.
 pub fn full_text(voyage: Voyage, result: Statement) -> Text {
-  sections = [heading(voyage.terms)]
-    + summary(voyage.terms, voyage.log, result).map(part => part.section())
-    + [time_sheet(voyage.terms, voyage.log, result), readings(voyage)]
+  var sections =
+    [heading(voyage.terms)] + summary(voyage.terms, voyage.log, result).map(part => part.section())
+  sections.push(time_sheet(voyage.terms, voyage.log, result))
+  if stoppages(voyage.log) is some(section) { sections.push(section) }
+  sections.push(readings(voyage))
   sections.map(section => "{section.title.upper_ascii()}\n{section.body().trim_end()}\n").join("\n")
 }
 
@@ -135,6 +138,25 @@ fn entry_cells(terms: Terms, log: PortLog, entry: Entry) -> List<Text> {
     share_text(entry.ruling.share),
     counted_text(entry.used),
   ]
+}
+
+// Returns none if the log has no stoppages.
+fn stoppages(log: PortLog) -> Section? {
+  var rows: List<List<Text>> = [["Name", "From", "To", "Clause", "Owner", "Charterer", "Remark"]]
+  for spell in log.spells {
+    :stoppage(stoppage) = spell.cause else continue
+    rows.push([
+      stoppage.name,
+      long_text(spell.from.minute),
+      long_text(spell.to.minute),
+      stoppage.clause,
+      view_text(stoppage.owner),
+      view_text(stoppage.charterer),
+      spell.remark,
+    ])
+  }
+
+  if rows.size == 1 { none } else { Section { title: "Stoppages", rows } }
 }
 
 fn readings(voyage: Voyage) -> Section {

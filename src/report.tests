@@ -1,5 +1,8 @@
+import ./helpers { spell }
 import ./model { model_clocks, random_voyage }
 import ./model_words as words { squeezed }
+import ./port_log { Spell }
+import ./stoppage { Stoppage, View }
 
 fn text_for(voyage: Voyage) -> Text { full_text(voyage, statement.for_voyage(voyage)) }
 
@@ -36,6 +39,12 @@ test "text from a file can't send commands to the terminal" {
   voyage.terms.ship = "\x1b[2J"
   voyage.terms.currency = "\x1b[2J"
   voyage.terms.citations.rain = "\x1b[2J"
+  stoppage = Stoppage { name: "\x1b[2J", clause: "\x1b[2J", owner: View { counts: 100 } }
+  voyage.log.spells.push(Spell {
+    ..spell(:stoppage(stoppage), "25 14:00", "25 16:00"),
+    remark: "\x1b[2J",
+  })
+
   expect not text_for(voyage).contains("\x1b")
 }
 
@@ -62,14 +71,28 @@ fn time_sheet_lines(voyage: Voyage) -> List<Text> {
   lines
 }
 
+fn stoppage_lines(voyage: Voyage) -> List<Text> {
+  voyage.log.spells.filter_map(entry => {
+    :stoppage(stoppage) = entry.cause else return none
+    times = "{words.time_words(entry.from.minute)} {words.time_words(entry.to.minute)}"
+    views = "{words.view_words(stoppage.owner)} {words.view_words(stoppage.charterer)}"
+    squeezed("{stoppage.name} {times} {stoppage.clause} {views} {entry.remark}")
+  })
+}
+
 fn expect_statement_of_model(voyage: Voyage) {
-  sections: List<(Text, List<Text>)> = [
+  var sections: List<(Text, List<Text>)> = [
     ("STATEMENT OF TIME IN PORT", ["Ship {voyage.terms.ship}", "Port {voyage.terms.port}"]),
     ("THE TWO BILLS", words.bills_lines(voyage)),
     ("THE PRICE OF THE DISAGREEMENT", words.prices_lines(voyage)),
     ("TIME SHEET", time_sheet_lines(voyage)),
     ("TERMS AND READINGS", ["Owner Charterer"] + words.terms_rows(voyage).map(row => row.line())),
   ]
+
+  listed = stoppage_lines(voyage)
+  if not listed.is_empty() {
+    sections.insert(4, ("STOPPAGES", ["Name From To Clause Owner Charterer Remark"] + listed))
+  }
 
   expect text_for(voyage).lines().map(squeezed).join("\n")
     == sections.map(((title, lines)) => "{title}\n{lines.join("\n")}").join("\n\n")

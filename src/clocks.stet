@@ -136,15 +136,16 @@ pub fn run(timeline: Timeline, owner: Setting, charterer: Setting) -> Clocks {
     while from < stretch.to {
       invariant stretch.from <= from <= stretch.to and tiles(periods, stay.beginning(), from)
 
-      rest = Stretch { ..stretch, from }
-      to = min(owner.phase_end(rest, owner_used), charterer.phase_end(rest, charterer_used))
-      part = Stretch { ..rest, to }
+      to = min(
+        owner.phase_end(stretch, from, owner_used),
+        charterer.phase_end(stretch, from, charterer_used),
+      )
       period = Period {
         from,
         to,
         facts: stretch.facts,
-        owner: owner.advance(timeline.stay, part, owner_used),
-        charterer: charterer.advance(timeline.stay, part, charterer_used),
+        owner: owner.advance(timeline.stay, stretch, from, to, owner_used),
+        charterer: charterer.advance(timeline.stay, stretch, from, to, charterer_used),
       }
 
       (from, owner_used, charterer_used) = (to, period.owner.used, period.charterer.used)
@@ -153,6 +154,26 @@ pub fn run(timeline: Timeline, owner: Setting, charterer: Setting) -> Clocks {
   }
 
   Clocks { periods, owner_used, charterer_used }
+}
+
+// What one clock shows when loading ends. Each price needs this twice, so it keeps no periods.
+pub fn Setting.total(self, timeline: Timeline) -> Counted {
+  claim result == used_by(timeline.stay, self, timeline.stay.loading_ended)
+
+  var used: Counted = 0
+  for at, stretch in timeline.stretches {
+    invariant used == used_by(timeline.stay, self, timeline.reached(at))
+
+    var from = stretch.from
+    while from < stretch.to {
+      invariant stretch.from <= from <= stretch.to and used == used_by(timeline.stay, self, from)
+
+      to = @phase_end(stretch, from, used)
+      (from, used) = (to, @advance(timeline.stay, stretch, from, to, used).used)
+    }
+  }
+
+  used
 }
 
 fn Setting.phase(self, minute: Minute, used: Counted) -> Phase {
@@ -173,37 +194,45 @@ spec fn keeps_phase(setting: Setting, from: Int, to: Int, facts: Facts, used: In
 }
 
 // Returns when the clock starts or its allowance runs out, or else the end of the stretch.
-fn Setting.phase_end(self, stretch: Stretch, used: Counted) -> Minute {
-  claim stretch.from < result <= stretch.to
-  claim keeps_phase(self, stretch.from, result, stretch.facts, used)
+fn Setting.phase_end(self, stretch: Stretch, from: Minute, used: Counted) -> Minute {
+  require from < stretch.to
+  claim from < result <= stretch.to
+  claim keeps_phase(self, from, result, stretch.facts, used)
 
-  match @phase(stretch.from, used) {
+  match @phase(from, used) {
     :not_started => if @start is some(start) { min(start, stretch.to) } else { stretch.to }
     :on_demurrage => stretch.to
     :in_allowance => {
       share = rule(@reading, @views, stretch.facts, :in_allowance).share
       if share == 0 { return stretch.to }
       minutes_left = (@allowance * whole_minute - used).ceil_div(share)
-      min(stretch.from + minutes_left, stretch.to)
+      min(from + minutes_left, stretch.to)
     }
   }
 }
 
-fn Setting.advance(self, stay: Stay, stretch: Stretch, used: Counted) -> Entry {
-  proved require is_true_to(stretch, stay) and stretch.from >= stay.beginning()
-  proved require used == used_by(stay, self, stretch.from)
-  proved require keeps_phase(self, stretch.from, stretch.to, stretch.facts, used)
-  claim is_faithful(result, stretch.from, stretch.to, stay, self)
+fn Setting.advance(
+  self,
+  stay: Stay,
+  stretch: Stretch,
+  from: Minute,
+  to: Minute,
+  used: Counted,
+) -> Entry {
+  proved require is_true_to(stretch, stay)
+    and stay.beginning() <= stretch.from <= from < to <= stretch.to
+  proved require used == used_by(stay, self, from)
+  proved require keeps_phase(self, from, to, stretch.facts, used)
+  claim is_faithful(result, from, to, stay, self)
 
   // While the facts and the phase last, each minute adds the same share.
-  prove every time in stretch.from..=stretch.to {
+  prove every time in from..=to {
     used_by(stay, self, time)
       == used
-        + due_share(@reading, @views, stretch.facts, phase_of(self, stretch.from, used))
-          * (time - stretch.from)
+        + due_share(@reading, @views, stretch.facts, phase_of(self, from, used)) * (time - from)
   }
 
-  phase = @phase(stretch.from, used)
+  phase = @phase(from, used)
   ruling = rule(@reading, @views, stretch.facts, phase)
-  Entry { phase, ruling, used: used + ruling.share * (stretch.to - stretch.from) }
+  Entry { phase, ruling, used: used + ruling.share * (to - from) }
 }

@@ -272,7 +272,7 @@ fn account_under(
   claim result.bill.units == due_cents(timeline.stay, terms, reading, views)
 
   setting = Setting(timeline, reading, views, terms.allowance)
-  used = clocks.run(timeline, setting, setting).owner_used
+  used = setting.total(timeline)
   Account {
     setting,
     notice_good: notice.takes_effect(timeline, reading),

@@ -6,6 +6,7 @@ import subprocess
 from datetime import datetime, timedelta
 
 SHOWERS = 2000
+STRIKES = 100
 first, last = datetime(1970, 1, 1), datetime(2199, 12, 31, 23, 59)
 
 
@@ -16,6 +17,21 @@ def text(time):
 def shower(number):
     start = first + timedelta(days=40 * number, hours=6)
     return {"cause": "rain", "from": text(start), "to": text(start + timedelta(hours=18))}
+
+
+def strike(number):
+    start = first + timedelta(days=800 * number + 1)
+    views = {"owner": {"counts": 100}, "charterer": {"still_applies": True}}
+    cause = {"stoppage": {"name": "Strike", **views}}
+    return {"cause": cause, "from": text(start), "to": text(start + timedelta(days=2))}
+
+
+def statement_of(voyage):
+    with open("large.json", "w") as file:
+        json.dump(voyage, file)
+
+    command = [os.environ["PROGRAM"], "large.json", "--statement"]
+    return subprocess.run(command, check=True, capture_output=True, timeout=120).stdout.decode()
 
 
 voyage = {
@@ -29,13 +45,15 @@ voyage = {
         "spells": [shower(number) for number in range(SHOWERS)],
     },
 }
-with open("large.json", "w") as file:
-    json.dump(voyage, file)
-
-command = [os.environ["PROGRAM"], "large.json", "--statement"]
-statement = subprocess.run(command, check=True, capture_output=True, timeout=120).stdout.decode()
+statement = statement_of(voyage)
 
 # The owner counts every minute, and the charterer excuses 1,500 days of rain.
 assert "USD 8,400,599,930,555,555.56" in statement
 assert "USD 150,000,000,000,000.00" in statement
 assert statement.count("+18h") == SHOWERS
+
+# Each strike is two more days, and has a row with that price alone and in turn.
+voyage["log"]["spells"] += [strike(number) for number in range(STRIKES)]
+statement = statement_of(voyage)
+assert "USD 170,000,000,000,000.00" in statement
+assert statement.count("USD 200,000,000,000.00") == 2 * STRIKES

@@ -130,7 +130,7 @@ spec fn is_right(
 }
 
 // What the stay would cost under any one reading, in cents.
-spec fn due_cents(stay: Stay, terms: Terms, reading: Reading, views: List<View?>) -> Int {
+pub spec fn due_cents(stay: Stay, terms: Terms, reading: Reading, views: List<View?>) -> Int {
   used = used_by(stay, due_setting(stay, reading, views, terms.allowance), stay.loading_ended)
   over = max(used - terms.allowance * whole_minute, 0)
   (over * terms.daily_rate.units + whole_day / 2) / whole_day
@@ -171,6 +171,58 @@ spec fn are_priced(
         and disputes[i].in_turn.units
           == due_cents(stay, terms, in_turn[i], views)
             - due_cents(stay, terms, in_turn[i + 1], views)
+    }
+}
+
+// The owner's views, with the charterer's in their place from position `from` up to `to`.
+pub spec fn conceded_views(
+  owner: List<View?>,
+  charterer: List<View?>,
+  from: Int,
+  to: Int,
+) -> List<View?> {
+  require 0 <= from <= to <= owner.size and owner.size == charterer.size
+
+  owner[..from] + charterer[from..to] + owner[to..]
+}
+
+// The row is for a stoppage whose views differ, with what the owner would lose by conceding it:
+// under the owner's own reading and other views, and after all four clauses and the stoppages above
+// it.
+pub spec fn is_stoppage_price(
+  row: Dispute,
+  stay: Stay,
+  terms: Terms,
+  owner: Reading,
+  charterer: Reading,
+  ours: List<View?>,
+  theirs: List<View?>,
+) -> Bool {
+  row.ground is :stoppage(at)
+    and at < ours.size
+    and ours.size == theirs.size
+    and ours[at] != theirs[at]
+    and row.alone.units
+      == due_cents(stay, terms, owner, ours)
+        - due_cents(stay, terms, owner, conceded_views(ours, theirs, at, at + 1))
+    and row.in_turn.units
+      == due_cents(stay, terms, charterer, conceded_views(ours, theirs, 0, at))
+        - due_cents(stay, terms, charterer, conceded_views(ours, theirs, 0, at + 1))
+}
+
+spec fn position_of(row: Dispute) -> Int {
+  if row.ground is :stoppage(position) { Int(position) } else { -1 }
+}
+
+// Each of the first `count` spells whose views differ has one row, in the log's order.
+spec fn lists_disputed(rows: [Dispute], ours: [View?], theirs: [View?], count: Int) -> Bool {
+  count <= ours.size
+    and count <= theirs.size
+    and (every i in 1..rows.size { position_of(rows[i - 1]) < position_of(rows[i]) })
+    and every at in 0..count {
+      if ours[at] != theirs[at] {
+        any row in rows { position_of(row) == at }
+      }
     }
 }
 
@@ -225,6 +277,17 @@ pub fn for_voyage(voyage: Voyage) -> Statement {
         voyage.charterer,
         voyage.log.views(:owner),
       )
+  }
+
+  // Below the clauses, there's a row for each disputed stoppage, and no other.
+  spec ours = voyage.log.views(:owner)
+  spec theirs = voyage.log.views(:charterer)
+  claim if succeeds and logged is some(stay) {
+    result.disputes.size >= 4
+      and lists_disputed(result.disputes[4..], ours, theirs, voyage.log.spells.size)
+      and every row in result.disputes[4..] {
+        is_stoppage_price(row, stay, voyage.terms, voyage.owner, voyage.charterer, ours, theirs)
+      }
   }
 
   claim if succeeds {
@@ -323,10 +386,32 @@ fn price_stoppages(
   owner_views: List<View?>,
   charterer_views: List<View?>,
 ) -> List<Dispute> {
+  proved require owner_views.size == charterer_views.size
+  claim lists_disputed(result, owner_views, charterer_views, owner_views.size)
+  claim every row in result {
+    is_stoppage_price(row, timeline.stay, terms, owner, charterer, owner_views, charterer_views)
+  }
+
+  claim result.sum(row => row.in_turn.units)
+    == due_cents(timeline.stay, terms, charterer, owner_views)
+      - due_cents(timeline.stay, terms, charterer, charterer_views)
+
   claimed = account_under(timeline, terms, owner, owner_views).bill
   var disputes = List<Dispute>(), views = owner_views
   var remaining = account_under(timeline, terms, charterer, views).bill
   for position, conceded in charterer_views {
+    invariant views == conceded_views(owner_views, charterer_views, 0, position)
+    invariant remaining.units == due_cents(timeline.stay, terms, charterer, views)
+    invariant disputes.sum(row => row.in_turn.units)
+      == due_cents(timeline.stay, terms, charterer, owner_views) - remaining.units
+    invariant lists_disputed(disputes, owner_views, charterer_views, position)
+    invariant every row in disputes {
+      position_of(row) < position
+        and is_stoppage_price(
+          row, timeline.stay, terms, owner, charterer, owner_views, charterer_views,
+        )
+    }
+
     if conceded == owner_views[position] { continue }
     views[position] = conceded
     after = account_under(timeline, terms, charterer, views).bill

@@ -37,16 +37,35 @@ pub spec fn is_stopped_by(spell: Spell, minute: Int) -> Bool {
 }
 
 // The stoppages among the first `count` spells.
-pub spec fn logged_stoppages(spells: [Spell], count: Int, minute: Int) -> [Size] {
-  claim result.size <= max(count, 0)
-  claim every position: Int {
-    result.has(position)
-      == (0 <= position < count <= spells.size and is_stopped_by(spells[position], minute))
+pub spec fn logged_stoppages(spells: [Spell], count: Size, minute: Int) -> [Size] {
+  require count <= spells.size
+  claim result.size <= count and every i in 1..result.size { result[i - 1] < result[i] }
+  claim every position: Size {
+    result.has(position) == (position < count and is_stopped_by(spells[position], minute))
   }
 
-  if not 0 < count <= min(spells.size, 1 << 48) { return [] }
+  if count == 0 { return [] }
   earlier = logged_stoppages(spells, count - 1, minute)
   if is_stopped_by(spells[count - 1], minute) { earlier + [count - 1] } else { earlier }
+}
+
+pub proof fn same_stoppages(
+  spells: [Spell],
+  minute: Int,
+  others: [Spell],
+  other_minute: Int,
+  count: Size,
+) {
+  require count <= spells.size and count <= others.size
+  require every i in 0..count {
+    is_stopped_by(spells[i], minute) == is_stopped_by(others[i], other_minute)
+  }
+
+  claim logged_stoppages(spells, count, minute) == logged_stoppages(others, count, other_minute)
+
+  if count > 0 {
+    same_stoppages(spells, minute, others, other_minute, count - 1)
+  }
 }
 
 // What the log says about one minute.
@@ -102,7 +121,15 @@ fn stretch_from(stay: Stay, from: Minute) -> Stretch {
   claim result.from == from
   claim is_true_to(result, stay)
 
-  Stretch { from, to: next_change(stay, from), facts: facts_at(stay, from) }
+  to = next_change(stay, from)
+  prove every minute in from..to {
+    logged_stoppages(stay.spells, stay.spells.size, minute)
+      == logged_stoppages(stay.spells, stay.spells.size, from)
+  } by {
+    same_stoppages(stay.spells, minute, stay.spells, from, stay.spells.size)
+  }
+
+  Stretch { from, to, facts: facts_at(stay, from) }
 }
 
 fn next_change(stay: Stay, after: Minute) -> Minute {

@@ -50,6 +50,28 @@ pub spec fn due_start(stay: Stay, reading: Reading) -> Minute? {
   if latest < stay.loading_ended { latest } else { none }
 }
 
+// Two stays have the same milestones and holidays, whatever else is in their logs.
+pub spec fn are_alike_for_notice(stay: Stay, other: Stay) -> Bool {
+  stay.notice == other.notice
+    and stay.berthed == other.berthed
+    and stay.loading_began == other.loading_began
+    and stay.loading_ended == other.loading_ended
+    and every minute: Minute {
+      logged_facts(stay, minute).is_holiday == logged_facts(other, minute).is_holiday
+    }
+}
+
+// Nothing else in the log, such as a stoppage, delays the notice or the wait after it.
+pub proof fn only_holidays_move_the_start(stay: Stay, other: Stay, reading: Reading) {
+  require are_alike_for_notice(stay, other)
+  claim due_notice(stay, reading) == due_notice(other, reading)
+  claim due_start(stay, reading) == due_start(other, reading)
+
+  prove every minute: Minute {
+    can_take_effect(stay, reading, minute) == can_take_effect(other, reading, minute)
+  }
+}
+
 // Returns the first minute in which the notice is good, or none if loading ends before that.
 pub fn takes_effect(timeline: Timeline, reading: Reading) -> Minute? {
   claim result == due_notice(timeline.stay, reading)

@@ -263,6 +263,12 @@ pub fn for_voyage(voyage: Voyage) -> Statement {
   }
 
   claim if succeeds and logged is some(stay) {
+    result.owner.bill.units == due_cents(stay, voyage.terms, voyage.owner, voyage.log.views(:owner))
+      and result.charterer.bill.units
+        == due_cents(stay, voyage.terms, voyage.charterer, voyage.log.views(:charterer))
+  }
+
+  claim if succeeds and logged is some(stay) {
     is_running_out(result.runs_out(:owner), stay, result.owner.setting)
       and is_running_out(result.runs_out(:charterer), stay, result.charterer.setting)
   }

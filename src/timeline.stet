@@ -21,7 +21,7 @@ pub data Stretch { from: Minute, to: Minute, facts: Facts } where from < to
 
 const crane_numbers: [Crane; max_cranes] = [1, 2, 3, 4, 5, 6, 7, 8, 9, 10]
 
-spec fn is_logged(spells: [Spell], cause: Cause, minute: Int) -> Bool {
+pub spec fn is_logged(spells: [Spell], cause: Cause, minute: Int) -> Bool {
   any spell in spells {
     spell.cause == cause and spell.from.minute <= minute < spell.to.minute
   }
@@ -66,6 +66,22 @@ pub proof fn same_stoppages(
   if count > 0 {
     same_stoppages(spells, minute, others, other_minute, count - 1)
   }
+}
+
+// Two logs have the same rain, holidays, work and broken cranes.
+pub spec fn differ_only_in_stoppages(spells: [Spell], others: [Spell]) -> Bool {
+  every cause: Cause {
+    cause is :stoppage(_) or every minute: Minute {
+      is_logged(spells, cause, minute) == is_logged(others, cause, minute)
+    }
+  }
+}
+
+pub proof fn same_other_facts(stay: Stay, other: Stay, minute: Minute) {
+  require differ_only_in_stoppages(stay.spells, other.spells)
+  require stay.cranes == other.cranes and stay.loading_began == other.loading_began
+  claim Facts { ..logged_facts(stay, minute), stoppages: [] }
+    == Facts { ..logged_facts(other, minute), stoppages: [] }
 }
 
 // What the log says about one minute.

@@ -256,13 +256,18 @@ test "the log shows each entry, and which spells lie outside the stay" (seed: u3
   }
 }
 
-test "the log shows both views of the stoppage under the cursor" (seed: u32) {
+test "the row under the cursor stays in sight, with both views if it's a stoppage" (seed: u32) {
   set_time_limit(120s)
   voyage = random_voyage(seed)
   var tester = Driver(voyage)
   _ = tester.press("1{down.repeat(3)}")
   for entry in voyage.log.spells {
     lines = words_on(tester.press(down))
+    expect lines.any(
+      line => line.contains(
+        "{time_words(entry.from.minute)} {time_words(entry.to.minute, year: "")}"
+      )
+    )
     :stoppage(stoppage) = entry.cause else continue
     expect lines[18..21] == [
       stoppage_words(stoppage),

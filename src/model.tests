@@ -360,6 +360,16 @@ test "every minute, both accounts and the gap match the model" (seed: u32) {
     == model_cents(voyage, clocks[0].used) - model_cents(voyage, clocks[1].used)
 }
 
+test "a period ends wherever a stoppage begins or ends" (seed: u32) {
+  voyage = random_voyage(seed)
+  for period in statement.for_voyage(voyage).periods {
+    for spell in voyage.log.spells {
+      if spell.cause is not :stoppage(_) { continue }
+      expect [spell.from, spell.to].all(time => not period.from < time.minute < period.to)
+    }
+  }
+}
+
 test "each clause's and each stoppage's price matches the model" (seed: u32) {
   set_time_limit(120s)
   voyage = random_voyage(seed)

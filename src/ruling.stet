@@ -89,7 +89,31 @@ pub spec fn due_share(reading: Reading, views: [View?], facts: Facts, phase: Pha
   )
 }
 
-// The ruling counts what is due, and cites a ground that accounts for that share.
+// In a tie, the holiday is cited before rain, rain before the cranes, and then the stoppages from
+// the top of the log.
+spec fn wins_ties(
+  ruling: Ruling,
+  reading: Reading,
+  views: [View?],
+  facts: Facts,
+  phase: Phase,
+) -> Bool {
+  beats_holiday = ruling.share < share_alone(:holidays, reading, facts, phase)
+  beats_rain = ruling.share < share_alone(:rain, reading, facts, phase)
+  beats_cranes = ruling.share < share_alone(:cranes, reading, facts, phase)
+  match ruling.ground {
+    :clause(:exception(:rain)) => beats_holiday
+    :clause(:exception(:cranes)) => beats_holiday and beats_rain
+    :clause(_) => true
+    :stoppage(position) => beats_holiday
+      and beats_rain
+      and beats_cranes
+      and facts.stoppages.first_where(other => stoppage_share(views, other, phase) == ruling.share)
+        == position
+  }
+}
+
+// The ruling counts what is due, and cites the first ground that accounts for that share.
 pub spec fn is_right(
   ruling: Ruling,
   reading: Reading,
@@ -97,18 +121,20 @@ pub spec fn is_right(
   facts: Facts,
   phase: Phase,
 ) -> Bool {
-  ruling.share == due_share(reading, views, facts, phase) and match ruling.ground {
-    :clause(:notice) => phase == :not_started
-    :clause(:allowance) => phase == :in_allowance and ruling.share == whole_minute
-    :clause(:demurrage) => phase == :on_demurrage and ruling.share == whole_minute
-    :clause(:exception(excuse)) => phase != :not_started
-      and ruling.share < whole_minute
-      and ruling.share == share_alone(excuse, reading, facts, phase)
-    :stoppage(position) => phase != :not_started
-      and ruling.share < whole_minute
-      and facts.stoppages.has(position)
-      and ruling.share == stoppage_share(views, position, phase)
-  }
+  ruling.share == due_share(reading, views, facts, phase)
+    and wins_ties(ruling, reading, views, facts, phase)
+    and match ruling.ground {
+      :clause(:notice) => phase == :not_started
+      :clause(:allowance) => phase == :in_allowance and ruling.share == whole_minute
+      :clause(:demurrage) => phase == :on_demurrage and ruling.share == whole_minute
+      :clause(:exception(excuse)) => phase != :not_started
+        and ruling.share < whole_minute
+        and ruling.share == share_alone(excuse, reading, facts, phase)
+      :stoppage(position) => phase != :not_started
+        and ruling.share < whole_minute
+        and facts.stoppages.has(position)
+        and ruling.share == stoppage_share(views, position, phase)
+    }
 }
 
 pub fn rule(reading: Reading, views: [View?], facts: Facts, phase: Phase) -> Ruling {
@@ -121,22 +147,6 @@ pub fn rule(reading: Reading, views: [View?], facts: Facts, phase: Phase) -> Rul
       :clause(_) => false
       :stoppage(position) => view_at(views, position) is some(view) and view.still_applies
     }
-  }
-
-  // In a tie, the holiday is cited before rain, rain before the cranes, and then the stoppages from
-  // the top of the log.
-  claim if result.ground is :clause(:exception(:rain)) | :clause(:exception(:cranes)) {
-    result.share < share_alone(:holidays, reading, facts, phase)
-  }
-
-  claim if result.ground is :clause(:exception(:cranes)) {
-    result.share < share_alone(:rain, reading, facts, phase)
-  }
-
-  claim if result.ground is :stoppage(position) {
-    (every excuse: Excuse { result.share < share_alone(excuse, reading, facts, phase) })
-      and facts.stoppages.first_where(other => stoppage_share(views, other, phase) == result.share)
-        == position
   }
 
   var ruling = match phase {

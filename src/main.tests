@@ -85,6 +85,16 @@ test "a new file is created at the first change, and not before" {
   expect main() == 0 and saved_ship() == "Tern"
 }
 
+test "a stoppage is saved, and is priced when the file is opened again" {
+  start_with_example_file()
+  Stdin.after(1s, "1sStrike\r30 00:00\r16:00\rcl. 14\r\r\x1550\r\r\x1550\r\x15yes\rq")
+  expect main() == 0 and not Stdout.out.contains("Strike cl. 14, Tue 30 Mar 00:00")
+  Stdin.after(1s, "4")
+  Stdin.after(2s, "q")
+  expect main() == 0 and Stdout.out.contains("Strike cl. 14, Tue 30 Mar 00:00")
+  expect Stdout.out.contains("USD 385.42")
+}
+
 test "a change is saved when a signal comes at once" {
   start_with_example_file()
   Stdin.after(1s, rename)

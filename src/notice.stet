@@ -66,10 +66,6 @@ pub proof fn only_holidays_move_the_start(stay: Stay, other: Stay, reading: Read
   require are_alike_for_notice(stay, other)
   claim due_notice(stay, reading) == due_notice(other, reading)
   claim due_start(stay, reading) == due_start(other, reading)
-
-  prove every minute: Minute {
-    can_take_effect(stay, reading, minute) == can_take_effect(other, reading, minute)
-  }
 }
 
 // Returns the first minute in which the notice is good, or none if loading ends before that.

@@ -1,16 +1,13 @@
 // What a change to one stoppage does to a voyage's figures. Each rule compares two voyages.
 import ./clocks { Setting, due_setting, used_by }
-import ./contract { Party, Reading, Terms }
+import ./contract { Reading, Terms }
 import ./notice { only_holidays_move_the_start }
 import ./port_log { PortLog, Spell, Stay, logged_stay }
 import ./port_time { Minute }
-import ./ruling { Phase, due_share, least_share, stoppage_share, whole_minute }
+import ./ruling { Phase, due_share, least_share, stoppage_share }
 import ./statement { conceded_views, due_cents, for_voyage }
 import ./stoppage { Stoppage, View }
-import ./timeline {
-  differ_only_in_stoppages, is_logged, is_stopped_by, logged_facts, logged_stoppages,
-  same_other_facts, same_stoppages,
-}
+import ./timeline { differ_only_in_stoppages, logged_facts, logged_stoppages, same_other_facts }
 import ./voyage { Voyage }
 
 // The voyages are the same, apart from their spells.
@@ -53,7 +50,6 @@ pub proof fn conceding_costs_the_price_alone(voyage: Voyage, edited: Voyage, pos
       position + 1,
     )
     views_leave_the_facts(stay.spells, other.spells, position)
-    prove stops_alike(stay, views, other, views)
     same_figures(stay, views, other, views, voyage.terms, voyage.owner)
     prove every i, row in before.disputes {
       if row.ground is :stoppage(_) { i >= 4 and row == before.disputes[4..][i - 4] }
@@ -66,8 +62,6 @@ proof fn views_leave_the_facts(spells: List<Spell>, edited: List<Spell>, positio
   claim differ_only_in_stoppages(spells, edited)
   claim every minute: Minute {
     logged_stoppages(spells, spells.size, minute) == logged_stoppages(edited, edited.size, minute)
-  } by {
-    same_stoppages(spells, minute, edited, minute, spells.size)
   }
 }
 
@@ -97,11 +91,6 @@ pub proof fn full_count_changes_nothing(
   require more_views[position] is some(view) and view.counts == 100
   claim are_counted_alike(stay, views, other, more_views, terms, reading)
 
-  prove every i in 0..other.spells.size {
-    i == position or (other.spells[i] == stay.spells[if i < position { i } else { i - 1 }])
-  }
-
-  prove differ_only_in_stoppages(stay.spells, other.spells)
   prove every minute: Minute {
     every phase: Phase {
       stopped_share(stay, views, minute, phase) == stopped_share(other, more_views, minute, phase)
@@ -198,8 +187,6 @@ proof fn same_figures(
     }
   } by {
     same_other_facts(stay, other, minute)
-    prove stopped_share(stay, views, minute, phase)
-      == stopped_share(other, other_views, minute, phase)
   }
 
   prove every time: Int {

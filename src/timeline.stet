@@ -21,7 +21,7 @@ pub data Stretch { from: Minute, to: Minute, facts: Facts } where from < to
 
 const crane_numbers: [Crane; max_cranes] = [1, 2, 3, 4, 5, 6, 7, 8, 9, 10]
 
-pub spec fn is_logged(spells: [Spell], cause: Cause, minute: Int) -> Bool {
+spec fn is_logged(spells: [Spell], cause: Cause, minute: Int) -> Bool {
   any spell in spells {
     spell.cause == cause and spell.from.minute <= minute < spell.to.minute
   }
@@ -32,7 +32,7 @@ spec fn logged_cranes(stay: Stay, minute: Int) -> Int {
   crane_numbers[..stay.cranes].count(crane => is_logged(stay.spells, :breakdown(crane), minute))
 }
 
-pub spec fn is_stopped_by(spell: Spell, minute: Int) -> Bool {
+spec fn is_stopped_by(spell: Spell, minute: Int) -> Bool {
   spell.cause is :stoppage(_) and spell.from.minute <= minute < spell.to.minute
 }
 
@@ -49,23 +49,12 @@ pub spec fn logged_stoppages(spells: [Spell], count: Size, minute: Int) -> [Size
   if is_stopped_by(spells[count - 1], minute) { earlier + [count - 1] } else { earlier }
 }
 
-pub proof fn same_stoppages(
-  spells: [Spell],
-  minute: Int,
-  others: [Spell],
-  other_minute: Int,
-  count: Size,
-) {
-  require count <= spells.size and count <= others.size
-  require every i in 0..count {
-    is_stopped_by(spells[i], minute) == is_stopped_by(others[i], other_minute)
-  }
+proof fn same_stoppages(spells: [Spell], count: Size, minute: Int, other: Int) {
+  require count <= spells.size
+  require every spell in spells { is_stopped_by(spell, minute) == is_stopped_by(spell, other) }
+  claim logged_stoppages(spells, count, minute) == logged_stoppages(spells, count, other)
 
-  claim logged_stoppages(spells, count, minute) == logged_stoppages(others, count, other_minute)
-
-  if count > 0 {
-    same_stoppages(spells, minute, others, other_minute, count - 1)
-  }
+  if count > 0 { same_stoppages(spells, count - 1, minute, other) }
 }
 
 // Two logs have the same rain, holidays, work and broken cranes.
@@ -142,7 +131,7 @@ fn stretch_from(stay: Stay, from: Minute) -> Stretch {
     logged_stoppages(stay.spells, stay.spells.size, minute)
       == logged_stoppages(stay.spells, stay.spells.size, from)
   } by {
-    same_stoppages(stay.spells, minute, stay.spells, from, stay.spells.size)
+    same_stoppages(stay.spells, stay.spells.size, minute, from)
   }
 
   Stretch { from, to, facts: facts_at(stay, from) }

@@ -23,7 +23,7 @@ None.
 - If that puts the notice, the berthing or an end of loading on an earlier date than its entry, it's refused. The refusal shows the date that was read and asks for the whole date, and the form keeps what was typed. An earlier time on the same date is taken, and a spell's From may go backward.
 - That holds even for a day 15 ahead, if February's is nearer. After a notice on 1 March, `16 08:00` reads as 16 February, so it's refused.
 - `24:00` on the day before is taken, since it's logged at 00:00 on the entry's own date. After a notice on 1 March 2027, `28 24:00` is the start of 1 March.
-- A stoppage is a spell with a name, which can't be blank and needn't be unique, an optional clause, and each party's view of that one entry: the share that counts, and whether it still applies on demurrage. Both views start at 0% and no.
+- A stoppage is a spell with a name, which can't be blank and needn't be unique, an optional clause, and each party's view of that one entry: the share that counts, and whether it still applies on demurrage. Both views start at 0% and no. A file whose stoppage has a blank name is refused too.
 - On each clock a stoppage is one more exception, under that party's view. It applies before loading begins too, but never before that clock starts. Work on a day off doesn't cancel it.
 - A period ends wherever a stoppage begins or ends, and names it among what's happening in port, even where it excuses nothing.
 - A stoppage whose views differ in either point is marked ≠, and has its own row in the price, below Cranes and in the log's order, even if it's worth nothing. Conceding it changes the owner's view of that entry alone, and conceding a clause changes no view of a stoppage.

@@ -37,35 +37,42 @@ space play  n next dispute  p previous  u undo  ? help  q quit
 
 | Screen | What it's for | Keys |
 |-|-|-|
-| `1` Log | The notice, the berthing, the loading, and what interrupted it | `r` rain, `h` holiday, `c` broken crane, `w` day off worked, Enter edit, `d` delete |
+| `1` Log | The notice, the berthing, the loading, and what interrupted it | `r` rain, `h` holiday, `c` broken crane, `w` day off worked, `s` other stoppage, Enter edit, `d` delete |
 | `2` Terms | The agreed terms, and the two readings side by side | ← → choose the party, Enter change |
 | `3` Clocks | Both clocks, a period at a time | Arrows step, Space play, `n` `p` next and previous dispute |
-| `4` Statement | Both bills, and what each disputed clause is worth | |
+| `4` Statement | Both bills, and what each disputed clause and stoppage is worth | Arrows, Home and End scroll |
 
 `u` undoes, `?` explains the chart, and `q` quits. Type a time as `2027-03-04 08:30`, and after the first, as `4 08:30`, which is on the nearest 4th, or `0830`. For the notice, the berthing and the ends of loading, a day alone never goes backward: if the nearest such day is before the row's own date, or else that of the nearest entry above it, it's refused.
+
+To enter shifting, a strike, a shore breakdown or a survey, press `s` on the Log. Type its name, From and To, and a clause and a remark if you like. Then give each party's view of that one entry: the share of its time that counts, and `yes` or `no` for whether it still applies on demurrage. Both views start at `0%` and `no`, and Ctrl-U clears a line. Enter goes to the next line, and on the last one accepts the form. The Log marks a stoppage with ≠ if the views differ, and shows both when the cursor is on it.
 
 ## How time is counted
 - **Notice.** A reading says whether the notice of readiness is good before the ship berths, or outside office hours on a working day. The clock starts after a set wait, or when loading begins if the reading says so and that's sooner.
 - **Holidays, rain and cranes.** For each, a reading says what share of the time still counts, whether it applies before loading begins, and whether it still applies on demurrage. Weekend days can be holidays, and time worked on one can count. A broken crane loses its own share of the time, or all of it.
+- **Stoppages.** Each is one more exception, under that party's view of it. It applies before loading begins and on a day off that was worked, but it doesn't delay the start of a clock.
 - **Overlaps.** A minute is excused once, by the exception that excuses most.
-- **The price.** Each clause is priced by how far the owner's bill would fall if the owner conceded it: alone, and in turn after the clauses above it. The second column adds up to the gap between the bills.
+- **The price.** Each clause is priced by how far the owner's bill would fall if the owner conceded it: alone, and in turn after the rows above it. So is each stoppage whose views differ, below the clauses. The second column adds up to the gap between the bills. The printed statement lists all of the stoppages after the time sheet.
 
 ## Limits
 - A day alone reaches 15 days ahead at most, so a longer wait needs its whole date.
+- A clock's panel has room for 11 lines of notes. If more stoppages overlap than that can name, it counts those that share a reason.
 - There's no summer time, so every day has 24 hours.
 - Quitting doesn't check the file again, so it won't tell you if another program has replaced or deleted it since the last save.
 - There's no rescue file: the screen's "Not saved" is the warning, and nothing is written anywhere but the voyage's own file.
 
 ## What's proved
-These hold for the statement that the program works out from any voyage's own log, terms and two readings.
+These hold for the statement that the program works out from any voyage's own log, terms, two readings and views of its stoppages.
 - A log is refused only if it lacks a milestone, has them in an impossible order, or names a crane that the ship doesn't have.
 - The periods cover the stay with no gap or overlap. Each clock shows just what ruling on every minute once would give, and never runs backward or faster than real time.
-- Each period counts the share that the party's reading gives every minute in it, with the right days as its weekend. It cites a clause that accounts for that share, and in a tie the holiday, then rain, then the cranes.
-- The notice takes effect in the first minute that the reading accepts it, and the clock starts at the minute that the notice terms give. Nothing counts before that. From the same start, more rain never adds time to a clock.
-- The allowance runs out at the first minute when the running clock shows all of it. From then on, only an exception that the party marks as still applying takes any time off. With none marked, every later minute counts in full.
+- Each period counts the share that the party's reading and views give every minute in it, with the right days as its weekend. It cites a clause or a stoppage that accounts for that share, and in a tie the holiday, then rain, then the cranes, then the stoppage that's highest in the log.
+- The notice takes effect in the first minute that the reading accepts it, and the clock starts at the minute that the notice terms give, whatever stoppages there are. Nothing counts before that. From the same start, more rain never adds time to a clock.
+- The allowance runs out at the first minute when the running clock shows all of it. From then on, only an exception or a stoppage that the party marks as still applying takes any time off. With none marked, every later minute counts in full.
 - A bill is the daily rate for the time over, to the nearest cent. It's zero inside the allowance, and whenever the statement says that the allowance didn't run out.
 - The gap is the owner's bill less the charterer's.
-- Each of the four clauses is priced at just what the owner's bill would fall by, alone and in turn. The prices in turn add up to the gap, and a clause that the parties read alike is priced at zero.
+- Each of the four clauses is priced at just what the owner's bill would fall by, alone and in turn, with the owner's views of the stoppages. A clause that the parties read alike is priced at zero.
+- Below them is one row for each stoppage whose views differ, in the log's order, and no other. Its price alone is just what the owner's bill falls by if that entry is edited to give the owner the charterer's view. Its price in turn is the fall after the clauses and the stoppages above it are conceded.
+- The prices in turn, of clauses and stoppages together, add up to the gap.
+- Adding a stoppage that counts at 100% changes no clock and no bill, under any reading and any views of the others. Every price is the difference between two such bills, but that the rows of the two statements then match is only tested.
 
 And in a session:
 - The statement that the screens draw from is never out of date after an edit or an undo.
@@ -79,8 +86,8 @@ And in a session:
 The proofs stop at the figures: they don't cover putting them into words or on screen, or reading keys, typed text and files. They speak of calls that return, so they don't rule out a panic.
 
 ## What's only tested
-- **What the analyst reads.** On random stays, with either party's reading the harsher one, every word of the printed statement and the figures on all four screens are compared with a separate minute-by-minute model, which has its own wording. So is the chart, at a cell to a minute. Those stays are short and all in one month. Other dates, narrower charts and the longest stay are tried on a few examples, and colors aren't tested. At 80 by 24, no ship, currency or citation is long enough to hide a figure on the Clocks or Statement screen.
-- **What the analyst enters.** Reading times, lengths and amounts, which key does what, and that an entry changes just what it names.
+- **What the analyst reads.** On random stays, with either party's reading the harsher one, every word of the printed statement and the figures on all four screens are compared with a separate minute-by-minute model, which has its own wording. So is the chart, at a cell to a minute, and that a period ends wherever a stoppage begins or ends. Those stays are short and all in one month. Other dates, narrower charts and the longest stay are tried on a few examples, and colors aren't tested. At 80 by 24, no ship, currency, citation or stoppage's name is long enough to push a figure off its line on the Clocks or Statement screen, and keys reach every row of 100 disputed stoppages.
+- **What the analyst enters.** Reading times, lengths, amounts and a stoppage's form, which key does what, and that an entry changes just what it names.
 - **Saving.** That a voyage reads back as it was saved, that a save never overwrites someone else's, and that what can't be saved is printed at exit. The tests include a failing disk, power cuts, signals and two copies on one file.
 
 ## What's checked as it runs

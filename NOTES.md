@@ -28,6 +28,7 @@ None.
 - A period ends wherever a stoppage begins or ends, and names it among what's happening in port, even where it excuses nothing.
 - A stoppage whose views differ in either point is marked ≠, and has its own row in the price, below Cranes and in the log's order, even if it's worth nothing. Conceding it changes the owner's view of that entry alone, and conceding a clause changes no view of a stoppage.
 - A clock's panel grows to say why each stoppage doesn't excuse the period. If that would take more than 11 lines of notes, stoppages that share a reason are counted and not named.
+- If what's happening in port doesn't fit on the Clocks screen's top line, the broken cranes and the stoppages are given first.
 - The chart shows one mark at a time: rain, then a crane, then a stoppage, then work on a day off, then a holiday.
 - The printed statement lists every stoppage after the time sheet, and has no such section if there are none.
 - A crane that is logged twice for the same minute is one broken crane. A crane that the ship doesn't have is refused.

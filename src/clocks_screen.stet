@@ -12,6 +12,7 @@ import ./port_log { PortLog }
 import ./port_time { length_text }
 import ./ruling { whole_minute }
 import ./statement { Statement, price }
+import ./timeline { Facts }
 import ./wording {
   counted_text, difference_text, facts_text, ground_text, money_text, period_text, share_text,
 }
@@ -77,12 +78,32 @@ fn headline(terms: Terms, log: PortLog, period: Period) {
   gap = price(terms, period.owner.used) - price(terms, period.charterer.used)
   ui.row(gap: 1, padding: (1, 0), () => {
     ui.label(period_text(period), style: look.strong)
-    ui.label(facts_text(period.facts, log), style: look.excused, width: :fill)
+    ui.with_size(
+      width: :fill,
+      height: :fixed(1),
+      (columns, _) => ui.label(facts_within(period.facts, log, columns), style: look.excused),
+    )
     ui.label(
       "Gap so far {money_text(gap, terms)}",
       style: if gap == 0 { look.muted } else { look.disputed },
     )
   })
+}
+
+// If they will be cut short, the number of cranes and the stoppages go first.
+fn facts_within(facts: Facts, log: PortLog, columns: Int) -> Text {
+  whole = facts_text(facts, log)
+  if unicode.display_width(whole) <= columns { return whole }
+  first = Facts {
+    ..facts,
+    is_holiday: false,
+    is_worked: false,
+    is_raining: false,
+    has_loading_begun: true,
+  }
+
+  rest = Facts { ..facts, cranes_down: 0, stoppages: [] }
+  [facts_text(first, log), facts_text(rest, log)].filter(text => not text.is_empty()).join(", ")
 }
 
 fn clock_panel(

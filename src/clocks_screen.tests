@@ -5,7 +5,7 @@ import ./model {
   ModelClock, ModelMinute, is_during, minute_of, model_clocks, parts_per_minute, random_voyage,
 }
 import ./model_words as words { squeezed }
-import ./port_log { Milestone }
+import ./port_log { Cause, Milestone }
 import ./ruling { Ground }
 import ./stoppage { View }
 import ./voyage { Voyage }
@@ -78,6 +78,17 @@ fn words_during(stoppages: [(Str, View)]) -> List<Text> {
   expect reached(screen) == "Tue 30 Mar 17:00-19:00"
   expect words_on(screen).any(line => line.starts_with("Tue 30 Mar 17:00-19:00 0% "))
   words_on(screen)
+}
+
+test "a crowded headline keeps the number of cranes and the stoppage, even with a long currency" {
+  var voyage = Voyage.example()
+  voyage.terms.currency = "US dollars"
+  for cause in [Cause.holiday, :worked, :rain, :breakdown(1), stopped("Strike")] {
+    _ = voyage.log.add(spell(cause, "23 18:30", "23 20:00"))
+  }
+
+  var tester = Driver(voyage)
+  expect words_on(tester.screen())[1].starts_with("Tue 23 Mar 18:30-20:00 1 crane down, Strike, ")
 }
 
 const lasting = View { still_applies: true }

@@ -56,6 +56,7 @@ To enter shifting, a strike, a shore breakdown or a survey, press `s` on the Log
 ## Limits
 - A day alone reaches 15 days ahead at most, so a longer wait needs its whole date.
 - A clock's panel has room for 11 lines of notes. If more stoppages overlap than that can name, it counts those that share a reason.
+- With 100 disputed stoppages an edit shows within a second, even if they all overlap for a year. If they all overlap for the 230 years that dates allow, it takes about 7 seconds.
 - There's no summer time, so every day has 24 hours.
 - Quitting doesn't check the file again, so it won't tell you if another program has replaced or deleted it since the last save.
 - There's no rescue file: the screen's "Not saved" is the warning, and nothing is written anywhere but the voyage's own file.

@@ -1,7 +1,7 @@
 # Notes
 
 ## Open questions
-None.
+1. Should a row be hidden if it's worth 0.00 alone, but something in turn? The ticket for `z` hides it, but the prices in turn that are left would then not add up to the total, which breaks rule 5. So for now it stays. For example, take three days allowed from 08:00 on 1 March at 24,000 a day, and two stoppages that only the charterer excuses, neither on demurrage: Shifting on the 1st from 10:00 to 12:00, and Survey on the 4th from 08:00 to 09:00. Survey is worth 0.00 alone and 1,000.00 in turn, so without it a single row of 2,000.00 would stand above a total of 3,000.00. The other way to keep the rule is to hide it, and give the hidden rows' sum in the line below the total.
 
 ## Rules that must always hold
 1. Every minute of the stay is counted, partly counted or excused exactly once on each clock, even when rain and a holiday overlap.
@@ -15,6 +15,9 @@ None.
 9. Every saved voyage opens, and gives the same statement as before.
 10. A stoppage's price alone is exactly what the owner's bill falls by if the owner is given the charterer's view of that one entry.
 11. A stoppage that both parties count at 100% changes no clock, bill or price.
+12. Hiding rows of the price changes no figure, and never creates or changes a file.
+13. With hiding on, the Statement screen and the short statement have the same rows.
+14. Without `--short`, the printed statement has every row, and no line about hidden ones.
 
 ## Other rules
 - A stay runs from the notice or the berthing, whichever is first, to the end of loading. It has one notice. The clocks don't run until the notice, the berthing and both ends of loading are entered, in a possible order.
@@ -27,6 +30,9 @@ None.
 - On each clock a stoppage is one more exception, under that party's view. It applies before loading begins too, but never before that clock starts. Work on a day off doesn't cancel it.
 - A period ends wherever a stoppage begins or ends, and names it among what's happening in port, even where it excuses nothing.
 - A stoppage whose views differ in either point is marked ≠, and has its own row in the price, below Cranes and in the log's order, even if it's worth nothing. Conceding it changes the owner's view of that entry alone, and conceding a clause changes no view of a stoppage.
+- `z` and `--short` hide each clause and stoppage whose price alone is 0.00. If the prices in turn that are left wouldn't add up to the total, they hide only the rows that are 0.00 in both columns. A negative price isn't nothing.
+- Hiding stays on across screens, edits and undo, and follows the prices as they change. It isn't saved or undone, and the program opens with it off. `z` turns it on or off on the Statement screen alone, even while the log isn't ready.
+- `--short` without `--statement` is refused with exit code 2, before any file is opened.
 - A clock's panel grows to say why each stoppage doesn't excuse the period. If that would take more than 11 lines of notes, stoppages that share a reason are counted and not named.
 - If what's happening in port doesn't fit on the Clocks screen's top line, the broken cranes and the stoppages are given first.
 - The chart shows one mark at a time: rain, then a crane, then a stoppage, then work on a day off, then a holiday.

@@ -1,7 +1,9 @@
 // Short ways to write logs. Days are in March 2027, which begins on a Monday.
-import ./port_log { Cause, Spell, Stay }
+import ./contract { Terms }
+import ./port_log { Cause, PortLog, Spell, Stay }
 import ./port_time { Minute, Time }
 import ./stoppage { Name, Stoppage, View }
+import ./voyage { Voyage }
 
 // Reads a day of the month and a time, such as "04 08:30".
 pub fn march(text: Str) -> Time {
@@ -27,5 +29,24 @@ pub fn prompt_stay(from: Str, to: Str, take spells: List<Spell> = []) -> Stay {
     loading_began: at(from),
     loading_ended: at(to),
     spells,
+  }
+}
+
+// A stoppage that the owner counts in full and the charterer excuses, but not on demurrage.
+pub fn disputed(take name: Name, from: Str, to: Str) -> Spell {
+  spell(stopped(name, owner: View { counts: 100 }), from, to)
+}
+
+// Five days in port at 1,000 an hour. With no spells, the allowance runs out at 08:00 on the 4th.
+pub fn five_days(take spells: List<Spell>) -> Voyage {
+  Voyage {
+    terms: Terms { daily_rate: 24_000 },
+    log: PortLog {
+      notice: march("01 08:00"),
+      berthed: march("01 12:00"),
+      loading_began: march("01 14:00"),
+      loading_ended: march("06 08:00"),
+      spells,
+    },
   }
 }

@@ -1,4 +1,4 @@
-// portclock [FILE] [--statement]
+// portclock [FILE] [--statement [--short]]
 //
 // Steps through a ship's stay in port under the owner's and the charterer's readings of their
 // contract.
@@ -22,7 +22,8 @@ claim never uses files except [files.read, VoyageFile.save]
 data Options {
   file: cli.File?,  // the voyage to open or create; without one, a worked example opens
   statement: Bool,  // print the statement, and exit
-}
+  short: Bool,      // with --statement, leave out the rows of the price that are worth nothing
+} where statement or not short, "--short needs --statement"
 
 Options is cli.Cli { file as "FILE" }
 
@@ -36,7 +37,7 @@ type Failure { message: LogLine }
 // The example has no file.
 type State { app: App, file: VoyageFile?, save_failure: Text? = none }
 
-fn print_statement(path: Path?) {
+fn print_statement(path: Path?, is_short: Bool) {
   claim never uses files except [files.read]
 
   voyage = if path is some(given) {
@@ -51,7 +52,7 @@ fn print_statement(path: Path?) {
     fail Failure { message: "{system.unquoted_line(problem.message())}" }
   }
 
-  io.write_stdout(report.full_text(voyage, result)) catch e {
+  io.write_stdout(report.full_text(voyage, result, is_short)) catch e {
     fail Failure { message: "can't print the statement: {e}" }
   }
 }
@@ -140,6 +141,6 @@ fn main() -> u8 {
     return work_on(path) catch failure { report_failure(failure) }
   }
 
-  print_statement(path) catch failure { return report_failure(failure) }
+  print_statement(path, options.short) catch failure { return report_failure(failure) }
   0
 }

@@ -2,6 +2,7 @@
 import sockets { FakeSignals }
 import system { FakeDisk, FakeEnv, FakeLog, FakeStdin, FakeStdout }
 import unix { FakeTerminal }
+import ./helpers { disputed, five_days }
 import ./model { random_voyage }
 
 with Env = FakeEnv.new(),
@@ -63,6 +64,43 @@ test "--statement says why a file has none" {
   Env.arguments = ["voyage.json", "--statement"]
   Fs.files["voyage.json"] = copy contents.bytes
   expect main() == 1 and Log.lines.any(line => line.contains(reason))
+}
+
+// Shifting is worth 2,000.00. The survey is on demurrage, so it's worth nothing.
+fn shifting_and_survey() -> Text {
+  five_days([
+    disputed("Shifting", "01 10:00", "01 12:00"),
+    disputed("Survey", "05 09:00", "05 12:00"),
+  ]).to_file()
+}
+
+test "--short shortens the price, and leaves the other sections whole" {
+  run_as_written()
+  Fs.files["voyage.json"] = shifting_and_survey().into_bytes()
+  Env.arguments = ["voyage.json", "--statement"]
+  expect main() == 0
+  whole = replace(edit Stdout.out, []).utf8_lossy()
+  Env.arguments.push("--short")
+  expect main() == 0 and Fs.files["voyage.json"] == shifting_and_survey()
+
+  var sections: List<Text> = whole.split_text("\n\n").map(section => Text(section))
+  sections[2] = """
+    THE PRICE OF THE DISAGREEMENT
+    If the owner concedes            This alone  Each in turn
+    Shifting, Mon 01 Mar 10:00     USD 2,000.00  USD 2,000.00
+    Owner's bill less charterer's                USD 2,000.00
+    5 rows hidden
+    """
+  expect Stdout.out == sections.join("\n\n")
+  expect sections[4].starts_with("STOPPAGES") and sections[4].contains(each("Shifting", "Survey"))
+}
+
+test "--short without --statement is refused, and opens nothing" {
+  Fs.files["voyage.json"] = shifting_and_survey().into_bytes()
+  Env.arguments = each(["--short"], ["voyage.json", "--short"], ["--short", "new.json"])
+  expect main() == 2 and Log.lines.any(line => line.contains("--short needs --statement"))
+  expect Stdout.out.is_empty() and Terminal.mode is :normal
+  expect Fs.files.size == 1 and Fs.files["voyage.json"] == shifting_and_survey()
 }
 
 fn start_with_example_file() {

@@ -206,9 +206,18 @@ pub fn gap_words(voyage: Voyage, owner_used: Int, charterer_used: Int) -> Text {
   money_words(voyage, model_cents(voyage, owner_used) - model_cents(voyage, charterer_used))
 }
 
-pub fn prices_lines(voyage: Voyage) -> List<Text> {
-  var lines: List<Text> = ["If the owner concedes This alone Each in turn"]
-  for (ground, alone, in_turn) in model_prices(voyage) {
+pub fn prices_lines(voyage: Voyage, is_short: Bool = false) -> List<Text> {
+  var lines: List<Text> = ["If the owner concedes This alone Each in turn"], hidden = 0
+  rows = model_prices(voyage)
+
+  // What the second column would lack without the rows that are worth nothing alone.
+  lacking = rows.sum(((_, alone, in_turn)) => if alone == 0 { in_turn } else { 0 })
+  for (ground, alone, in_turn) in rows {
+    if is_short and alone == 0 and (in_turn == 0 or lacking == 0) {
+      hidden += 1
+      continue
+    }
+
     prices = "{money_words(voyage, alone)} {money_words(voyage, in_turn)}"
     var title = ground_words(voyage, ground)
     if ground is :stoppage(position) {
@@ -220,5 +229,13 @@ pub fn prices_lines(voyage: Voyage) -> List<Text> {
 
   clocks = model_clocks(voyage)
   lines.push("Owner's bill less charterer's {gap_words(voyage, clocks[0].used, clocks[1].used)}")
+  if is_short {
+    lines.push(match hidden {
+      0 => "No rows hidden"
+      1 => "1 row hidden"
+      else => "{hidden} rows hidden"
+    })
+  }
+
   lines
 }

@@ -13,9 +13,14 @@ import ./wording {
 }
 
 // A table under a title. Columns past the end of `alignments` are aligned left.
-data Section { title: Text, rows: List<List<Text>>, alignments: List<unicode.Align> = [] }
+data Section {
+  title: Text,
+  rows: List<List<Text>>,
+  alignments: List<unicode.Align> = [],
+  footnote: Text = "",
+}
 
-fn Section.body(self) -> Text { unicode.format_table(@rows, @alignments) }
+fn Section.body(self) -> Text { unicode.format_table(@rows, @alignments) + @footnote }
 
 // A title and two figures. A stoppage's title ends with its From, which a screen keeps if it has to
 // cut the words.
@@ -28,28 +33,30 @@ pub fn Row.title(self) -> Text {
 fn Row.cells(self) -> List<Text> { [@title()] + @figures }
 
 // A table that is on the Statement screen too.
-pub data Summary { title: Text, rows: List<Row> }
+pub data Summary { title: Text, rows: List<Row>, footnote: Text = "" }
 
 fn Summary.section(self) -> Section {
   Section {
     title: @title,
     rows: @rows.map(row => row.cells()),
     alignments: [:left, :right, :right],
+    footnote: @footnote,
   }
 }
 
-// The whole statement, to print or to send to the other party.
-pub fn full_text(voyage: Voyage, result: Statement) -> Text {
-  var sections =
-    [heading(voyage.terms)] + summary(voyage.terms, voyage.log, result).map(part => part.section())
+// The whole statement, to print or to send to the other party. A short one hides the rows of the
+// price that are worth nothing.
+pub fn full_text(voyage: Voyage, result: Statement, is_short: Bool = false) -> Text {
+  parts = summary(voyage.terms, voyage.log, result, is_short)
+  var sections = [heading(voyage.terms)] + parts.map(part => part.section())
   sections.push(time_sheet(voyage.terms, voyage.log, result))
   if stoppages(voyage.log) is some(section) { sections.push(section) }
   sections.push(readings(voyage))
   sections.map(section => "{section.title.upper_ascii()}\n{section.body().trim_end()}\n").join("\n")
 }
 
-pub fn summary(terms: Terms, log: PortLog, result: Statement) -> List<Summary> {
-  [bills(terms, result), disputes(terms, log, result)]
+pub fn summary(terms: Terms, log: PortLog, result: Statement, is_short: Bool) -> List<Summary> {
+  [bills(terms, result), disputes(terms, log, result, is_short)]
 }
 
 fn heading(terms: Terms) -> Section {
@@ -81,11 +88,12 @@ fn time_text(time: Minute?) -> Text {
   if time is some(minute) { long_text(minute) } else { "not in this stay" }
 }
 
-fn disputes(terms: Terms, log: PortLog, result: Statement) -> Summary {
+fn disputes(terms: Terms, log: PortLog, result: Statement, is_short: Bool) -> Summary {
+  shown = if is_short { result.short_disputes() } else { result.disputes }
   var rows: List<Row> = [
     Row { words: "If the owner concedes", figures: ["This alone", "Each in turn"] },
   ]
-  for dispute in result.disputes {
+  for dispute in shown {
     words = ground_text(dispute.ground, terms, log)
     figures: List<Text> = [money_text(dispute.alone, terms), money_text(dispute.in_turn, terms)]
     rows.push(match dispute.ground {
@@ -103,7 +111,12 @@ fn disputes(terms: Terms, log: PortLog, result: Statement) -> Summary {
     figures: ["", money_text(result.gap(), terms)],
   })
 
-  Summary { title: "The price of the disagreement", rows }
+  footnote = if is_short { hidden_text(result.disputes.size - shown.size) } else { "" }
+  Summary { title: "The price of the disagreement", rows, footnote }
+}
+
+fn hidden_text(count: Int) -> Text {
+  if count == 0 { "No rows hidden" } else { "{count.with_noun("row", "rows")} hidden" }
 }
 
 fn time_sheet(terms: Terms, log: PortLog, result: Statement) -> Section {

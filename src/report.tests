@@ -1,10 +1,12 @@
-import ./helpers { spell }
+import ./helpers { disputed, five_days, spell, stopped }
 import ./model { model_clocks, random_voyage }
 import ./model_words as words { squeezed }
 import ./port_log { Spell }
 import ./stoppage { Stoppage, View }
 
-fn text_for(voyage: Voyage) -> Text { full_text(voyage, statement.for_voyage(voyage)) }
+fn text_for(voyage: Voyage, is_short: Bool = false) -> Text {
+  full_text(voyage, statement.for_voyage(voyage), is_short)
+}
 
 // Whether a line of the example's statement has just these words, however they're spaced.
 fn has_line(expected: Str) -> Bool {
@@ -80,11 +82,11 @@ fn stoppage_lines(voyage: Voyage) -> List<Text> {
   })
 }
 
-fn expect_statement_of_model(voyage: Voyage) {
+fn expect_statement_of_model(voyage: Voyage, is_short: Bool = false) {
   var sections: List<(Text, List<Text>)> = [
     ("STATEMENT OF TIME IN PORT", ["Ship {voyage.terms.ship}", "Port {voyage.terms.port}"]),
     ("THE TWO BILLS", words.bills_lines(voyage)),
-    ("THE PRICE OF THE DISAGREEMENT", words.prices_lines(voyage)),
+    ("THE PRICE OF THE DISAGREEMENT", words.prices_lines(voyage, is_short)),
     ("TIME SHEET", time_sheet_lines(voyage)),
     ("TERMS AND READINGS", ["Owner Charterer"] + words.terms_rows(voyage).map(row => row.line())),
   ]
@@ -94,13 +96,18 @@ fn expect_statement_of_model(voyage: Voyage) {
     sections.insert(4, ("STOPPAGES", ["Name From To Clause Owner Charterer Remark"] + listed))
   }
 
-  expect text_for(voyage).lines().map(squeezed).join("\n")
+  expect text_for(voyage, is_short).lines().map(squeezed).join("\n")
     == sections.map(((title, lines)) => "{title}\n{lines.join("\n")}").join("\n\n")
 }
 
 test "every word of the statement matches the model" (seed: u32) {
   set_time_limit(120s)
   expect_statement_of_model(random_voyage(seed))
+}
+
+test "every word of the short statement matches the model" (seed: u32) {
+  set_time_limit(120s)
+  expect_statement_of_model(random_voyage(seed), is_short: true)
 }
 
 test "the example's statement matches the model, whichever party has the harsher reading" {
@@ -113,7 +120,45 @@ test "the example's statement matches the model, whichever party has the harsher
 
 test "the gap stands under the column that adds up to it" {
   voyage = Voyage.example()
-  lines = disputes(voyage.terms, voyage.log, statement.for_voyage(voyage)).section().body().lines()
+  lines = disputes(voyage.terms, voyage.log, statement.for_voyage(voyage), is_short: false)
+    .section()
+    .body()
+    .lines()
   expect lines[0] == "If the owner concedes             This alone   Each in turn"
   expect lines[5] == "Owner's bill less charterer's                 USD 33,338.54"
+}
+
+// The short statement's price, below its headings.
+fn short_prices(take spells: List<Spell>) -> List<Text> {
+  sections = text_for(five_days(spells), is_short: true).split_text("\n\n")
+  sections[2].lines()[2..].map(line => squeezed(line).replace("USD ", ""))
+}
+
+// The survey is on the owner's demurrage, until conceding the shifting brings it into the
+// allowance.
+test "a row that is worth nothing alone stays, if the total needs its price in turn" {
+  expect short_prices([
+    disputed("Shifting", "01 10:00", "01 12:00"),
+    disputed("Survey", "04 08:00", "04 09:00"),
+  ])
+    == [
+      "Shifting, Mon 01 Mar 10:00 2,000.00 2,000.00",
+      "Survey, Thu 04 Mar 08:00 0.00 1,000.00",
+      "Owner's bill less charterer's 3,000.00",
+      "4 rows hidden",
+    ]
+}
+
+// In turn, the survey is worth 500.00 and the strike -500.00.
+test "rows that are worth nothing alone are hidden, if their prices in turn cancel" {
+  expect short_prices([
+    disputed("Shifting", "01 10:00", "01 12:00"),
+    disputed("Survey", "04 08:00", "04 08:30"),
+    spell(stopped("Strike", charterer: View { counts: 100 }), "04 09:00", "04 09:30"),
+  ])
+    == [
+      "Shifting, Mon 01 Mar 10:00 2,500.00 2,500.00",
+      "Owner's bill less charterer's 2,500.00",
+      "6 rows hidden",
+    ]
 }

@@ -38,6 +38,15 @@ pub fn Statement.account(self, party: Party) -> read Account {
 // The price of the disagreement. It's negative if the charterer's reading gives the larger bill.
 pub fn Statement.gap(self) -> Money { @owner.bill - @charterer.bill }
 
+// The disputes that are left when those that are worth nothing are hidden.
+pub fn Statement.short_disputes(self) -> List<Dispute> {
+  worth_alone = @disputes.filter(dispute => dispute.alone != 0)
+  if worth_alone.sum(dispute => i128(dispute.in_turn.units)) == @gap().units { return worth_alone }
+
+  // Some are worth nothing alone but something in turn, and the column needs them to add up.
+  @disputes.filter(dispute => dispute.alone != 0 or dispute.in_turn != 0)
+}
+
 // The periods cover the stay, and follow each party's clock through every minute of it.
 spec fn has_clocks_for(statement: Statement, stay: Stay) -> Bool {
   tiles(statement.periods, stay.beginning(), stay.loading_ended)

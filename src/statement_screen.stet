@@ -10,7 +10,7 @@ import ./statement { Statement }
 
 pub fn show(terms: Terms, log: PortLog, result: Statement) {
   ui.scroll("statement", () => {
-    for section in report.summary(terms, log, result) {
+    for section in report.summary(terms, log, result, is_short: false) {
       ui.panel(section.title, padding: (1, 0), () => show_table(section.rows))
     }
 

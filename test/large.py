@@ -26,11 +26,11 @@ def strike(number):
     return {"cause": cause, "from": text(start), "to": text(start + timedelta(days=2))}
 
 
-def statement_of(voyage):
+def statement_of(voyage, *options):
     with open("large.json", "w") as file:
         json.dump(voyage, file)
 
-    command = [os.environ["PROGRAM"], "large.json", "--statement"]
+    command = [os.environ["PROGRAM"], "large.json", "--statement", *options]
     return subprocess.run(command, check=True, capture_output=True, timeout=120).stdout.decode()
 
 
@@ -57,3 +57,29 @@ voyage["log"]["spells"] += [strike(number) for number in range(STRIKES)]
 statement = statement_of(voyage)
 assert "USD 170,000,000,000,000.00" in statement
 assert statement.count("USD 200,000,000,000.00") == 2 * STRIKES
+
+# The short statement lacks just the three clauses that the parties read alike.
+short = statement_of(voyage, "--short")
+assert short.count("USD 200,000,000,000.00") == 2 * STRIKES and "\n3 rows hidden\n" in short
+
+
+def minute_stopped(minute, counted_by):
+    start = first + timedelta(minutes=minute)
+    cause = {"stoppage": {"name": "Swing", counted_by: {"counts": 100}}}
+    return {"cause": cause, "from": text(start), "to": text(start + timedelta(minutes=1))}
+
+
+# The allowance runs out just as 230 years of rain begin, so one minute swings the whole bill. The
+# rows that are worth something alone then add up to more cents than 64 bits can hold.
+SWINGS = 20
+rain = {"cause": "rain", "from": text(first + timedelta(minutes=2 * SWINGS)), "to": text(last)}
+voyage["terms"]["allowance_minutes"] = SWINGS
+voyage["charterer"] = {}
+voyage["log"]["spells"] = [
+    minute_stopped(2 * number + offset, counted_by)
+    for number in range(SWINGS)
+    for offset, counted_by in [(0, "owner"), (1, "charterer"), (1, "charterer")]
+] + [rain]
+short = statement_of(voyage, "--short")
+assert short.count("USD 8,400,597,222,222,222.22") == 1 + 2 * SWINGS  # the owner's bill, and rows
+assert short.count("USD -8,400,597,") == SWINGS and f"\n{4 + SWINGS} rows hidden\n" in short

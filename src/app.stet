@@ -29,6 +29,8 @@ pub data App {
   // The clocks show the end of this period.
   period: Size = 0,
   is_playing: Bool = false,
+  // The Statement screen hides the rows of the price that are worth nothing.
+  is_hiding: Bool = false,
   is_help_open: Bool = false,
   // This is shown until the next key.
   message: Text = "",

@@ -20,7 +20,7 @@ const topics: [(Str, Str); 6] = [
   ),
   (
     "4 Statement",
-    "Both bills, and what each disputed clause and stoppage is worth. The arrows, Home and End scroll it.",
+    "Both bills, and what each disputed clause and stoppage is worth. The arrows, Home and End scroll it. z hides the rows that are worth nothing, and z again brings them back.",
   ),
   ("Overlaps", "A minute is excused once, by the exception that excuses most."),
 ]

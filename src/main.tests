@@ -133,6 +133,27 @@ test "a stoppage is saved, and is priced when the file is opened again" {
   expect Stdout.out.contains("USD 385.42")
 }
 
+test "z creates no file and changes none, and every row is back when it's opened again" {
+  run_as_written()
+  Env.arguments = ["voyage.json"]
+  Stdin.after(1s, "4z")
+  Stdin.after(2s, "q")
+  expect main() == 0 and Fs.files.is_empty()
+
+  // A save would drop the blank line.
+  contents = "\n" + shifting_and_survey()
+  Fs.files["voyage.json"] = copy contents.bytes
+  Stdin.after(1s, "4z")
+  Stdin.after(2s, "q")
+  expect main() == 0 and Stdout.out.contains("5 rows hidden")
+  expect Fs.files.size == 1 and Fs.files["voyage.json"] == contents
+
+  Stdout.out.clear()
+  Stdin.after(1s, "4")
+  Stdin.after(2s, "q")
+  expect main() == 0 and Stdout.out.contains("Survey, Fri 05") and not Stdout.out.contains("hidden")
+}
+
 test "a change is saved when a signal comes at once" {
   start_with_example_file()
   Stdin.after(1s, rename)

@@ -2,16 +2,20 @@
 import unicode
 import extra/term_ui as ui
 import extra/tui { Style }
+import ./app { App }
 import ./contract { Terms }
 import ./look
 import ./port_log { PortLog }
 import ./report { Row }
 import ./statement { Statement }
 
-pub fn show(terms: Terms, log: PortLog, result: Statement) {
+pub fn show(terms: Terms, log: PortLog, result: Statement, is_hiding: Bool) {
   ui.scroll("statement", () => {
-    for section in report.summary(terms, log, result, is_short: false) {
-      ui.panel(section.title, padding: (1, 0), () => show_table(section.rows))
+    for section in report.summary(terms, log, result, is_short: is_hiding) {
+      ui.panel(section.title, padding: (1, 0), () => {
+        show_table(section.rows)
+        if not section.footnote.is_empty() { ui.label(section.footnote, style: look.muted) }
+      })
     }
 
     ui.column(
@@ -22,6 +26,11 @@ pub fn show(terms: Terms, log: PortLog, result: Statement) {
       ),
     )
   })
+}
+
+pub fn take_keys(edit app: App) {
+  help = if app.is_hiding { "show all rows" } else { "hide 0.00 rows" }
+  if ui.is_pressed(:char('z'), help: help) { app.is_hiding = not app.is_hiding }
 }
 
 // Where a row doesn't fit, its title is cut short, and its figures are kept.

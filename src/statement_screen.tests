@@ -17,10 +17,12 @@ test "the statement screen and the gap above it match the model" (seed: u32) {
 
   expected.append(words.bills_lines(voyage))
   expected.append(["", "The price of the disagreement"])
-  expected.append(words.prices_lines(voyage))
 
   var tester = Driver.large(voyage, :statement)
-  expect words_on(tester.screen()).first_items(expected.size) == expected
+  for (keys, is_short) in [("", false), ("z", true), ("z", false)] {
+    lines = expected + words.prices_lines(voyage, is_short) + [""]
+    expect words_on(tester.press(keys)).first_items(lines.size) == lines
+  }
 }
 
 test "a long citation doesn't push the prices off a terminal of 80 by 24" {

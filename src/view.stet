@@ -67,7 +67,10 @@ fn current_screen(edit app: App) {
     :log => log_screen.show(edit app, log, outcome.value)
     :terms => terms_screen.show(edit app, voyage.value)
     :clocks => if_ready(outcome.value, result => clocks_screen.show(edit app, terms, log, result))
-    :statement => if_ready(outcome.value, result => statement_screen.show(terms, log, result))
+    :statement => {
+      if_ready(outcome.value, result => statement_screen.show(terms, log, result, app.is_hiding))
+      statement_screen.take_keys(edit app)
+    }
   }
 }
 

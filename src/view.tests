@@ -25,6 +25,12 @@ test "all of the help fits at 80 by 24, and it explains s" {
   )
 }
 
+test "z is among the Statement screen's keys, and the help explains it" {
+  expect screen_after("4").lines()[23].trim_end() == "z hide 0.00 rows  u undo  ? help  q quit"
+  expect screen_after("4z").lines()[23].trim_end() == "z show all rows  u undo  ? help  q quit"
+  expect screen_after("?").contains(each("z hides the rows", "z again brings them back."))
+}
+
 test "the Log shows the key for each kind of spell" {
   expect screen_after("1").lines()[22].trim_end()
     == "r rain  h holiday  c crane  w worked  s stoppage"
@@ -102,6 +108,7 @@ const moves: List<Text> = [
   " ",
   "d",
   "u",
+  "z",
   "?",
   "\t",
   "\r",

@@ -40,6 +40,16 @@ pub fn Statement.gap(self) -> Money { @owner.bill - @charterer.bill }
 
 // The disputes that are left when those that are worth nothing are hidden.
 pub fn Statement.short_disputes(self) -> List<Dispute> {
+  // They keep their order and figures. Those worth nothing alone go, unless the total needs them.
+  spec lacking =
+    @gap().units - @disputes.filter(row => row.alone != 0).sum(row => row.in_turn.units)
+  claim result == @disputes.filter(row => row.alone != 0 or (row.in_turn != 0 and lacking != 0))
+
+  // Whoever adds up the short table gets its total, as with the whole one.
+  claim if @disputes.sum(row => row.in_turn.units) == @gap().units {
+    result.sum(row => row.in_turn.units) == @gap().units
+  }
+
   worth_alone = @disputes.filter(dispute => dispute.alone != 0)
   if worth_alone.sum(dispute => i128(dispute.in_turn.units)) == @gap().units { return worth_alone }
 

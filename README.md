@@ -1,10 +1,11 @@
 # The Port Time Clock
 A bulk ship's hirer, the charterer, is allowed a set time for loading, and pays the owner a daily charge, demurrage, beyond it. Enter the port's log and each party's reading of the contract. Two clocks then step through the stay, citing the clause that counts or excuses each period, and a statement puts a price on the disagreement.
 
-    stet build                        # writes tmp/main
-    tmp/main                          # opens a worked example, which isn't saved
-    tmp/main voyage.json              # opens or creates a voyage, and saves each change
-    tmp/main voyage.json --statement  # prints its statement and time sheet
+    stet build                                # writes tmp/main
+    tmp/main                                  # opens a worked example, which isn't saved
+    tmp/main voyage.json                      # opens or creates a voyage, and saves each change
+    tmp/main voyage.json --statement          # prints its statement and time sheet
+    tmp/main voyage.json --statement --short  # the same, without the rows worth nothing
 
 This is the example, on a terminal of 80 by 24:
 
@@ -40,11 +41,13 @@ space play  n next dispute  p previous  u undo  ? help  q quit
 | `1` Log | The notice, the berthing, the loading, and what interrupted it | `r` rain, `h` holiday, `c` broken crane, `w` day off worked, `s` other stoppage, Enter edit, `d` delete |
 | `2` Terms | The agreed terms, and the two readings side by side | ← → choose the party, Enter change |
 | `3` Clocks | Both clocks, a period at a time | Arrows step, Space play, `n` `p` next and previous dispute |
-| `4` Statement | Both bills, and what each disputed clause and stoppage is worth | Arrows, Home and End scroll |
+| `4` Statement | Both bills, and what each disputed clause and stoppage is worth | Arrows, Home and End scroll, `z` hide or show the rows worth nothing |
 
 `u` undoes, `?` explains the chart, and `q` quits. Type a time as `2027-03-04 08:30`, and after the first, as `4 08:30`, which is on the nearest 4th, or `0830`. For the notice, the berthing and the ends of loading, a day alone never goes backward: if the nearest such day is before the row's own date, or else that of the nearest entry above it, it's refused.
 
 To enter shifting, a strike, a shore breakdown or a survey, press `s` on the Log. Type its name, From and To, and a clause and a remark if you like. Then give each party's view of that one entry: the share of its time that counts, and `yes` or `no` for whether it still applies on demurrage. Both views start at `0%` and `no`, and Ctrl-U clears a line. Enter goes to the next line, and on the last one accepts the form. The Log marks a stoppage with ≠ if the views differ, and shows both when the cursor is on it.
+
+On the Statement screen, `z` hides each row of the price whose "This alone" is 0.00, and a line below the total counts them. Another `z` brings them back. Such a row can still have a price in turn, and then it stays if the second column wouldn't otherwise add up to the total. Hiding isn't saved or undone. `--statement --short` prints the same rows and the same line, with every other section whole.
 
 ## How time is counted
 - **Notice.** A reading says whether the notice of readiness is good before the ship berths, or outside office hours on a working day. The clock starts after a set wait, or when loading begins if the reading says so and that's sooner.
@@ -73,6 +76,7 @@ These hold for the statement that the program works out from any voyage's own lo
 - Each of the four clauses is priced at just what the owner's bill would fall by, alone and in turn, with the owner's views of the stoppages. A clause that the parties read alike is priced at zero.
 - Below them is one row for each stoppage whose views differ, in the log's order, and no other. Its price alone is just what the owner's bill falls by if that entry is edited to give the owner the charterer's view. Its price in turn is the fall after the clauses and the stoppages above it are conceded.
 - The prices in turn, of clauses and stoppages together, add up to the gap.
+- The rows that hiding leaves keep their order and their figures, and their prices in turn still add up to the gap. They're the rows that are worth something alone, and, only if those don't add up, the rows that are worth something in turn. That `z` and `--short` show these rows, and count the rest, is only tested.
 - Adding a stoppage that counts at 100% changes no clock and no bill, under any reading and any views of the others. Every price is the difference between two such bills, but that the rows of the two statements then match is only tested.
 
 And in a session:
@@ -87,9 +91,9 @@ And in a session:
 The proofs stop at the figures: they don't cover putting them into words or on screen, or reading keys, typed text and files. They speak of calls that return, so they don't rule out a panic.
 
 ## What's only tested
-- **What the analyst reads.** On random stays, with either party's reading the harsher one, every word of the printed statement and the figures on all four screens are compared with a separate minute-by-minute model, which has its own wording. So is the chart, at a cell to a minute, and that a period ends wherever a stoppage begins or ends. Those stays are short and all in one month. Other dates, narrower charts and the longest stay are tried on a few examples, and colors aren't tested. At 80 by 24, no ship, currency, citation or stoppage's name is long enough to push a figure off its line on the Clocks or Statement screen, and keys reach every row of 100 disputed stoppages.
+- **What the analyst reads.** On random stays, with either party's reading the harsher one, every word of the printed statement and the figures on all four screens are compared with a separate minute-by-minute model, which has its own wording. So are the short statement, the Statement screen with hiding on, the chart at a cell to a minute, and that a period ends wherever a stoppage begins or ends. Those stays are short and all in one month. Other dates, narrower charts and the longest stay are tried on a few examples, and colors aren't tested. At 80 by 24, no ship, currency, citation or stoppage's name is long enough to push a figure off its line on the Clocks or Statement screen, and keys reach every row of 100 disputed stoppages.
 - **What the analyst enters.** Reading times, lengths, amounts and a stoppage's form, which key does what, and that an entry changes just what it names.
-- **Saving.** That a voyage reads back as it was saved, that a save never overwrites someone else's, and that what can't be saved is printed at exit. The tests include a failing disk, power cuts, signals and two copies on one file.
+- **Saving.** That a voyage reads back as it was saved, that `z` saves nothing, that a save never overwrites someone else's, and that what can't be saved is printed at exit. The tests include a failing disk, power cuts, signals and two copies on one file.
 
 ## What's checked as it runs
 Ranges are checked as values are typed or read from a file. An index or a sum that isn't proved safe is checked each time, and panics rather than give a wrong figure.

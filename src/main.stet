@@ -23,7 +23,7 @@ data Options {
   file: cli.File?,  // the voyage to open or create; without one, a worked example opens
   statement: Bool,  // print the statement, and exit
   short: Bool,      // with --statement, leave out the rows of the price that are worth nothing
-} where statement or not short, "--short needs --statement"
+}
 
 Options is cli.Cli { file as "FILE" }
 
@@ -136,6 +136,10 @@ fn report_failure(failure: Failure) -> u8 { io.report(1, "portclock: {failure.me
 
 fn main() -> u8 {
   options = cli.read<Options>("portclock") catch e { return cli.report(e) }
+  if options.short and not options.statement {
+    return cli.report(cli.invalid("portclock", "--short needs --statement"))
+  }
+
   path = options.file?.path()
   if not options.statement {
     return work_on(path) catch failure { report_failure(failure) }

@@ -76,19 +76,19 @@ These hold for the statement that the program works out from any voyage's own lo
 - Each of the four clauses is priced at just what the owner's bill would fall by, alone and in turn, with the owner's views of the stoppages. A clause that the parties read alike is priced at zero.
 - Below them is one row for each stoppage whose views differ, in the log's order, and no other. Its price alone is just what the owner's bill falls by if that entry is edited to give the owner the charterer's view. Its price in turn is the fall after the clauses and the stoppages above it are conceded.
 - The prices in turn, of clauses and stoppages together, add up to the gap.
-- The rows that hiding leaves keep their order and their figures, and their prices in turn still add up to the gap. They're the rows that are worth something alone, and, only if those don't add up, the rows that are worth something in turn. That `z` and `--short` show these rows, and count the rest, is only tested.
-- Adding a stoppage that counts at 100% changes no clock and no bill, under any reading and any views of the others. Every price is the difference between two such bills, but that the rows of the two statements then match is only tested.
+- The rows that hiding leaves keep their order and their figures, and their prices in turn still add up to the gap. A row that's worth something alone always stays. A row that's worth something only in turn stays just when the others wouldn't add up. That `z` and `--short` show these rows, and count the rest, is only tested.
+- Adding a stoppage that counts at 100% changes no clock and no bill, under any reading and any views of the others. That it leaves the rows of the price as they were is only tested.
 
 And in a session:
 - The statement that the screens draw from is never out of date after an edit or an undo.
-- The form for the notice, the berthing or an end of loading always takes a whole date. Without one, it never logs an earlier date than the entry that it reads from. Choosing that entry, reading the typed text, that a day in reach or a time alone is taken as meant, and that the session keeps what the form logged are only tested.
+- The form for the notice, the berthing or an end of loading never refuses a time with its whole date. Without the whole date, it never logs an earlier date than the entry that it reads from. Which entry that is, and which date a day or a time alone stands for, are only tested.
 - A form that's refused changes nothing, and stays open with what was typed.
-- Every change can be undone, and undo brings back the version just before it.
+- The undo history keeps every version that it's given, and undo brings back the one just before.
 - Going to the next or previous dispute never skips a period in which the parties count different shares, and stops at no other.
-- However the screen ends, even if the terminal fails, a last save is tried, and if that fails something is printed. That it's the voyage which is saved or printed is only tested.
+- When the screen closes, even if the terminal failed, either a last save succeeds or something is printed. That it's the voyage which is saved or printed is only tested. A terminal that's gone can't show the print, and a signal stops the program after 5 seconds, even if it's still working out an edit and hasn't saved it.
 - Only a save changes a file, and `--statement` changes none. A file that's there but can't be read as a voyage is never opened as a new one.
 
-The proofs stop at the figures: they don't cover putting them into words or on screen, or reading keys, typed text and files. They speak of calls that return, so they don't rule out a panic.
+The proofs don't cover putting the figures into words or on screen, naming what's happening in port, or reading keys, typed text and files. That each accepted edit reaches the voyage and its undo history is only tested. Nor do the proofs rule out a panic.
 
 ## What's only tested
 - **What the analyst reads.** On random stays, with either party's reading the harsher one, every word of the printed statement and the figures on all four screens are compared with a separate minute-by-minute model, which has its own wording. So are the short statement, the Statement screen with hiding on, the chart at a cell to a minute, and that a period ends wherever a stoppage begins or ends. Those stays are short and all in one month. Other dates, narrower charts and the longest stay are tried on a few examples, and colors aren't tested. At 80 by 24, no ship, currency, citation or stoppage's name is long enough to push a figure off its line on the Clocks or Statement screen, and keys reach every row of 100 disputed stoppages.

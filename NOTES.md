@@ -1,7 +1,7 @@
 # Notes
 
 ## Open questions
-1. Should a row be hidden if it's worth 0.00 alone, but something in turn? The ticket for `z` hides it, but the prices in turn that are left would then not add up to the total, which breaks rule 5. So for now it stays. For example, take three days allowed from 08:00 on 1 March at 24,000 a day, and two stoppages that only the charterer excuses, neither on demurrage: Shifting on the 1st from 10:00 to 12:00, and Survey on the 4th from 08:00 to 09:00. Survey is worth 0.00 alone and 1,000.00 in turn, so without it a single row of 2,000.00 would stand above a total of 3,000.00. The other way to keep the rule is to hide it, and give the hidden rows' sum in the line below the total.
+None.
 
 ## Rules that must always hold
 1. Every minute of the stay is counted, partly counted or excused exactly once on each clock, even when rain and a holiday overlap.
@@ -18,6 +18,7 @@
 12. Hiding rows of the price changes no figure, and never creates or changes a file.
 13. With hiding on, the Statement screen and the short statement have the same rows.
 14. Without `--short`, the printed statement has every row, and no line about hidden ones.
+15. With hiding on, a row that's 0.00 alone stays if the total needs its price in turn.
 
 ## Other rules
 - A stay runs from the notice or the berthing, whichever is first, to the end of loading. It has one notice. The clocks don't run until the notice, the berthing and both ends of loading are entered, in a possible order.

@@ -127,8 +127,8 @@ fn model_notes(voyage: Voyage, party: Party, clock: ModelClock, minute: Int) -> 
   now = clock.at(minute)
   if now.ground == :clause(:notice) {
     return [
-      "Notice is good: {words.time_words(clock.notice_good, year: "")}",
-      "Clock starts: {words.time_words(clock.start, year: "")}",
+      "Notice is good: {words.time_words(clock.notice_good, has_year: false)}",
+      "Clock starts: {words.time_words(clock.start, has_year: false)}",
     ]
   }
 

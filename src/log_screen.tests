@@ -1,8 +1,10 @@
 import random
 import ./driver { Driver, clear, down, end, escape, spell_keys, words_on }
 import ./helpers { march, spell, stopped }
-import ./model { minute_of, random_stoppage, random_voyage }
-import ./model_words { length_words, stoppage_words, time_words, view_words }
+import ./model { misdated_voyage, random_stoppage, random_voyage }
+import ./model_words {
+  length_words, mark_words, name_words, stoppage_words, time_words, view_words,
+}
 import ./port_time { Time }
 import ./stoppage { View }
 import ./voyage { Voyage }
@@ -216,7 +218,8 @@ test "a spell outside the stay is pointed out" {
   expect tester.press("r5 12:00\r13:00\r\r").contains("outside the stay")
 }
 
-fn model_rows(log: PortLog) -> List<Text> {
+fn model_rows(voyage: Voyage) -> List<Text> {
+  log = voyage.log
   var rows: List<Text> = [
     "Event From To Remark",
     "Notice given {time_words(log.notice?.minute)}",
@@ -225,29 +228,22 @@ fn model_rows(log: PortLog) -> List<Text> {
     "Loading ended {time_words(log.loading_ended?.minute)}",
   ]
 
-  beginning = min(minute_of(log.notice), minute_of(log.berthed))
-  for Spell { cause, from, to, remark } in log.spells {
-    title: Text = match cause {
-      :rain => "Rain"
-      :holiday => "Holiday"
-      :worked => "Day off worked"
-      :breakdown(crane) => "Crane {crane} broken"
-      :stoppage(stoppage) if stoppage.owner == stoppage.charterer => stoppage.name
-      :stoppage(stoppage) => "{stoppage.name} ≠"
-    }
-
-    is_in_stay = max(from.minute, beginning) < min(to.minute, minute_of(log.loading_ended))
-    note = if is_in_stay { remark[..] } else { "outside the stay" }
-    rows.push("{title} {time_words(from.minute)} {time_words(to.minute, year: "")} {note}")
+  for entry in log.spells {
+    is_disputed = entry.cause is :stoppage(stoppage) and stoppage.owner != stoppage.charterer
+    title = name_words(entry.cause) + if is_disputed { " ≠" } else { "" }
+    times = "{time_words(entry.from.minute)} {time_words(entry.to.minute, has_year: false)}"
+    rows.push("{title} {times} {mark_words(voyage, entry) else entry.remark}")
   }
 
   rows
 }
 
-test "the log shows each entry, and which spells lie outside the stay" (seed: u32) {
+test "the log shows each entry, and marks just the spells that lie outside the stay or overrun it" (
+  seed: u32,
+) {
   set_time_limit(120s)
-  voyage = random_voyage(seed)
-  rows = model_rows(voyage.log)
+  voyage = misdated_voyage(seed)
+  rows = model_rows(voyage)
   var tester = Driver.large(voyage, :log)
   lines = words_on(tester.press(end))
   expect lines[1..=rows.size] == rows
@@ -265,7 +261,7 @@ test "the row under the cursor stays in sight, with both views if it's a stoppag
     lines = words_on(tester.press(down))
     expect lines.any(
       line => line.contains(
-        "{time_words(entry.from.minute)} {time_words(entry.to.minute, year: "")}"
+        "{time_words(entry.from.minute)} {time_words(entry.to.minute, has_year: false)}"
       )
     )
     :stoppage(stoppage) = entry.cause else continue

@@ -115,6 +115,44 @@ pub fn random_voyage(seed: u32) -> Voyage {
   }
 }
 
+// A random voyage with a few more spells of any kind. Their ends are at the stay's, or a day, a
+// month or a year from them, give or take a minute.
+pub fn misdated_voyage(seed: u32) -> Voyage {
+  var voyage = random_voyage(seed), rng = random.new(seed)
+  for number in 0..1 + rng.below(4) {
+    [one, other] = [time_around(edit rng, voyage), time_around(edit rng, voyage)]
+    if one == other { continue }
+    causes: [Cause; 5] = [
+      :rain,
+      :holiday,
+      :worked,
+      :breakdown(voyage.terms.cranes),
+      :stoppage(random_stoppage(edit rng)),
+    ]
+    voyage.log.spells.insert(rng.below(voyage.log.spells.size + 1), Spell {
+      cause: causes[rng.below(5)],
+      from: Time { minute: min(one, other) },
+      to: Time { minute: max(one, other) },
+      remark: "Misdated {number}",
+    })
+  }
+
+  voyage
+}
+
+fn time_around(edit rng: Rng, voyage: Voyage) -> Int {
+  distance = [0, 1, 1, 1, 28, 366][rng.below(6)] * 1440 + rng.below(3) - 1
+  if toss(edit rng) {
+    beginning_of(voyage) - distance
+  } else {
+    minute_of(voyage.log.loading_ended) + distance
+  }
+}
+
+pub fn beginning_of(voyage: Voyage) -> Int {
+  min(minute_of(voyage.log.notice), minute_of(voyage.log.berthed))
+}
+
 pub fn minute_of(time: Time?) -> Int { time?.minute else panic("the log is complete") }
 
 pub fn is_during(voyage: Voyage, cause: Cause, minute: Int) -> Bool {

@@ -1,10 +1,12 @@
 // What the analyst should read of the model's figures. This calls none of the program's wording.
+import time { Date }
 import ./contract { Clause, Exception, Reading, Weekend }
 import ./helpers { at }
 import ./model {
-  ModelClock, ModelMinute, broken_cranes, is_during, minute_of, model_cents, model_clocks,
+  ModelClock, ModelMinute, beginning_of, broken_cranes, is_during, minute_of, model_cents, model_clocks,
   model_over, model_prices, parts_per_minute, stoppages_during,
 }
+import ./port_log { Cause, Spell }
 import ./ruling { Ground }
 import ./stoppage { Stoppage, View }
 import ./voyage { Voyage }
@@ -14,17 +16,19 @@ pub fn squeezed(line: Str) -> Text { line.words().list().join(" ") }
 
 fn hour_words(minutes: Int) -> Text { "{(minutes / 60).zero_pad(2)}:{(minutes % 60).zero_pad(2)}" }
 
-// The model's stays are all in March 2027, which begins on a Monday. A spell may begin a day
-// before.
+// 1 March 2027 is a Monday.
 fn day_words(minute: Int) -> Text {
-  if minute < at("01 00:00") { return "Sun 28 Feb" }
-  day = (minute - at("01 00:00")) / 1440
-  "{["Mon", "Tue", "Wed", "Thu", "Fri", "Sat", "Sun"][day % 7]} {(day + 1).zero_pad(2)} Mar"
+  date = Date.from_day_number(minute / 1440)
+  weekday = (minute - at("01 00:00")).floor_div(1440).floor_mod(7)
+  day = "Mon Tue Wed Thu Fri Sat Sun".words().list()[weekday]
+  month = "Jan Feb Mar Apr May Jun Jul Aug Sep Oct Nov Dec".words().list()[date.month - 1]
+  "{day} {date.day.zero_pad(2)} {month}"
 }
 
-pub fn time_words(time: Int?, year: Str = "2027") -> Text {
+pub fn time_words(time: Int?, has_year: Bool = true) -> Text {
   minute = time else return "not in this stay"
-  squeezed("{day_words(minute)} {year} {hour_words(minute % 1440)}")
+  year = if has_year { " {Date.from_day_number(minute / 1440).year}" } else { "" }
+  "{day_words(minute)}{year} {hour_words(minute % 1440)}"
 }
 
 pub fn period_words(from: Int, to: Int) -> Text {
@@ -78,6 +82,24 @@ fn clause_words(voyage: Voyage, clause: Clause) -> Text {
 }
 
 pub fn stoppage_words(stoppage: Stoppage) -> Text { "{stoppage.name} {stoppage.clause}".trim_end() }
+
+pub fn name_words(cause: Cause) -> Text {
+  match cause {
+    :rain => "Rain"
+    :holiday => "Holiday"
+    :worked => "Day off worked"
+    :breakdown(crane) => "Crane {crane} broken"
+    :stoppage(stoppage) => stoppage.name
+  }
+}
+
+// Returns none for a spell that has no mark.
+pub fn mark_words(voyage: Voyage, spell: Spell) -> Text? {
+  before = max(beginning_of(voyage) - spell.from.minute, 0)
+  after = max(spell.to.minute - minute_of(voyage.log.loading_ended), 0)
+  if before + after >= spell.to.minute - spell.from.minute { return "outside the stay" }
+  if max(before, after) > 24 * 60 { "overruns the stay" } else { none }
+}
 
 pub fn view_words(view: View) -> Text {
   if view.still_applies { return "{view.counts}% counts, still applies on demurrage" }
@@ -221,7 +243,7 @@ pub fn prices_lines(voyage: Voyage, is_short: Bool = false) -> List<Text> {
     prices = "{money_words(voyage, alone)} {money_words(voyage, in_turn)}"
     var title = ground_words(voyage, ground)
     if ground is :stoppage(position) {
-      title.add(", {time_words(voyage.log.spells[position].from.minute, year: "")}")
+      title.add(", {time_words(voyage.log.spells[position].from.minute, has_year: false)}")
     }
 
     lines.push("{title} {prices}")

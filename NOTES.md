@@ -19,10 +19,13 @@ None.
 13. With hiding on, the Statement screen and the short statement have the same rows.
 14. Without `--short`, the printed statement has every row, and no line about hidden ones.
 15. With hiding on, a row that's 0.00 alone stays if the total needs its price in turn.
+16. A spell with no minute in the stay is marked "outside the stay". Any other that begins more than 24 hours before it, or ends more than 24 hours after it, is marked "overruns the stay".
+17. A mark changes no figure.
 
 ## Other rules
 - A stay runs from the notice or the berthing, whichever is first, to the end of loading. It has one notice. The clocks don't run until the notice, the berthing and both ends of loading are entered, in a possible order.
-- A spell covers its first minute and not its last, so 10:00 to 10:30 is 30 minutes. What lies outside the stay is ignored, and the log points out a spell that lies wholly outside it.
+- A spell covers its first minute and not its last, so 10:00 to 10:30 is 30 minutes. What lies outside the stay is ignored.
+- A spell that only touches an end of the stay is "outside the stay", and so is every spell if the stay took no time. A mark takes the remark's place in the Log's row, and nothing is marked until the clocks can run.
 - A time typed with just its day, as `4 08:30`, is on the nearest such day, up to 15 days before or after the entry that it's read from, and the later one on a tie. That entry is the row under the cursor, or else the nearest one above it that has a time. For a To, it's From, and a To that this puts before From is refused.
 - If that puts the notice, the berthing or an end of loading on an earlier date than its entry, it's refused. The refusal shows the date that was read and asks for the whole date, and the form keeps what was typed. An earlier time on the same date is taken, and a spell's From may go backward.
 - That holds even for a day 15 ahead, if February's is nearer. After a notice on 1 March, `16 08:00` reads as 16 February, so it's refused.

@@ -47,6 +47,8 @@ space play  n next dispute  p previous  u undo  ? help  q quit
 
 To enter shifting, a strike, a shore breakdown or a survey, press `s` on the Log. Type its name, From and To, and a clause and a remark if you like. Then give each party's view of that one entry: the share of its time that counts, and `yes` or `no` for whether it still applies on demurrage. Both views start at `0%` and `no`, and Ctrl-U clears a line. Enter goes to the next line, and on the last one accepts the form. The Log marks a stoppage with ≠ if the views differ, and shows both when the cursor is on it.
 
+The Log marks a spell whose date is probably mistyped. It's "outside the stay" if none of it is in the stay. Otherwise it "overruns the stay" if it begins more than 24 hours before the stay, or ends more than 24 hours after it. A mark is only a warning, and the spell is saved and counted like any other.
+
 On the Statement screen, `z` hides each row of the price whose "This alone" is 0.00, and a line below the total counts them. Another `z` brings them back. Such a row can still have a price in turn, and then it stays if the second column wouldn't otherwise add up to the total. Hiding isn't saved or undone. `--statement --short` prints the same rows and the same line, with every other section whole.
 
 ## How time is counted
@@ -58,6 +60,7 @@ On the Statement screen, `z` hides each row of the price whose "This alone" is 0
 
 ## Limits
 - A day alone reaches 15 days ahead at most, so a longer wait needs its whole date.
+- A wrong date isn't pointed out if the spell still meets the stay, and reaches no more than 24 hours beyond either end of it.
 - A clock's panel has room for 11 lines of notes. If more stoppages overlap than that can name, it counts those that share a reason.
 - With 100 disputed stoppages an edit shows within a second, even if they all overlap for a year. If they all overlap for the 230 years that dates allow, it takes about 7 seconds.
 - There's no summer time, so every day has 24 hours.
@@ -78,6 +81,7 @@ These hold for the statement that the program works out from any voyage's own lo
 - The prices in turn, of clauses and stoppages together, add up to the gap.
 - The rows that hiding leaves keep their order and their figures, and their prices in turn still add up to the gap. A row that's worth something alone always stays. A row that's worth something only in turn stays just when the others wouldn't add up. That `z` and `--short` show these rows, and count the rest, is only tested.
 - Adding a stoppage that counts at 100% changes no clock and no bill, under any reading and any views of the others. That it leaves the rows of the price as they were is only tested.
+- A spell gets the mark "outside the stay" just when it has no minute in the stay, and "overruns the stay" just when it has one and reaches more than 24 hours beyond either end. That the marks are shown is only tested.
 
 And in a session:
 - The statement that the screens draw from is never out of date after an edit or an undo.

@@ -3,6 +3,7 @@ import extra/term_ui as ui
 import ./app { App, log_row_at }
 import ./contract { Party }
 import ./look
+import ./marks
 import ./port_log { PortLog, Spell }
 import ./port_time { length_text, long_text, short_text }
 import ./stoppage { Stoppage }
@@ -71,15 +72,9 @@ fn spell_cell(spell: Spell, column: Size, outcome: Outcome) {
     })
     1 => ui.label(long_text(spell.from.minute))
     2 => ui.label(short_text(spell.to.minute))
-    _ if is_outside_stay(spell, outcome) => ui.label("outside the stay", style: look.warning)
+    _ if outcome is :ready(result) and marks.of_spell(spell, result) is some(mark) => {
+      ui.label(mark.title, style: look.warning)
+    }
     else => ui.label(spell.remark)
   }
-}
-
-// Such a spell changes nothing, and most likely has a mistyped date.
-fn is_outside_stay(spell: Spell, outcome: Outcome) -> Bool {
-  :ready(result) = outcome else return false
-  first = result.periods.first() else return true
-  last = result.periods[result.periods.size - 1]
-  spell.to.minute <= first.from or spell.from.minute >= last.to
 }

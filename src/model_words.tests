@@ -3,8 +3,8 @@ import time { Date }
 import ./contract { Clause, Exception, Reading, Weekend }
 import ./helpers { at }
 import ./model {
-  ModelClock, ModelMinute, beginning_of, broken_cranes, is_during, minute_of, model_cents, model_clocks,
-  model_over, model_prices, parts_per_minute, stoppages_during,
+  ModelClock, ModelMinute, beginning_of, broken_cranes, is_during, minute_of, model_cents,
+  model_clocks, model_over, model_prices, parts_per_minute, stoppages_during,
 }
 import ./port_log { Cause, Spell }
 import ./ruling { Ground }

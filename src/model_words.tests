@@ -101,6 +101,15 @@ pub fn mark_words(voyage: Voyage, spell: Spell) -> Text? {
   if max(before, after) > 24 * 60 { "overruns the stay" } else { none }
 }
 
+// What the Statement screen says of the marked spells, which is one line or none.
+pub fn warning_lines(voyage: Voyage) -> List<Text> {
+  match voyage.log.spells.count(spell => mark_words(voyage, spell) is not none) {
+    0 => []
+    1 => ["Check the dates of 1 entry in the Log."]
+    count => ["Check the dates of {count} entries in the Log."]
+  }
+}
+
 pub fn view_words(view: View) -> Text {
   if view.still_applies { return "{view.counts}% counts, still applies on demurrage" }
   "{view.counts}% counts, doesn't apply on demurrage"

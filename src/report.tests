@@ -1,5 +1,5 @@
 import ./helpers { disputed, five_days, spell, stopped }
-import ./model { model_clocks, random_voyage }
+import ./model { misdated_voyage, model_clocks, random_voyage }
 import ./model_words as words { squeezed }
 import ./port_log { Spell }
 import ./stoppage { Stoppage, View }
@@ -47,6 +47,7 @@ test "text from a file can't send commands to the terminal" {
     remark: "\x1b[2J",
   })
 
+  voyage.log.spells.push(spell(:stoppage(stoppage), "01 14:00", "01 16:00"))
   expect not text_for(voyage).contains("\x1b")
 }
 
@@ -82,6 +83,14 @@ fn stoppage_lines(voyage: Voyage) -> List<Text> {
   })
 }
 
+fn marked_lines(voyage: Voyage) -> List<Text> {
+  voyage.log.spells.filter_map(entry => {
+    mark = try words.mark_words(voyage, entry)
+    times = "{words.time_words(entry.from.minute)} {words.time_words(entry.to.minute)}"
+    "{words.name_words(entry.cause)} {times} {mark}"
+  })
+}
+
 fn expect_statement_of_model(voyage: Voyage, is_short: Bool = false) {
   var sections: List<(Text, List<Text>)> = [
     ("STATEMENT OF TIME IN PORT", ["Ship {voyage.terms.ship}", "Port {voyage.terms.port}"]),
@@ -96,6 +105,11 @@ fn expect_statement_of_model(voyage: Voyage, is_short: Bool = false) {
     sections.insert(4, ("STOPPAGES", ["Name From To Clause Owner Charterer Remark"] + listed))
   }
 
+  marked = marked_lines(voyage)
+  if not marked.is_empty() {
+    sections.insert(3, ("OUTSIDE THE STAY", ["Name From To Mark"] + marked))
+  }
+
   expect text_for(voyage, is_short).lines().map(squeezed).join("\n")
     == sections.map(((title, lines)) => "{title}\n{lines.join("\n")}").join("\n\n")
 }
@@ -108,6 +122,14 @@ test "every word of the statement matches the model" (seed: u32) {
 test "every word of the short statement matches the model" (seed: u32) {
   set_time_limit(120s)
   expect_statement_of_model(random_voyage(seed), is_short: true)
+}
+
+test "both statements list just the marked spells, and their figures match the model" (
+  seed: u32,
+  is_short: Bool,
+) {
+  set_time_limit(120s)
+  expect_statement_of_model(misdated_voyage(seed), is_short)
 }
 
 test "the example's statement matches the model, whichever party has the harsher reading" {

@@ -1,6 +1,6 @@
-import ./driver { Driver, words_on }
+import ./driver { Driver, end, words_on }
 import ./helpers { spell }
-import ./model { model_clocks, random_voyage }
+import ./model { misdated_voyage, model_clocks, random_voyage }
 import ./model_words as words
 import ./stoppage { Stoppage, View }
 import ./voyage { Voyage }
@@ -10,11 +10,9 @@ test "the statement screen and the gap above it match the model" (seed: u32) {
   voyage = random_voyage(seed)
   [owner, charterer] = model_clocks(voyage)
   gap = words.gap_words(voyage, owner.used, charterer.used)
-  var expected: List<Text> = [
-    "1 Log 2 Terms 3 Clocks 4 Statement {voyage.terms.ship} Gap {gap}",
-    "The two bills",
-  ]
+  var expected: List<Text> = ["1 Log 2 Terms 3 Clocks 4 Statement {voyage.terms.ship} Gap {gap}"]
 
+  expected.append(words.warning_lines(voyage) + ["The two bills"])
   expected.append(words.bills_lines(voyage))
   expected.append(["", "The price of the disagreement"])
 
@@ -22,6 +20,18 @@ test "the statement screen and the gap above it match the model" (seed: u32) {
   for (keys, is_short) in [("", false), ("z", true), ("z", false)] {
     lines = expected + words.prices_lines(voyage, is_short) + [""]
     expect words_on(tester.press(keys)).first_items(lines.size) == lines
+  }
+}
+
+test "at 80 by 24 the marked spells are counted, however it's scrolled and whatever is hidden" (
+  seed: u32,
+) {
+  set_time_limit(120s)
+  voyage = misdated_voyage(seed)
+  var tester = Driver(voyage)
+  for keys in ["4", end, "z", end] {
+    expect words_on(tester.press(keys)).filter(line => line.contains("Check"))
+      == words.warning_lines(voyage)
   }
 }
 

@@ -20,7 +20,8 @@ None.
 14. Without `--short`, the printed statement has every row, and no line about hidden ones.
 15. With hiding on, a row that's 0.00 alone stays if the total needs its price in turn.
 16. A spell with no minute in the stay is marked "outside the stay". Any other that begins more than 24 hours before it, or ends more than 24 hours after it, is marked "overruns the stay".
-17. A mark changes no figure.
+17. A mark changes no figure, and a voyage with no marked spell has no warning and no OUTSIDE THE STAY section.
+18. The Log, the Statement screen and both printed statements agree on which spells are marked.
 
 ## Other rules
 - A stay runs from the notice or the berthing, whichever is first, to the end of loading. It has one notice. The clocks don't run until the notice, the berthing and both ends of loading are entered, in a possible order.

@@ -47,7 +47,7 @@ space play  n next dispute  p previous  u undo  ? help  q quit
 
 To enter shifting, a strike, a shore breakdown or a survey, press `s` on the Log. Type its name, From and To, and a clause and a remark if you like. Then give each party's view of that one entry: the share of its time that counts, and `yes` or `no` for whether it still applies on demurrage. Both views start at `0%` and `no`, and Ctrl-U clears a line. Enter goes to the next line, and on the last one accepts the form. The Log marks a stoppage with ≠ if the views differ, and shows both when the cursor is on it.
 
-The Log marks a spell whose date is probably mistyped. It's "outside the stay" if none of it is in the stay. Otherwise it "overruns the stay" if it begins more than 24 hours before the stay, or ends more than 24 hours after it. A mark is only a warning, and the spell is saved and counted like any other.
+The Log marks a spell whose date is probably mistyped. It's "outside the stay" if none of it is in the stay. Otherwise it "overruns the stay" if it begins more than 24 hours before the stay, or ends more than 24 hours after it. A mark is only a warning, and the spell is saved and counted like any other. The Statement screen's top line says how many entries to check, and the printed statement, whole or short, lists them under OUTSIDE THE STAY, just before the time sheet.
 
 On the Statement screen, `z` hides each row of the price whose "This alone" is 0.00, and a line below the total counts them. Another `z` brings them back. Such a row can still have a price in turn, and then it stays if the second column wouldn't otherwise add up to the total. Hiding isn't saved or undone. `--statement --short` prints the same rows and the same line, with every other section whole.
 
@@ -81,7 +81,7 @@ These hold for the statement that the program works out from any voyage's own lo
 - The prices in turn, of clauses and stoppages together, add up to the gap.
 - The rows that hiding leaves keep their order and their figures, and their prices in turn still add up to the gap. A row that's worth something alone always stays. A row that's worth something only in turn stays just when the others wouldn't add up. That `z` and `--short` show these rows, and count the rest, is only tested.
 - Adding a stoppage that counts at 100% changes no clock and no bill, under any reading and any views of the others. That it leaves the rows of the price as they were is only tested.
-- A spell gets the mark "outside the stay" just when it has no minute in the stay, and "overruns the stay" just when it has one and reaches more than 24 hours beyond either end. That the marks are shown is only tested.
+- A spell gets the mark "outside the stay" just when it has no minute in the stay, and "overruns the stay" just when it has one and reaches more than 24 hours beyond either end. That the screens and the printed statements show those marks is only tested.
 
 And in a session:
 - The statement that the screens draw from is never out of date after an edit or an undo.
@@ -95,7 +95,7 @@ And in a session:
 The proofs don't cover putting the figures into words or on screen, naming what's happening in port, or reading keys, typed text and files. That each accepted edit reaches the voyage and its undo history is only tested. Nor do the proofs rule out a panic.
 
 ## What's only tested
-- **What the analyst reads.** On random stays, with either party's reading the harsher one, every word of the printed statement and the figures on all four screens are compared with a separate minute-by-minute model, which has its own wording. So are the short statement, the Statement screen with hiding on, the chart at a cell to a minute, and that a period ends wherever a stoppage begins or ends. Those stays are short and all in one month. Other dates, narrower charts and the longest stay are tried on a few examples, and colors aren't tested. At 80 by 24, no ship, currency, citation or stoppage's name is long enough to push a figure off its line on the Clocks or Statement screen, and keys reach every row of 100 disputed stoppages.
+- **What the analyst reads.** On random stays, with either party's reading the harsher one, every word of the printed statement and the figures on all four screens are compared with a separate minute-by-minute model, which has its own wording. So are the short statement, the Statement screen with hiding on, the chart at a cell to a minute, and that a period ends wherever a stoppage begins or ends. So are the marks on the Log, their count on the Statement screen and their list in both printed statements, with spells that reach a day, a month or a year beyond the stay. Those stays are short and all in one month. Other dates, narrower charts and the longest stay are tried on a few examples, and colors aren't tested. At 80 by 24, no ship, currency, citation or stoppage's name is long enough to push a figure off its line on the Clocks or Statement screen, and keys reach every row of 100 disputed stoppages.
 - **What the analyst enters.** Reading times, lengths, amounts and a stoppage's form, which key does what, and that an entry changes just what it names.
 - **Saving.** That a voyage reads back as it was saved, that `z` saves nothing, that a save never overwrites someone else's, and that what can't be saved is printed at exit. The tests include a failing disk, power cuts, signals and two copies on one file.
 

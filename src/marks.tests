@@ -5,7 +5,8 @@ import ./model_words { squeezed }
 import ./report
 
 fn expect_bills(edit tester: Driver, amount: Str) {
-  expect words_on(tester.press("4{home}")).has("Demurrage USD {amount} USD {amount}")
+  without_scroll_bar = tester.press("4{home}").replace("┃", " ")
+  expect words_on(without_scroll_bar).has("Demurrage USD {amount} USD {amount}")
 }
 
 // The row of the first spell, below the headings and the four milestones.

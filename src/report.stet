@@ -3,6 +3,7 @@ import unicode
 import ./clocks { Entry }
 import ./contract { Party, Terms, clause_title }
 import ./fields
+import ./marks
 import ./port_log { PortLog }
 import ./port_time { Minute, length_text, long_text, short_text }
 import ./statement { Statement, time_over }
@@ -49,6 +50,7 @@ fn Summary.section(self) -> Section {
 pub fn full_text(voyage: Voyage, result: Statement, is_short: Bool = false) -> Text {
   parts = summary(voyage.terms, voyage.log, result, is_short)
   var sections = [heading(voyage.terms)] + parts.map(part => part.section())
+  if marked_spells(voyage.log, result) is some(section) { sections.push(section) }
   sections.push(time_sheet(voyage.terms, voyage.log, result))
   if stoppages(voyage.log) is some(section) { sections.push(section) }
   sections.push(readings(voyage))
@@ -117,6 +119,22 @@ fn disputes(terms: Terms, log: PortLog, result: Statement, is_short: Bool) -> Su
 
 fn hidden_text(count: Int) -> Text {
   if count == 0 { "No rows hidden" } else { "{count.with_noun("row", "rows")} hidden" }
+}
+
+// Returns none if no spell has a mark.
+fn marked_spells(log: PortLog, result: Statement) -> Section? {
+  var rows: List<List<Text>> = [["Name", "From", "To", "Mark"]]
+  for spell in log.spells {
+    mark = marks.of_spell(spell, result) else continue
+    rows.push([
+      spell.cause.title(),
+      long_text(spell.from.minute),
+      long_text(spell.to.minute),
+      mark.title,
+    ])
+  }
+
+  if rows.size == 1 { none } else { Section { title: "Outside the stay", rows } }
 }
 
 fn time_sheet(terms: Terms, log: PortLog, result: Statement) -> Section {

@@ -5,11 +5,21 @@ import extra/tui { Style }
 import ./app { App }
 import ./contract { Terms }
 import ./look
+import ./marks
 import ./port_log { PortLog }
 import ./report { Row }
 import ./statement { Statement }
 
 pub fn show(terms: Terms, log: PortLog, result: Statement, is_hiding: Bool) {
+  // This is above what scrolls, so that it's always in view.
+  marked = log.spells.count(spell => marks.of_spell(spell, result) is not none)
+  if marked > 0 {
+    ui.label(
+      " Check the dates of {marked.with_noun("entry", "entries")} in the Log.",
+      style: look.warning,
+    )
+  }
+
   ui.scroll("statement", () => {
     for section in report.summary(terms, log, result, is_short: is_hiding) {
       ui.panel(section.title, padding: (1, 0), () => {

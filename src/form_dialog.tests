@@ -1,5 +1,8 @@
-import ./driver { Driver, clear, down, home, left, words_on }
-import ./helpers { five_days }
+import random
+import ./driver { Driver, clear, down, end, home, left, right, words_on }
+import ./fields
+import ./helpers { disputed, five_days }
+import ./voyage { Voyage }
 
 fn statement_lines(edit tester: Driver) -> List<Text> {
   words_on(tester.press("4").replace("┃", " ").replace("USD ", ""))
@@ -15,4 +18,52 @@ test "Ctrl-U clears a share from its start, and a rate from its middle" {
 
   _ = tester.press("2{down.repeat(6)}\r{left}{left}{clear}18000\r")
   expect statement_lines(edit tester).has("Demurrage 27,450.00 27,000.00")
+}
+
+// The keys that open each form there is, for a voyage with this many spells.
+fn form_openers(spells: Int) -> List<Text> {
+  var openers: List<Text> = ["1r", "1h", "1w", "1c", "1s"]
+  for row in 0..4 + spells { openers.push("1{down.repeat(row)}\r") }
+  for row, field in fields.all {
+    if field is :read(point) and not point.is_typed() { continue }
+    for side in [left, right] { openers.push("2{down.repeat(row)}{side}\r") }
+  }
+
+  openers
+}
+
+fn form_texts(tester: Driver) -> List<Text> {
+  form = tester.app.form else panic("no form is open")
+  form.inputs.map(input => input.text)
+}
+
+test "in every form, Ctrl-U empties the cursor's line and no other, wherever the cursor is" (
+  seed: u32,
+) {
+  set_time_limit(120s)
+  var voyage = Voyage.example(), rng = random.new(seed)
+  _ = voyage.log.add(disputed("Strike", "25 14:00", "25 16:00"))
+  openers = form_openers(voyage.log.spells.size)
+  moves = [home, end, left, left, right, "7", "船 ", "long ".repeat(20)]
+  for _ in 0..4 {
+    var tester = Driver(voyage), line = 0
+    _ = tester.press(openers[rng.below(openers.size)])
+    for _ in 0..6 {
+      for _ in 0..rng.below(6) { _ = tester.press(moves[rng.below(moves.size)]) }
+      var expected = form_texts(tester)
+
+      // Keys may come in one burst with it, on either side.
+      tabs = rng.below(3)
+      line = (line + tabs) % expected.size
+      expected[line] = ["", "5"][rng.below(2)]
+      _ = tester.press("{"\t".repeat(tabs)}{clear}{expected[line]}")
+      expect form_texts(tester) == expected
+    }
+  }
+}
+
+test "Ctrl-Y and Ctrl-_ bring back a line that was cleared from its end" {
+  var tester = Driver()
+  _ = tester.press("2\r{clear}{each("\x19", "\x1f")}")
+  expect form_texts(tester) == ["MV Alder Bay"]
 }

@@ -45,7 +45,7 @@ space play  n next dispute  p previous  u undo  ? help  q quit
 
 `u` undoes, `?` explains the chart, and `q` quits. Type a time as `2027-03-04 08:30`, and after the first, as `4 08:30`, which is on the nearest 4th, or `0830`. For the notice, the berthing and the ends of loading, a day alone never goes backward: if the nearest such day is before the row's own date, or else that of the nearest entry above it, it's refused.
 
-To enter shifting, a strike, a shore breakdown or a survey, press `s` on the Log. Type its name, From and To, and a clause and a remark if you like. Then give each party's view of that one entry: the share of its time that counts, and `yes` or `no` for whether it still applies on demurrage. Both views start at `0%` and `no`, and Ctrl-U clears a line. Enter goes to the next line, and on the last one accepts the form. The Log marks a stoppage with ≠ if the views differ, and shows both when the cursor is on it.
+To enter shifting, a strike, a shore breakdown or a survey, press `s` on the Log. Type its name, From and To, and a clause and a remark if you like. Then give each party's view of that one entry: the share of its time that counts, and `yes` or `no` for whether it still applies on demurrage. Both views start at `0%` and `no`. In this form and every other, Ctrl-U clears the cursor's whole line. Enter goes to the next line, and on the last one accepts the form. The Log marks a stoppage with ≠ if the views differ, and shows both when the cursor is on it.
 
 The Log marks a spell whose date is probably mistyped. It's "outside the stay" if none of it is in the stay. Otherwise it "overruns the stay" if it begins more than 24 hours before the stay, or ends more than 24 hours after it. A mark is only a warning, and the spell is saved and counted like any other. The Statement screen's top line says how many entries to check, and the printed statement, whole or short, lists them under OUTSIDE THE STAY, just before the time sheet.
 
@@ -96,7 +96,7 @@ The proofs don't cover putting the figures into words or on screen, naming what'
 
 ## What's only tested
 - **What the analyst reads.** On random stays, with either party's reading the harsher one, every word of the printed statement and the figures on all four screens are compared with a separate minute-by-minute model, which has its own wording. So are the short statement, the Statement screen with hiding on, the chart at a cell to a minute, and that a period ends wherever a stoppage begins or ends. So are the marks on the Log, their count on the Statement screen and their list in both printed statements, with spells that reach a day, a month or a year beyond the stay. Those stays are short and all in one month. Other dates, narrower charts and the longest stay are tried on a few examples, and colors aren't tested. At 80 by 24, no ship, currency, citation or stoppage's name is long enough to push a figure off its line on the Clocks or Statement screen, and keys reach every row of 100 disputed stoppages.
-- **What the analyst enters.** Reading times, lengths, amounts and a stoppage's form, which key does what, and that an entry changes just what it names.
+- **What the analyst enters.** Reading times, lengths, amounts and a stoppage's form, which key does what, Ctrl-U from anywhere in any form, and that an entry changes just what it names.
 - **Saving.** That a voyage reads back as it was saved, that `z` saves nothing, that a save never overwrites someone else's, and that what can't be saved is printed at exit. The tests include a failing disk, power cuts, signals and two copies on one file.
 
 ## What's checked as it runs

@@ -44,26 +44,33 @@ test "in every form, Ctrl-U empties the cursor's line and no other, wherever the
   var voyage = Voyage.example(), rng = random.new(seed)
   _ = voyage.log.add(disputed("Strike", "25 14:00", "25 16:00"))
   openers = form_openers(voyage.log.spells.size)
-  moves = [home, end, left, left, right, "7", "船 ", "long ".repeat(20)]
-  for _ in 0..4 {
+  paste = "\x1b[200~{"long ".repeat(20)}\x1b[201~"
+  moves = [home, end, left, left, right, "7", "船 ", paste]
+  for _ in 0..2 {
     var tester = Driver(voyage), line = 0
     _ = tester.press(openers[rng.below(openers.size)])
     for _ in 0..6 {
-      for _ in 0..rng.below(6) { _ = tester.press(moves[rng.below(moves.size)]) }
+      _ = tester.press(
+        List.filled_by(rng.below(6), _ => Text(moves[rng.below(moves.size)])).join("")
+      )
       var expected = form_texts(tester)
 
       // Keys may come in one burst with it, on either side.
-      tabs = rng.below(3)
-      line = (line + tabs) % expected.size
+      var keys = ""
+      for _ in 0..rng.below(3) {
+        line = (line + 1) % expected.size
+        keys.add(if line > 0 and rng.below(2) == 0 { "\r" } else { "\t" })
+      }
+
       expected[line] = ["", "5"][rng.below(2)]
-      _ = tester.press("{"\t".repeat(tabs)}{clear}{expected[line]}")
+      _ = tester.press("{keys}{clear}{expected[line]}")
       expect form_texts(tester) == expected
     }
   }
 }
 
-test "Ctrl-Y and Ctrl-_ bring back a line that was cleared from its end" {
+test "Ctrl-Y and Ctrl-_ bring back all of a line that was cleared" {
   var tester = Driver()
-  _ = tester.press("2\r{clear}{each("\x19", "\x1f")}")
+  _ = tester.press("2\r{each(end, left, home)}{clear}{each("\x19", "\x1f")}")
   expect form_texts(tester) == ["MV Alder Bay"]
 }

@@ -1,0 +1,23 @@
+// Worked cases of what u says, typed at 80 by 24.
+import ./driver { Driver, clear, down, right, words_on }
+import ./helpers { five_days }
+
+fn message_after(edit tester: Driver, keys: Str) -> Text { words_on(tester.press(keys))[23] }
+
+test "u names a strike that was deleted, changed and added, as it takes each back" {
+  var tester = Driver(five_days([]))
+  _ = tester.press("1sStrike\r2 08:00\r2000\r\r\r{clear}100\r\r\r\r")
+  _ = tester.press("\r\r{clear}3 08:00\r{clear}2000{"\r".repeat(7)}d4")
+  expect message_after(edit tester, "u") == "Undone: you deleted Strike, Wed 03 Mar 08:00."
+  expect message_after(edit tester, "u") == "Undone: you changed Strike, Tue 02 Mar 08:00."
+  expect message_after(edit tester, "u") == "Undone: you added Strike, Tue 02 Mar 08:00."
+  expect words_on(tester.screen()).has("Demurrage USD 48,000.00 USD 48,000.00")
+}
+
+test "u names a term with its clause and its party, and a milestone by its row" {
+  var tester = Driver(five_days([]))
+  _ = tester.press("1{down.repeat(3)}\r{clear}7 08:00\r2{down.repeat(22)}{right}\r3")
+  expect message_after(edit tester, "u")
+    == "Undone: you changed Charterer's Rain clause: Still applies on demurrage."
+  expect message_after(edit tester, "u") == "Undone: you changed Loading ended."
+}

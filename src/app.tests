@@ -1,11 +1,13 @@
 // Types entries into the example, and makes the same changes to a plain list of its versions. Each
-// entry has to change just what it names, and undo has to pass through every version.
+// entry has to change just what it names, and undo has to pass through every version, and say
+// what it took back.
 import random { Rng }
 import ./contract { Excuse }
-import ./driver { Driver, clear, down, home, left, right, spell_keys }
+import ./driver { Driver, clear, down, home, left, right, spell_keys, words_on }
 import ./fields { Field }
 import ./helpers { at, stopped }
 import ./model { random_stoppage }
+import ./model_words { name_words, terms_rows, time_words }
 import ./port_log { PortLog, Spell }
 
 // There are few times, so that spells often begin together.
@@ -37,8 +39,31 @@ fn add_in_order(edit log: PortLog, take spell: Spell) {
   log.spells.sort_by(other => other.from.minute)
 }
 
-// Each of these changes `voyage`, and returns the keys that should do the same.
-fn new_spell(edit rng: Rng, edit voyage: Voyage) -> Text {
+// The keys that make an entry, and what undo has to say of it.
+data Entry { keys: Text, words: Text }
+
+fn spell_words(spell: Spell) -> Text {
+  "{name_words(spell.cause)}, {time_words(spell.from.minute, has_year: false)}"
+}
+
+// A term is under the nearest line above it that is a clause's.
+fn term_words(party: Party, field: Field) -> Text {
+  rows = terms_rows(Voyage {})
+  at = fields.all.find(field) else panic("every field is listed")
+  whose = if rows[at].is_agreed {
+    ""
+  } else if party == :owner {
+    "Owner's "
+  } else {
+    "Charterer's "
+  }
+
+  heading = rows[..=at].find_last_where(row => row.title.ends_with(" clause")) else at
+  if heading == at { rows[at].title } else { "{whose}{rows[heading].title}: {rows[at].title}" }
+}
+
+// Each of these changes `voyage`, and returns the entry that should do the same.
+fn new_spell(edit rng: Rng, edit voyage: Voyage) -> Entry {
   kinds: [(Str, Cause); 5] = [
     ("r", :rain),
     ("h", :holiday),
@@ -49,12 +74,13 @@ fn new_spell(edit rng: Rng, edit voyage: Voyage) -> Text {
   (key, cause) = kinds[rng.below(5)]
   spell = random_spell(edit rng, cause)
   add_in_order(edit voyage.log, spell)
-  "1{key}{spell_keys(spell)}"
+  Entry { keys: "1{key}{spell_keys(spell)}", words: "added {spell_words(spell)}" }
 }
 
-fn changed_spell(edit rng: Rng, edit voyage: Voyage) -> Text {
+fn changed_spell(edit rng: Rng, edit voyage: Voyage) -> Entry {
   position = rng.below(voyage.log.spells.size)
   spell = random_spell(edit rng, voyage.log.spells[position].cause)
+  words = "changed {spell_words(voyage.log.spells[position])}"
   if spell.from == voyage.log.spells[position].from {
     voyage.log.spells[position] = spell
   } else {
@@ -62,29 +88,33 @@ fn changed_spell(edit rng: Rng, edit voyage: Voyage) -> Text {
     add_in_order(edit voyage.log, spell)
   }
 
-  "{log_row_keys(4 + position)}\r{spell_keys(spell)}"
+  Entry { keys: "{log_row_keys(4 + position)}\r{spell_keys(spell)}", words }
 }
 
-fn deleted_spell(edit rng: Rng, edit voyage: Voyage) -> Text {
+fn deleted_spell(edit rng: Rng, edit voyage: Voyage) -> Entry {
   position = rng.below(voyage.log.spells.size)
-  _ = voyage.log.spells.remove(position)
-  "{log_row_keys(4 + position)}d"
+  spell = voyage.log.spells.remove(position)
+  Entry { keys: "{log_row_keys(4 + position)}d", words: "deleted {spell_words(spell)}" }
 }
 
-fn changed_milestone(edit rng: Rng, edit voyage: Voyage) -> Text {
+fn changed_milestone(edit rng: Rng, edit voyage: Voyage) -> Entry {
   row = rng.below(4)
   time: Time? = if rng.below(4) == 0 { none } else { random_time(edit rng) }
-  match row {
-    0 => voyage.log.notice = time
-    1 => voyage.log.berthed = time
-    2 => voyage.log.loading_began = time
-    else => voyage.log.loading_ended = time
+  (name, was) = match row {
+    0 => ("Notice given", replace(edit voyage.log.notice, time))
+    1 => ("Ship berthed", replace(edit voyage.log.berthed, time))
+    2 => ("Loading began", replace(edit voyage.log.loading_began, time))
+    else => ("Loading ended", replace(edit voyage.log.loading_ended, time))
   }
 
-  log_row_keys(row) + if time is some(typed) { "\r{clear}{typed}\r" } else { "d" }
+  typed = time else return Entry { keys: "{log_row_keys(row)}d", words: "deleted {name}" }
+  Entry {
+    keys: "{log_row_keys(row)}\r{clear}{typed}\r",
+    words: if was is none { "added {name}" } else { "changed {name}" },
+  }
 }
 
-fn changed_reading(edit rng: Rng, edit voyage: Voyage) -> Text {
+fn changed_reading(edit rng: Rng, edit voyage: Voyage) -> Entry {
   party = Party.all[rng.below(2)]
   excuse = Excuse.all[rng.below(3)]
   edit reading = if party == :owner { voyage.owner } else { voyage.charterer }
@@ -94,22 +124,24 @@ fn changed_reading(edit rng: Rng, edit voyage: Voyage) -> Text {
     :cranes => reading.cranes.exception
   }
 
-  match rng.below(3) {
+  (field, keys): (Field, Text) = match rng.below(3) {
     0 => {
       exception.still_applies = not exception.still_applies
-      "{field_keys(party, :read(:still_applies(excuse)))}\r"
+      (:read(:still_applies(excuse)), "\r")
     }
     1 => {
       exception.counts = rng.below(101)
-      "{field_keys(party, :read(:counts(excuse)))}\r{clear}{exception.counts}\r"
+      (:read(:counts(excuse)), "\r{clear}{exception.counts}\r")
     }
 
     // A form opens with this party's value, so accepting it changes nothing.
-    else => "{field_keys(party, :read(:counts(excuse)))}\r\r"
+    else => (:read(:counts(excuse)), "\r\r")
   }
+
+  Entry { keys: field_keys(party, field) + keys, words: "changed {term_words(party, field)}" }
 }
 
-fn random_entry(edit rng: Rng, edit voyage: Voyage) -> Text {
+fn random_entry(edit rng: Rng, edit voyage: Voyage) -> Entry {
   has_spells = not voyage.log.spells.is_empty()
   match rng.below(6) {
     0 if has_spells => changed_spell(edit rng, edit voyage)
@@ -120,27 +152,49 @@ fn random_entry(edit rng: Rng, edit voyage: Voyage) -> Text {
   }
 }
 
-test "each entry changes just what it names, and u takes back one at a time" (seed: u32) {
+fn expect_undone(edit tester: Driver, screen: Int, words: Str) {
+  expect words_on(tester.press("{screen}u"))[23] == "Undone: you {words}."
+}
+
+test "each entry changes just what it names, and u takes back and names one at a time" (seed: u32) {
   set_time_limit(120s)
   var tester = Driver(), rng = random.new(seed)
-  var voyage = Voyage.example(), earlier = List<Voyage>()
+  var voyage = Voyage.example(), earlier = List<(Voyage, Text)>()
   for _ in 0..16 {
-    if rng.below(6) == 0 {
-      if earlier.pop() is some(previous) { voyage = previous }
-      _ = tester.press("u")
-    } else {
+    if rng.below(6) > 0 {
       before = copy voyage
-      _ = tester.press(random_entry(edit rng, edit voyage))
-      if voyage != before { earlier.push(before) }
+      entry = random_entry(edit rng, edit voyage)
+      _ = tester.press(entry.keys)
+      if voyage != before { earlier.push((before, entry.words)) }
+    } else if earlier.pop() is some((previous, words)) {
+      voyage = previous
+      expect_undone(edit tester, 1 + rng.below(4), words)
+    } else {
+      expect tester.press("u").contains("nothing to undo")
     }
 
     expect tester.app.form is none and tester.voyage() == voyage
   }
 
-  for version in reverse earlier {
-    _ = tester.press("u")
+  for (version, words) in reverse earlier {
+    expect_undone(edit tester, 1 + rng.below(4), words)
     expect tester.voyage() == version
   }
 
   expect tester.press("u").contains("nothing to undo")
+}
+
+test "u names any term in full at 80 by 24" {
+  field = each(fields.all)
+  party = each(Party.all)
+  typed: Text = match field {
+    :read(point) if not point.is_typed() => ""
+    :read(:office_hours) => "{clear}01:00-02:00\r"
+    :read(:turn_time) | :agreed(:allowance) => "{clear}7h\r"
+    else => "{clear}7\r"
+  }
+
+  var tester = Driver()
+  _ = tester.press("{field_keys(party, field)}\r{typed}")
+  expect_undone(edit tester, 4, "changed {term_words(party, field)}")
 }

@@ -1,6 +1,6 @@
 // Worked cases of what u says, typed at 80 by 24.
 import ./driver { Driver, clear, down, right, words_on }
-import ./helpers { five_days }
+import ./helpers { disputed, five_days }
 
 fn message_after(edit tester: Driver, keys: Str) -> Text { words_on(tester.press(keys))[23] }
 
@@ -20,4 +20,13 @@ test "u names a term with its clause and its party, and a milestone by its row" 
   expect message_after(edit tester, "u")
     == "Undone: you changed Charterer's Rain clause: Still applies on demurrage."
   expect message_after(edit tester, "u") == "Undone: you changed Loading ended."
+}
+
+test "a long name is cut short before its From" {
+  name = "Strike " + each("x", "船", "\t", "\n", "\u{200f}x").repeat(90)
+  var tester = Driver(five_days([disputed(name, "02 08:00", "02 20:00")]))
+  message = message_after(edit tester, "1{down.repeat(4)}d{each(1..=4)}u")
+  expect message.starts_with("Undone: you deleted Strike")
+    and message.ends_with(", Tue 02 Mar 08:00.")
+  expect message.contains("…")
 }

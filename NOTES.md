@@ -22,6 +22,7 @@ None.
 16. A spell with no minute in the stay is marked "outside the stay". Any other that begins more than 24 hours before it, or ends more than 24 hours after it, is marked "overruns the stay".
 17. A mark changes no figure, and a voyage with no marked spell has no warning and no OUTSIDE THE STAY section.
 18. The Log, the Statement screen and both printed statements agree on which spells are marked.
+19. What undo names is just what it took back.
 
 ## Other rules
 - A stay runs from the notice or the berthing, whichever is first, to the end of loading. It has one notice. The clocks don't run until the notice, the berthing and both ends of loading are entered, in a possible order.
@@ -63,3 +64,4 @@ None.
 - There's no rescue file. The screen's "Not saved" is the warning, and nothing is written anywhere but the voyage's own file.
 - A file with an unknown field is refused, since saving it would erase that field.
 - Undo goes back to the start of the session.
+- Undo says that a term was "changed", even from or to a blank, and that a milestone was "added" if it had no time before. It gives a spell's From without the year, and cuts a long name short before that. A term's clause is the heading that it's under on the Terms screen, without the citation.

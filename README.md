@@ -43,7 +43,7 @@ space play  n next dispute  p previous  u undo  ? help  q quit
 | `3` Clocks | Both clocks, a period at a time | Arrows step, Space play, `n` `p` next and previous dispute |
 | `4` Statement | Both bills, and what each disputed clause and stoppage is worth | Arrows, Home and End scroll, `z` hide or show the rows worth nothing |
 
-`u` undoes, `?` explains the chart, and `q` quits. Type a time as `2027-03-04 08:30`, and after the first, as `4 08:30`, which is on the nearest 4th, or `0830`. For the notice, the berthing and the ends of loading, a day alone never goes backward: if the nearest such day is before the row's own date, or else that of the nearest entry above it, it's refused.
+`u` undoes, and says what it took back, as in "Undone: you deleted Strike, Wed 03 Mar 08:00." A spell that was changed is named as undo restores it. There's no redo. `?` explains the chart, and `q` quits. Type a time as `2027-03-04 08:30`, and after the first, as `4 08:30`, which is on the nearest 4th, or `0830`. For the notice, the berthing and the ends of loading, a day alone never goes backward: if the nearest such day is before the row's own date, or else that of the nearest entry above it, it's refused.
 
 To enter shifting, a strike, a shore breakdown or a survey, press `s` on the Log. Type its name, From and To, and a clause and a remark if you like. Then give each party's view of that one entry: the share of its time that counts, and `yes` or `no` for whether it still applies on demurrage. Both views start at `0%` and `no`. In this form and every other, Ctrl-U clears the cursor's whole line. Enter goes to the next line, and on the last one accepts the form. The Log marks a stoppage with ≠ if the views differ, and shows both when the cursor is on it.
 
@@ -87,7 +87,7 @@ And in a session:
 - The statement that the screens draw from is never out of date after an edit or an undo.
 - The form for the notice, the berthing or an end of loading never refuses a time with its whole date. Without the whole date, it never logs an earlier date than the entry that it reads from. Which entry that is, and which date a day or a time alone stands for, are only tested.
 - A form that's refused changes nothing, and stays open with what was typed.
-- The undo history keeps every version that it's given, and undo brings back the one just before.
+- The undo history keeps every version that it's given, and undo brings back the one just before, along with the description that was given for that edit. That the description is right, and is shown, is only tested.
 - Going to the next or previous dispute never skips a period in which the parties count different shares, and stops at no other.
 - When the screen closes, even if the terminal failed, either a last save succeeds or something is printed. That it's the voyage which is saved or printed is only tested. A terminal that's gone can't show the print, and a signal stops the program after 5 seconds, even if it's still working out an edit and hasn't saved it.
 - Only a save changes a file, and `--statement` changes none. A file that's there but can't be read as a voyage is never opened as a new one.
@@ -96,7 +96,7 @@ The proofs don't cover putting the figures into words or on screen, naming what'
 
 ## What's only tested
 - **What the analyst reads.** On random stays, with either party's reading the harsher one, every word of the printed statement and the figures on all four screens are compared with a separate minute-by-minute model, which has its own wording. So are the short statement, the Statement screen with hiding on, the chart at a cell to a minute, and that a period ends wherever a stoppage begins or ends. So are the marks on the Log, their count on the Statement screen and their list in both printed statements, with spells that reach a day, a month or a year beyond the stay. Those stays are short and all in one month. Other dates, narrower charts and the longest stay are tried on a few examples, and colors aren't tested. At 80 by 24, no ship, currency, citation or stoppage's name is long enough to push a figure off its line on the Clocks or Statement screen, and keys reach every row of 100 disputed stoppages.
-- **What the analyst enters.** Reading times, lengths, amounts and a stoppage's form, which key does what, Ctrl-U from anywhere in any form, and that an entry changes just what it names.
+- **What the analyst enters.** Reading times, lengths, amounts and a stoppage's form, which key does what, Ctrl-U from anywhere in any form, that an entry changes just what it names, and that undo names just what it took back, on every screen.
 - **Saving.** That a voyage reads back as it was saved, that `z` saves nothing, that a save never overwrites someone else's, and that what can't be saved is printed at exit. The tests include a failing disk, power cuts, signals and two copies on one file.
 
 ## What's checked as it runs

@@ -1,10 +1,11 @@
 // The state of the interface. This module knows nothing about keys or drawing.
+import ./change { Change, Subject }
 import ./clocks { Period }
 import ./contract { Party }
 import ./fields
 import ./form { Form }
 import ./port_log { Cause, Milestone }
-import ./port_time { Time }
+import ./port_time { Time, short_text }
 import ./voyage { Voyage }
 import ./workbook { Workbook }
 
@@ -17,6 +18,9 @@ pub table Screen | title: Str {
 
 // The log screen lists the milestones, and then the spells.
 pub type LogRow = milestone(Milestone) | spell(Size)
+
+// If it doesn't fit on its line, the words are cut short and the ending is kept.
+pub data Message { words: Text, ending: Text = "" }
 
 pub data App {
   book: Workbook,
@@ -33,7 +37,7 @@ pub data App {
   is_hiding: Bool = false,
   is_help_open: Bool = false,
   // This is shown until the next key.
-  message: Text = "",
+  message: Message? = none,
 }
 
 pub fn App.new(take voyage: Voyage) -> App {
@@ -48,14 +52,29 @@ pub fn App.open(edit self, screen: Screen) {
 
 pub fn App.voyage(self) -> read Voyage { @book.voyage.value }
 
-fn App.change(edit self, take voyage: Voyage) {
-  @book.replace(voyage)
+fn App.change(edit self, take voyage: Voyage, take change: Change) {
+  @book.replace(voyage, change)
   @keep_cursors_in_range()
 }
 
 pub fn App.undo(edit self) {
-  @message = if @book.undo() { "Undone." } else { "There's nothing to undo." }
+  @message = match @book.undo() {
+    some(change) => undone_message(change)
+    none => Message { words: "There's nothing to undo." }
+  }
+
   @keep_cursors_in_range()
+}
+
+fn undone_message(change: Change) -> Message {
+  Message {
+    words: "Undone: you {change.verb.name} {change.subject.name()}",
+    ending: if change.subject is :spell(spell) {
+      ", {short_text(spell.from.minute)}."
+    } else {
+      "."
+    },
+  }
 }
 
 fn App.keep_cursors_in_range(edit self) {
@@ -101,14 +120,17 @@ pub fn App.change_log_row(edit self) {
 
 pub fn App.delete_log_row(edit self) {
   var voyage = copy @voyage()
-  match log_row_at(@log_row) {
+  subject: Subject = match log_row_at(@log_row) {
     :milestone(milestone) if voyage.log.time_of(milestone) is none => return
-    :milestone(milestone) => voyage.log.set_time(milestone, none)
-    :spell(position) => _ = voyage.log.spells.remove(position)
+    :milestone(milestone) => {
+      voyage.log.set_time(milestone, none)
+      :milestone(milestone)
+    }
+    :spell(position) => :spell(voyage.log.spells.remove(position))
   }
 
-  @change(voyage)
-  @message = "Deleted. Press u to undo that."
+  @change(voyage, Change { verb: :deleted, subject })
+  @message = Message { words: "Deleted. Press u to undo that." }
 }
 
 // Steps the selected field to its next value, or opens a form if it has to be typed.
@@ -119,7 +141,7 @@ pub fn App.change_field(edit self) {
     :read(point) => {
       var voyage = copy @voyage()
       point.step(edit voyage.reading(@party))
-      @change(voyage)
+      @change(voyage, Change { verb: :changed, subject: :point(@party, point) })
     }
   }
 }
@@ -144,8 +166,9 @@ pub fn App.submit_form(edit self) {
       Milestone.all.find_where(milestone => voyage.log.time_of(milestone) is none) else @log_row
   }
 
+  change = filled.change(@book.voyage.value.log, voyage.log, logged)
   @form = none
-  @change(voyage)
+  @change(voyage, change)
 }
 
 fn App.periods(self) -> [Period] {
@@ -179,7 +202,7 @@ pub fn App.next_dispute(edit self) {
 
   later = @periods()[@period + 1..].find_where(period => period.disputed() != 0)
   if later is some(offset) { return @go_to(@period + 1 + offset) }
-  @message = "The parties count every later period alike."
+  @message = Message { words: "The parties count every later period alike." }
 }
 
 pub fn App.previous_dispute(edit self) {
@@ -194,7 +217,7 @@ pub fn App.previous_dispute(edit self) {
 
   earlier = @periods()[..@period].find_last_where(period => period.disputed() != 0)
   if earlier is some(period) { return @go_to(period) }
-  @message = "The parties count every earlier period alike."
+  @message = Message { words: "The parties count every earlier period alike." }
 }
 
 pub fn App.play_or_pause(edit self) {

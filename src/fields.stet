@@ -81,6 +81,14 @@ pub fn Field.title(self) -> Text {
   }
 }
 
+// The title with the clause that it's under, if any, as in "Rain clause: Still applies on
+// demurrage".
+pub fn Field.full_title(self) -> Text {
+  position = all.find(self) else panic("every field is listed")
+  heading = all[..=position].last_where(field => field is :agreed(:citation(_))) else self
+  if heading == self { @title() } else { "{heading.title()}: {@title().trim()}" }
+}
+
 pub fn Term.value(self, terms: Terms) -> Text {
   match self {
     :ship => terms.ship

@@ -1,5 +1,6 @@
 // A few lines of text that the analyst fills in to change a voyage.
 import unicode
+import ./change { Change }
 import ./contract { Party }
 import ./fields {
   Field, Point, Refusal, Term, parse_crane, parse_percent, parse_yes_or_no, yes_or_no,
@@ -179,6 +180,26 @@ pub fn Form.apply(self, edit voyage: Voyage) -> Size? {
   }
 
   none
+}
+
+// What `apply` did, given the log before and after it, and the position that it returned.
+pub fn Form.change(self, before: PortLog, after: PortLog, logged: Size?) -> Change {
+  match @target {
+    :term(term) => Change { verb: :changed, subject: :term(term) }
+    :point(party, point) => Change { verb: :changed, subject: :point(party, point) }
+    :milestone(milestone) => Change {
+      verb: if before.time_of(milestone) is none { :added } else { :changed },
+      subject: :milestone(milestone),
+    }
+    :spell(_, some(position)) | :stoppage(some(position)) => Change {
+      verb: :changed,
+      subject: :spell(before.spells[position]),
+    }
+    :spell(_, none) | :stoppage(none) => Change {
+      verb: :added,
+      subject: :spell(after.spells[logged else panic("a spell's form logs one")]),
+    }
+  }
 }
 
 // Returns the spell's position.

@@ -23,7 +23,7 @@ test "u names a term with its clause and its party, and a milestone by its row" 
 }
 
 test "a long name is cut short before its From" {
-  name = "Strike " + each("x", "船", "\t", "\n", "\u{200f}x").repeat(90)
+  name = "Strike " + each("x", "船", "\t", "\n", "\u{200f}x").repeat(90) + "ends"
   var tester = Driver(five_days([disputed(name, "02 08:00", "02 20:00")]))
   message = message_after(edit tester, "1{down.repeat(4)}d{each(1..=4)}u")
   expect message.starts_with("Undone: you deleted Strike")

@@ -3,7 +3,7 @@ import printf
 import unicode
 import extra/term_ui as ui
 import extra/tui { Style }
-import ./app { App, Screen }
+import ./app { App, Message, Screen }
 import ./clocks_screen
 import ./contract { Terms }
 import ./form_dialog
@@ -22,7 +22,7 @@ const max_currency_width = 10
 // `if ui.is_pressed(…)` or `if ui.every(…)`.
 pub fn show(edit app: App) {
   ui.intercept_keys(_ => {
-    app.message.clear()
+    app.message = none
     false
   })
 
@@ -31,9 +31,16 @@ pub fn show(edit app: App) {
   if ui.is_pressed(:char('u'), help: "undo") { app.undo() }
   if ui.is_pressed(:char('?'), help: "help") { app.is_help_open = true }
   if ui.is_pressed(:char('q'), help: "quit") { ui.quit() }
-  if app.message.is_empty() { ui.key_help() } else { ui.label(app.message, style: look.disputed) }
+  if app.message is some(message) { show_message(message) } else { ui.key_help() }
   form_dialog.show(edit app)
   help.show(edit app)
+}
+
+fn show_message(message: Message) {
+  ui.with_size(height: :fixed(1), (columns, _) => ui.row(style: look.disputed, () => {
+    ui.label(message.words, width: :at_most(max(columns - message.ending.size, 0)))
+    ui.label(message.ending)
+  }))
 }
 
 // Adds a line below the view.

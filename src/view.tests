@@ -139,6 +139,6 @@ test "no keys break the interface at any size, and undo always leads back" (seed
     expect Voyage.from_file(tester.voyage().to_file()) == tester.voyage()
   }
 
-  while tester.app.book.undo() {}
+  while tester.app.book.undo() is not none {}
   expect tester.voyage() == Voyage.example()
 }

@@ -1,15 +1,19 @@
 // A voyage that is being worked on, with its statement and its earlier versions.
+import ./change { Change }
 import ./port_log { Problem, logged_stay }
 import ./statement { Statement }
 import ./voyage { Voyage }
 
 pub type Outcome = ready(Statement) | incomplete(Problem)
 
+// An earlier version, and the change that replaced it.
+data Step { voyage: Frozen<Voyage>, change: Frozen<Change> }
+
 // The screen's state is copied at every key, so the large parts are shared.
 pub type Workbook {
   pub readonly voyage: Frozen<Voyage>,
   pub readonly outcome: Frozen<Outcome>,
-  earlier: List<Frozen<Voyage>> = [],
+  earlier: List<Step> = [],
 }
   // The figures are never out of date.
   claim @outcome.value == outcome_of(@voyage.value)
@@ -27,35 +31,42 @@ pub fn Workbook.new(take voyage: Voyage) -> Workbook {
   Workbook { outcome: Frozen.of(outcome_of(voyage)), voyage: Frozen.of(voyage) }
 }
 
-pub fn Workbook.replace(edit self, take voyage: Voyage) {
+pub fn Workbook.replace(edit self, take voyage: Voyage, take change: Change) {
   claim @voyage.value == old voyage
 
-  // Every version is kept for undo, however long the session.
-  claim @earlier == if @voyage == old @voyage { old @earlier } else { old @earlier + [old @voyage] }
+  // Every version is kept for undo, with what became of it, however long the session.
+  spec step = Step { voyage: old @voyage, change: Frozen.of(old change) }
+  claim @earlier == if @voyage == old @voyage { old @earlier } else { old @earlier + [step] }
 
   if voyage == @voyage.value { return }
-  @earlier.push(@voyage)
+  @earlier.push(Step { voyage: @voyage, change: Frozen.of(change) })
   @outcome = Frozen.of(outcome_of(voyage))
   @voyage = Frozen.of(voyage)
 }
 
 pub fn Workbook.has_changes(self) -> Bool { not @earlier.is_empty() }
 
-// Returns false if there is nothing to undo.
-pub fn Workbook.undo(edit self) -> Bool {
-  claim result == not (old @earlier).is_empty()
-  claim if result { @earlier + [@voyage] == old @earlier } else { self == old self }
+// Returns the change that it took back, or none if there is nothing to undo.
+pub fn Workbook.undo(edit self) -> Change? {
+  claim (result is none) == (old @earlier).is_empty()
+  claim if result is some(change) {
+    @earlier + [Step { voyage: @voyage, change: Frozen.of(change) }] == old @earlier
+  } else {
+    self == old self
+  }
 
-  @voyage = @earlier.pop() else return false
+  step = try @earlier.pop()
+  @voyage = step.voyage
   @outcome = Frozen.of(outcome_of(@voyage.value))
-  true
+  step.change.value
 }
 
 test "undo goes back through real changes, with their statements" {
   var book = Workbook(Voyage {})
-  book.replace(Voyage.example())
-  book.replace(Voyage.example())
+  real = Change { verb: :changed, subject: :term(:ship) }
+  book.replace(Voyage.example(), real)
+  book.replace(Voyage.example(), Change { verb: :changed, subject: :term(:port) })
   expect book.outcome.value is :ready(_)
-  expect book.undo() and book.outcome.value == :incomplete(:missing(:notice))
-  expect not book.undo()
+  expect book.undo() == real and book.outcome.value == :incomplete(:missing(:notice))
+  expect book.undo() is none
 }

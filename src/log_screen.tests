@@ -1,5 +1,5 @@
 import random
-import ./driver { Driver, clear, down, end, escape, spell_keys, words_on }
+import ./driver { Driver, clear, down, end, escape, home, spell_keys, words_on }
 import ./helpers { march, spell, stopped }
 import ./model { misdated_voyage, random_stoppage, random_voyage }
 import ./model_words {
@@ -293,4 +293,21 @@ test "an impossible log says what is wrong with it" {
 
   var tester = Driver(voyage)
   expect tester.press(each("1", "3", "4")).contains(reason) and not tester.screen().contains("Gap")
+}
+
+test "a strike's views are shown while the ship still loads, and while the log is out of order" {
+  strike: List<Text> = [
+    "Strike cl. 12",
+    "Owner 100% counts, doesn't apply on demurrage",
+    "Charterer 0% counts, doesn't apply on demurrage",
+    "Lasts 4h. Pickets",
+  ]
+
+  var tester = with_times(["2027-03-01 08:00", "1200", "1400"])
+  var lines = words_on(tester.press("sStrike\r2 08:00\r1200\rcl. 12\rPickets\r{clear}100\r\r\r\r"))
+  expect lines[17..22] == ["The log needs a time for “Loading ended”."] + strike
+
+  _ = tester.press("{home}{down.repeat(3)}\r6 08:00\r{home}{down.repeat(2)}\r{clear}1000\r")
+  lines = words_on(tester.press(end))
+  expect lines[17..22] == ["“Loading began” can't be before “Ship berthed”."] + strike
 }

@@ -1,10 +1,11 @@
-import random
+import random { Rng }
 import ./driver { Driver, clear, down, end, escape, home, spell_keys, words_on }
 import ./helpers { march, spell, stopped }
-import ./model { misdated_voyage, random_stoppage, random_voyage }
+import ./model { minute_of, misdated_voyage, random_stoppage, random_voyage }
 import ./model_words {
   length_words, mark_words, name_words, stoppage_words, time_words, view_words,
 }
+import ./port_log { Milestone }
 import ./port_time { Time }
 import ./stoppage { View }
 import ./voyage { Voyage }
@@ -310,4 +311,68 @@ test "a strike's views are shown while the ship still loads, and while the log i
   _ = tester.press("{home}{down.repeat(3)}\r6 08:00\r{home}{down.repeat(2)}\r{clear}1000\r")
   lines = words_on(tester.press(end))
   expect lines[17..22] == ["“Loading began” can't be before “Ship berthed”."] + strike
+}
+
+// Spoils the log in one of the ways that stop the clocks, and returns what's then wrong with it.
+fn spoil(edit rng: Rng, edit voyage: Voyage) -> Text {
+  too_late = Time { minute: minute_of(voyage.log.loading_ended) + 1 }
+  match rng.below(7) {
+    0 => {
+      voyage.log.berthed = too_late
+      "“Loading began” can't be before “Ship berthed”."
+    }
+    1 => {
+      voyage.log.loading_began = too_late
+      "“Loading ended” can't be before “Loading began”."
+    }
+    2 => {
+      voyage.log.notice = too_late
+      "“Loading ended” can't be before “Notice given”."
+    }
+    3 => {
+      voyage.terms.cranes = 9
+      voyage.log.spells.insert(0, spell(:breakdown(10), "02 08:00", "02 09:00"))
+      "The log has crane 10, but the terms give the ship fewer cranes."
+    }
+    else => {
+      milestone = Milestone.all[rng.below(4)]
+      voyage.log.set_time(milestone, none)
+      "The log needs a time for “{milestone.title}”."
+    }
+  }
+}
+
+test "whatever is wrong with the log, that and all about the spell under the cursor are shown" (
+  seed: u32,
+) {
+  set_time_limit(120s)
+  var voyage = random_voyage(seed), rng = random.new(seed)
+  problem = spoil(edit rng, edit voyage)
+  var tester = Driver(voyage)
+  expect words_on(tester.press(down.repeat(3)))[21] == problem
+  for entry in voyage.log.spells {
+    var expected: List<Text> = [problem]
+    if entry.cause is :stoppage(stoppage) {
+      expected.append([
+        stoppage_words(stoppage),
+        "Owner {view_words(stoppage.owner)}",
+        "Charterer {view_words(stoppage.charterer)}",
+      ])
+    }
+
+    expected.push(
+      "Lasts {length_words(entry.to.minute - entry.from.minute)}. {entry.remark}".trim()
+    )
+    lines = words_on(tester.press(down))
+    expect lines[22 - expected.size..22] == expected
+    expect not lines.any(line => line.contains(" the stay"))
+  }
+}
+
+test "no remark is long enough to hide what's wrong with the log, or the views" {
+  var voyage = with_times(["2027-03-01 08:00"]).voyage()
+  remark = "Belt torn. ".repeat(each(50, 120, 500))
+  voyage.log.spells.push(Spell { ..spell(stopped("Conveyor"), "02 10:00", "02 12:00"), remark })
+  var tester = Driver(voyage)
+  expect tester.press(end).contains(each("needs a time for “Ship berthed”", "Charterer  0% counts"))
 }

@@ -45,7 +45,7 @@ space play  n next dispute  p previous  u undo  ? help  q quit
 
 `u` undoes, and says what it took back, as in "Undone: you deleted Strike, Wed 03 Mar 08:00." A spell that was changed is named as undo restores it. There's no redo. `?` explains the chart, and `q` quits. Type a time as `2027-03-04 08:30`, and after the first, as `4 08:30`, which is on the nearest 4th, or `0830`. For the notice, the berthing and the ends of loading, a day alone never goes backward: if the nearest such day is before the row's own date, or else that of the nearest entry above it, it's refused.
 
-To enter shifting, a strike, a shore breakdown or a survey, press `s` on the Log. Type its name, From and To, and a clause and a remark if you like. Then give each party's view of that one entry: the share of its time that counts, and `yes` or `no` for whether it still applies on demurrage. Both views start at `0%` and `no`. In this form and every other, Ctrl-U clears the cursor's whole line. Enter goes to the next line, and on the last one accepts the form. The Log marks a stoppage with ≠ if the views differ, and shows both when the cursor is on it.
+To enter shifting, a strike, a shore breakdown or a survey, press `s` on the Log. Type its name, From and To, and a clause and a remark if you like. Then give each party's view of that one entry: the share of its time that counts, and `yes` or `no` for whether it still applies on demurrage. Both views start at `0%` and `no`. In this form and every other, Ctrl-U clears the cursor's whole line. Enter goes to the next line, and on the last one accepts the form. The Log marks a stoppage with ≠ if the views differ, and shows both when the cursor is on it, even while the log is incomplete or out of order.
 
 The Log marks a spell whose date is probably mistyped. It's "outside the stay" if none of it is in the stay. Otherwise it "overruns the stay" if it begins more than 24 hours before the stay, or ends more than 24 hours after it. A mark is only a warning, and the spell is saved and counted like any other. The Statement screen's top line says how many entries to check, and the printed statement, whole or short, lists them under OUTSIDE THE STAY, just before the time sheet.
 

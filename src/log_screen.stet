@@ -30,17 +30,12 @@ pub fn show(edit app: App, log: PortLog, outcome: Outcome) {
     }
   })
 
-  match (outcome, log_row_at(app.log_row)) {
-    (:incomplete(problem), _) => ui.text(problem.message(), style: look.disputed)
-    (_, :spell(position)) => {
-      spell = log.spells[position]
-      if spell.cause is :stoppage(stoppage) { show_views(stoppage) }
-      ui.text(
-        "Lasts {length_text(spell.to.minute - spell.from.minute)}. {spell.remark}",
-        style: look.muted,
-      )
-    }
-    else => ui.label("")
+  // The problem goes first, so that a long remark can't push it off the screen.
+  if outcome is :incomplete(problem) { ui.text(problem.message(), style: look.disputed) }
+  if log_row_at(app.log_row) is :spell(position) {
+    show_details(log.spells[position])
+  } else if outcome is :ready(_) {
+    ui.label("")
   }
 
   // The bottom line has no room for the keys that add a spell, so they have a line above it.
@@ -52,6 +47,14 @@ pub fn show(edit app: App, log: PortLog, outcome: Outcome) {
   if ui.is_pressed(:char('s')) { app.add_stoppage() }
   if ui.is_pressed(:enter, help: "edit") { app.change_log_row() }
   if ui.is_pressed(:char('d'), help: "del") or ui.is_pressed(:delete) { app.delete_log_row() }
+}
+
+fn show_details(spell: Spell) {
+  if spell.cause is :stoppage(stoppage) { show_views(stoppage) }
+  ui.text(
+    "Lasts {length_text(spell.to.minute - spell.from.minute)}. {spell.remark}",
+    style: look.muted,
+  )
 }
 
 fn show_views(stoppage: Stoppage) {

@@ -62,6 +62,11 @@ assert statement.count("USD 200,000,000,000.00") == 2 * STRIKES
 short = statement_of(voyage, "--short")
 assert short.count("USD 200,000,000,000.00") == 2 * STRIKES and "\n3 rows hidden\n" in short
 
+# With the stay ended a year in, 10 showers and a strike are left in it, and the rest are listed.
+early = {**voyage["log"], "loading_ended": text(first + timedelta(days=365))}
+assert "OUTSIDE THE STAY" not in statement
+assert statement_of({**voyage, "log": early}).count("outside the stay") == SHOWERS + STRIKES - 11
+
 
 def minute_stopped(minute, counted_by):
     start = first + timedelta(minutes=minute)

@@ -26,7 +26,7 @@ None.
 
 ## Other rules
 - A stay runs from the notice or the berthing, whichever is first, to the end of loading. It has one notice. The clocks don't run until the notice, the berthing and both ends of loading are entered, in a possible order.
-- Until then, the Log says what's wrong, above all that it shows of the spell under the cursor. So it does if the log names a crane that the ship doesn't have.
+- While the clocks can't run, even if that's for a crane that the ship doesn't have, the Log says what's wrong, and below that shows all of its usual lines about the spell under the cursor.
 - A spell covers its first minute and not its last, so 10:00 to 10:30 is 30 minutes. What lies outside the stay is ignored.
 - A spell that only touches an end of the stay is "outside the stay", and so is every spell if the stay took no time. A mark takes the remark's place in the Log's row, and nothing is marked until the clocks can run.
 - A time typed with just its day, as `4 08:30`, is on the nearest such day, up to 15 days before or after the entry that it's read from, and the later one on a tie. That entry is the row under the cursor, or else the nearest one above it that has a time. For a To, it's From, and a To that this puts before From is refused.

@@ -57,6 +57,25 @@ test "a step by hand pauses" {
   expect reached(player.wait(10s)) == "Wed 24 Mar 00:00-00:30"
 }
 
+test "leaving the screen pauses" {
+  var player = Driver()
+  _ = player.press(" 1")
+  _ = player.wait(2s)
+  screen = player.press("3")
+  expect reached(screen) == "Tue 23 Mar 18:30-24:00"
+  expect screen.lines()[23].starts_with("space play")
+}
+
+test "on a screen of fewer than 21 rows, the chart gives way to the list of periods" {
+  (rows, has_chart) = each((21, true), (20, false))
+  var tester = Driver()
+  tester.session.resize((80, rows))
+  lines = words_on(tester.screen())
+  expect lines.any(line => line.starts_with("In port")) == has_chart
+  expect lines.has("Period Owner counts Charterer counts Disputed")
+  expect lines.any(line => line.starts_with("Wed 24 Mar 00:00-00:30"))
+}
+
 test "a stay that took no time has no clocks to step through" {
   var voyage = Voyage.example()
   for milestone in Milestone.all { voyage.log.set_time(milestone, march("01 00:00")) }

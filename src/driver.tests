@@ -12,6 +12,7 @@ pub const right = "\x1b[C"
 pub const left = "\x1b[D"
 pub const home = "\x1b[H"
 pub const end = "\x1b[F"
+pub const delete = "\x1b[3~"
 pub const clear = "\x15"
 pub const escape = "\x1b"
 

@@ -66,6 +66,15 @@ test "--statement says why a file has none" {
   expect main() == 1 and Log.lines.any(line => line.contains(reason))
 }
 
+test "--statement for a file that isn't there prints nothing, and creates none" {
+  run_as_written()
+  Env.arguments = ["none.json", "--statement"]
+  expect main() == 1 and Stdout.out.is_empty() and Fs.files.is_empty()
+  expect Log.lines.any(
+    line => line.contains("can't read the voyage") and line.contains("no such file or folder")
+  )
+}
+
 // Shifting is worth 2,000.00. The survey is on demurrage, so it's worth nothing.
 fn shifting_and_survey() -> Text {
   five_days([

@@ -94,3 +94,18 @@ test "the worked example has no mark and no warning" {
   var tester = Driver()
   expect_no_warning(edit tester)
 }
+
+test "in a stay that took no time, rain is outside the stay and the time sheet has no row" {
+  var tester = Driver(Voyage {})
+  _ = tester.press("\r2027-03-01 08:00\r".repeat(4) + "r0700\r0900\r\r")
+  expect first_spell(edit tester) == "Rain Mon 01 Mar 2027 07:00 Mon 01 Mar 09:00 outside the stay"
+  expect tester.press("4").contains("Check the dates of 1 entry in the Log.")
+
+  sections = printed(tester.voyage(), is_short: false).split_text("\n\n").map(words_on)
+  for title in ["Notice takes effect", "Clock starts", "Allowance runs out"] {
+    expect sections[1].has("{title} not in this stay not in this stay")
+  }
+
+  expect sections[4]
+    == ["TIME SHEET", "Period In port Owner Counts Clock Charterer Counts Clock Disputed"]
+}

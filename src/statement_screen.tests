@@ -1,5 +1,5 @@
-import ./driver { Driver, end, words_on }
-import ./helpers { spell }
+import ./driver { Driver, clear, down, end, words_on }
+import ./helpers { five_days, spell }
 import ./model { misdated_voyage, model_clocks, random_voyage }
 import ./model_words as words
 import ./stoppage { Stoppage, View }
@@ -56,4 +56,16 @@ test "a stoppage's name and clause are cut before its From and its prices" {
 
   // Alone, its two hours also keep eight hours of Sunday inside the allowance.
   expect line.contains("… Thu 25 Mar 14:00 USD 7,708.34 USD 1,541.67")
+}
+
+test "a blank currency is left out, and a long one is cut short on the screen but not in print" {
+  (currency, on_screen, in_print) =
+    each(("", "", ""), ("United States dollars", "United St… ", "United States dollars "))
+
+  var tester = Driver(five_days([]))
+  lines = words_on(tester.press("2{down.repeat(7)}\r{clear}{currency}\r4"))
+  expect lines[0].ends_with("Gap {on_screen}0.00")
+  expect lines.has("Demurrage {on_screen}48,000.00 {on_screen}48,000.00")
+  expect words_on(report.full_text(tester.voyage(), statement.for_voyage(tester.voyage())))
+    .has("Demurrage {in_print}48,000.00 {in_print}48,000.00")
 }

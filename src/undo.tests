@@ -1,5 +1,5 @@
 // Worked cases of what u says, typed at 80 by 24.
-import ./driver { Driver, clear, down, right, words_on }
+import ./driver { Driver, clear, delete, down, right, words_on }
 import ./helpers { disputed, five_days }
 
 fn message_after(edit tester: Driver, keys: Str) -> Text { words_on(tester.press(keys))[23] }
@@ -29,4 +29,14 @@ test "a long name is cut short before its From" {
   expect message.starts_with("Undone: you deleted Strike")
     and message.ends_with(", Tue 02 Mar 08:00.")
   expect message.contains("…")
+}
+
+test "deleting a milestone that has no time does nothing, so one u brings the time back" {
+  var tester = Driver(five_days([]))
+  keys = message_after(edit tester, "1{down}")
+  expect message_after(edit tester, delete) == "Deleted. Press u to undo that."
+  expect words_on(tester.screen())[3] == "Ship berthed not entered yet"
+  expect message_after(edit tester, "d") == keys and keys.ends_with("q quit")
+  expect message_after(edit tester, "u") == "Undone: you deleted Ship berthed."
+  expect words_on(tester.press("4")).has("Demurrage USD 48,000.00 USD 48,000.00")
 }

@@ -19,6 +19,20 @@ test "? opens the help, and Esc closes it" {
   expect not tester.press(escape).contains("partly counted")
 }
 
+test "q or a second ? closes the help too, and doesn't quit" {
+  var tester = Driver()
+  expect tester.press("?").contains("partly counted")
+  expect tester.press(each("q", "?")) == screen_after("") and not tester.session.has_quit()
+}
+
+test "a click on a screen's name in the title bar opens it" {
+  var tester = Driver()
+  expect tester.screen().lines()[0][8..15] == "2 Terms"
+
+  // The mouse button goes down and up on the 11th column of the top row.
+  expect tester.press("\x1b[<0;11;1M\x1b[<0;11;1m") == screen_after("2")
+}
+
 test "all of the help fits at 80 by 24, and it explains s" {
   expect screen_after("?").contains(
     each("The Port Time Clock", "s adds any other stoppage", "s stoppage", "escape close")

@@ -4,8 +4,9 @@ import ./clocks { Period }
 import ./contract { Party }
 import ./fields
 import ./form { Form }
-import ./port_log { Cause, Milestone }
+import ./port_log { Milestone }
 import ./port_time { Time, short_text }
+import ./spell_form { SpellKind }
 import ./voyage { Voyage }
 import ./workbook { Workbook }
 
@@ -107,9 +108,9 @@ fn App.nearby_time(self) -> Time? {
   none
 }
 
-pub fn App.add_spell(edit self, cause: Cause) { @form = form.for_new_spell(cause, @nearby_time()) }
-
-pub fn App.add_stoppage(edit self) { @form = form.for_new_stoppage(@nearby_time()) }
+pub fn App.add_spell(edit self, kind: SpellKind) {
+  @form = form.for_new_spell(kind, @nearby_time())
+}
 
 pub fn App.change_log_row(edit self) {
   @form = match log_row_at(@log_row) {

@@ -4,7 +4,7 @@ import ./contract {
   Clause, DailyRate, Excuse, Money, OfficeHours, Percent, Reading, Terms, Weekend, clause_title,
 }
 import ./port_log { Crane }
-import ./port_time { Minute, clock_text, length_text, parse_clock, parse_length }
+import ./port_time { Minute, Time, clock_text, length_text, parse_clock, parse_length, parse_time }
 
 // Why something that was typed can't be used.
 pub data Refusal { message: Text }
@@ -184,6 +184,13 @@ fn next_weekend(weekend: Weekend) -> Weekend { Weekend.all[(Int(weekend) + 1) % 
 pub fn parse_crane(text: Str) -> Crane {
   if text.trim().to_int() is some(number) and Crane.of(number) is some(crane) { return crane }
   fail Refusal { message: "Cranes are numbered from 1 to 10." }
+}
+
+// `label` names the line that it was typed on.
+pub fn read_time(label: Str, text: Str, nearby: Time?) -> Time {
+  parse_time(text, nearby) else fail Refusal {
+    message: "{label} needs a time such as 2027-03-04 08:30, from 1970 to 2199.",
+  }
 }
 
 fn parse_time_allowed(text: Str) -> Minute {

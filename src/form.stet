@@ -1,13 +1,10 @@
 // A few lines of text that the analyst fills in to change a voyage.
-import unicode
 import ./change { Change }
 import ./contract { Party }
-import ./fields {
-  Field, Point, Refusal, Term, parse_crane, parse_percent, parse_yes_or_no, yes_or_no,
-}
-import ./port_log { Cause, Milestone, PortLog, Spell }
-import ./port_time { Time, date_of, minutes_per_day, parse_time, start_of_day }
-import ./stoppage { Name, Stoppage, View }
+import ./fields { Field, Point, Refusal, Term, read_time }
+import ./port_log { Milestone, PortLog, Spell }
+import ./port_time { Time, date_of, minutes_per_day, start_of_day }
+import ./spell_form { Draft, SpellKind }
 import ./voyage { Voyage }
 
 pub type Target =
@@ -15,8 +12,7 @@ pub type Target =
   | point(Party, Point)
   | milestone(Milestone)
   // `replaces` is the spell's position in the log, or none for a new one.
-  | spell(Cause, replaces: Size?)
-  | stoppage(replaces: Size?)
+  | spell(SpellKind, replaces: Size?)
 
 pub data Input { label: Text, text: Text, placeholder: Text = "" }
 
@@ -70,80 +66,37 @@ pub fn for_milestone(log: PortLog, milestone: Milestone, nearby: Time?) -> Form 
   }
 }
 
-pub fn for_new_spell(cause: Cause, nearby: Time?) -> Form {
-  var inputs = spell_inputs()
-  if cause is :breakdown(_) {
-    inputs.insert(0, Input { label: "Crane", text: "", placeholder: "its number" })
-  }
-
-  Form {
-    title: if cause is :breakdown(_) { "Broken crane" } else { cause.title() },
-    target: :spell(cause, none),
-    inputs,
-    hint: time_hint(nearby),
-    nearby,
-  }
-}
-
-fn spell_inputs() -> List<Input> {
-  [
-    Input { label: "From", text: "" },
-    Input { label: "To", text: "", placeholder: "a time alone is on the same day as From" },
-    Input { label: "Remark", text: "", placeholder: "optional" },
-  ]
-}
-
-pub fn for_new_stoppage(nearby: Time?) -> Form {
-  var inputs = spell_inputs()
-  inputs.insert(0, Input { label: "Name", text: "", placeholder: "such as Shifting or Strike" })
-  inputs.insert(3, Input { label: "Clause", text: "", placeholder: "optional, such as cl. 12" })
-  for party in Party.all {
-    inputs.push(Input { label: "{party.title} counts", text: "0%" })
-    inputs.push(Input {
-      label: "  Still applies on demurrage",
-      text: "no",
-      placeholder: "yes or no",
-    })
-  }
-
-  Form {
-    title: "Stoppage",
-    target: :stoppage(none),
-    inputs,
-    hint: "{time_hint(nearby)}\n{share_hint}",
-    nearby,
-  }
-}
-
-fn for_stoppage(spell: Spell, stoppage: Stoppage, position: Size) -> Form {
-  var form = Form { ..for_new_stoppage(spell.from), target: :stoppage(position) }
-  var texts: List<Text> = [
-    stoppage.name,
-    "{spell.from}",
-    "{spell.to}",
-    stoppage.clause,
-    spell.remark,
-  ]
-  for view in [stoppage.owner, stoppage.charterer] {
-    texts.append(["{view.counts}%", yes_or_no(view.still_applies)])
-  }
-
-  for i, text in texts { form.inputs[i].text = text }
-  form
+pub fn for_new_spell(kind: SpellKind, nearby: Time?) -> Form {
+  for_draft(Draft { kind }, replaces: none, nearby: nearby)
 }
 
 pub fn for_spell(log: PortLog, position: Size) -> Form {
   spell = log.spells[position]
-  if spell.cause is :stoppage(stoppage) { return for_stoppage(spell, stoppage, position) }
-  var form = Form {
-    ..for_new_spell(spell.cause, spell.from),
-    target: :spell(spell.cause, position),
-  }
+  for_draft(Draft.of(spell), replaces: position, nearby: spell.from)
+}
 
-  var texts: List<Text> = ["{spell.from}", "{spell.to}", spell.remark]
-  if spell.cause is :breakdown(crane) { texts.insert(0, "{crane}") }
-  for i, text in texts { form.inputs[i].text = text }
-  form
+fn for_draft(draft: Draft, replaces: Size?, nearby: Time?) -> Form {
+  Form {
+    title: draft.kind.title,
+    target: :spell(draft.kind, replaces),
+    inputs: draft.kind.lines().map(line => Input {
+      label: line.label(),
+      text: draft.text(line),
+      placeholder: line.placeholder(),
+    }),
+    hint: if draft.kind == :stoppage {
+      "{time_hint(nearby)}\n{share_hint}"
+    } else {
+      time_hint(nearby)
+    },
+    nearby,
+  }
+}
+
+fn Form.draft(self, kind: SpellKind) -> Draft {
+  var draft = Draft { kind }
+  for i, line in kind.lines() { draft.text(line) = @inputs[i].text }
+  draft
 }
 
 fn time_hint(nearby: Time?) -> Text {
@@ -172,11 +125,10 @@ pub fn Form.apply(self, edit voyage: Voyage) -> Size? {
     :term(term) => term.set(edit voyage.terms, @inputs[0].text)
     :point(party, point) => point.set(edit voyage.reading(party), @inputs[0].text)
     :milestone(milestone) => voyage.log.set_time(milestone, @inputs[0].milestone_time(@nearby))
-    :spell(cause, replaces) => {
-      spell = @spell(cause, voyage.terms.cranes)
+    :spell(kind, replaces) => {
+      spell = @draft(kind).spell(@nearby, voyage.terms.cranes)
       return log_spell(edit voyage.log, spell, replaces)
     }
-    :stoppage(replaces) => return log_spell(edit voyage.log, @stoppage(), replaces)
   }
 
   none
@@ -191,11 +143,8 @@ pub fn Form.change(self, before: PortLog, after: PortLog, logged: Size?) -> Chan
       verb: if before.time_of(milestone) is none { :added } else { :changed },
       subject: :milestone(milestone),
     }
-    :spell(_, some(position)) | :stoppage(some(position)) => Change {
-      verb: :changed,
-      subject: :spell(before.spells[position]),
-    }
-    :spell(_, none) | :stoppage(none) => Change {
+    :spell(_, some(position)) => Change { verb: :changed, subject: :spell(before.spells[position]) }
+    :spell(_, none) => Change {
       verb: :added,
       subject: :spell(after.spells[logged else panic("a spell's form logs one")]),
     }
@@ -217,78 +166,10 @@ fn log_spell(edit log: PortLog, take spell: Spell, replaces: Size?) -> Size {
   log.add(spell)
 }
 
-fn Form.spell(self, kind: Cause, cranes: Int) -> Spell {
-  var cause = kind
-  if kind is :breakdown(_) {
-    crane = parse_crane(@inputs[0].text)
-    if crane > cranes {
-      fail Refusal {
-        message: "The terms give the ship only {cranes.with_noun("crane", "cranes")}.",
-      }
-    }
-
-    cause = :breakdown(crane)
-  }
-
-  [start, finish, remark] = @inputs.last_items(3) else panic("a spell's form ends with these")
-  @timed_spell(cause, start, finish, remark)
-}
-
-fn Form.stoppage(self) -> Spell {
-  [
-    name,
-    start,
-    finish,
-    clause,
-    remark,
-    owner_counts,
-    owner_applies,
-    charterer_counts,
-    charterer_applies,
-  ] = @inputs else panic("a stoppage's form has these")
-  stoppage = Stoppage {
-    name: Name.of(unicode.trim(name.text)) else fail Refusal { message: "Name can't be blank." },
-    clause: unicode.trim(clause.text),
-    owner: read_view(:owner, owner_counts, owner_applies),
-    charterer: read_view(:charterer, charterer_counts, charterer_applies),
-  }
-
-  @timed_spell(:stoppage(stoppage), start, finish, remark)
-}
-
-fn read_view(party: Party, counts: Input, still_applies: Input) -> View {
-  View {
-    counts: parse_percent(unicode.trim(counts.text)) else fail Refusal {
-      message: "{party.title}'s share needs a whole percentage from 0 to 100.",
-    },
-    still_applies: parse_yes_or_no(unicode.trim(still_applies.text)) else fail Refusal {
-      message: "{party.title}'s “still applies on demurrage” needs yes or no.",
-    },
-  }
-}
-
-fn Form.timed_spell(self, take cause: Cause, start: Input, finish: Input, remark: Input) -> Spell {
-  from = start.time(@nearby)
-  to = finish.time(from)
-  if to.minute <= from.minute {
-    fail Refusal {
-      message: "To has to be after From, but was read as {to}. If it's on a later day, type its whole date.",
-    }
-  }
-
-  Spell { cause, from, to, remark: unicode.trim(remark.text) }
-}
-
-fn Input.time(self, nearby: Time?) -> Time {
-  parse_time(@text, nearby) else fail Refusal {
-    message: "{@label} needs a time such as 2027-03-04 08:30, from 1970 to 2199.",
-  }
-}
-
 // A day alone that reads as an earlier date may well mean next month's, as after a long wait at
 // anchor. What was typed can't settle that, so only a whole date may go backward.
 fn Input.milestone_time(self, nearby: Time?) -> Time {
-  time = @time(nearby)
+  time = read_time(@label, @text, nearby)
   has_whole_date = Time.read(@text) is not none
   if not has_whole_date and nearby is some(entry) and time.minute < start_of_day(entry.minute) {
     fail Refusal {

@@ -42,9 +42,9 @@ pub fn show(edit app: App, log: PortLog, outcome: Outcome) {
   ui.label("r rain  h holiday  c crane  w worked  s stoppage", style: look.muted)
   if ui.is_pressed(:char('r')) { app.add_spell(:rain) }
   if ui.is_pressed(:char('h')) { app.add_spell(:holiday) }
-  if ui.is_pressed(:char('c')) { app.add_spell(:breakdown(1)) }
+  if ui.is_pressed(:char('c')) { app.add_spell(:breakdown) }
   if ui.is_pressed(:char('w')) { app.add_spell(:worked) }
-  if ui.is_pressed(:char('s')) { app.add_stoppage() }
+  if ui.is_pressed(:char('s')) { app.add_spell(:stoppage) }
   if ui.is_pressed(:enter, help: "edit") { app.change_log_row() }
   if ui.is_pressed(:char('d'), help: "del") or ui.is_pressed(:delete) { app.delete_log_row() }
 }

@@ -1,5 +1,5 @@
 // The state of the interface. This module knows nothing about keys or drawing.
-import ./change { Change, Subject }
+import ./change { Change }
 import ./clocks { Period }
 import ./contract { Party }
 import ./fields
@@ -69,12 +69,8 @@ pub fn App.undo(edit self) {
 
 fn undone_message(change: Change) -> Message {
   Message {
-    words: "Undone: you {change.verb.name} {change.subject.name()}",
-    ending: if change.subject is :spell(spell) {
-      ", {short_text(spell.from.minute)}."
-    } else {
-      "."
-    },
+    words: "Undone: you {change.verb.name} {change.name}",
+    ending: if change.from is some(from) { ", {short_text(from.minute)}." } else { "." },
   }
 }
 
@@ -121,16 +117,16 @@ pub fn App.change_log_row(edit self) {
 
 pub fn App.delete_log_row(edit self) {
   var voyage = copy @voyage()
-  subject: Subject = match log_row_at(@log_row) {
+  deletion = match log_row_at(@log_row) {
     :milestone(milestone) if voyage.log.time_of(milestone) is none => return
     :milestone(milestone) => {
       voyage.log.set_time(milestone, none)
-      :milestone(milestone)
+      Change.of_milestone(:deleted, milestone)
     }
-    :spell(position) => :spell(voyage.log.spells.remove(position))
+    :spell(position) => Change.of_spell(:deleted, voyage.log.spells.remove(position))
   }
 
-  @change(voyage, Change { verb: :deleted, subject })
+  @change(voyage, deletion)
   @message = Message { words: "Deleted. Press u to undo that." }
 }
 
@@ -142,7 +138,7 @@ pub fn App.change_field(edit self) {
     :read(point) => {
       var voyage = copy @voyage()
       point.step(edit voyage.reading(@party))
-      @change(voyage, Change { verb: :changed, subject: :point(@party, point) })
+      @change(voyage, Change.of_point(@party, point))
     }
   }
 }
@@ -155,21 +151,20 @@ pub fn App.submit_form(edit self) {
 
   edit filled = @form else return
   var voyage = copy @book.voyage.value
-  logged = filled.apply(edit voyage) catch refusal {
+  applied = filled.apply(edit voyage) catch refusal {
     filled.refusal = refusal.message
     return
   }
 
   // The cursor follows a spell, or goes on to the next milestone that is still missing.
-  if logged is some(position) { @log_row = Milestone.all.size + position }
+  if applied.position is some(position) { @log_row = Milestone.all.size + position }
   if filled.target is :milestone(_) {
     @log_row =
       Milestone.all.find_where(milestone => voyage.log.time_of(milestone) is none) else @log_row
   }
 
-  change = filled.change(@book.voyage.value.log, voyage.log, logged)
   @form = none
-  @change(voyage, change)
+  @change(voyage, applied.change)
 }
 
 fn App.periods(self) -> [Period] {

@@ -1,5 +1,5 @@
 // A few lines of text that the analyst fills in to change a voyage.
-import ./change { Change }
+import ./change { Change, Verb }
 import ./contract { Party }
 import ./fields { Field, Point, Refusal, Term, read_time }
 import ./port_log { Milestone, PortLog, Spell }
@@ -105,9 +105,11 @@ fn time_hint(nearby: Time?) -> Text {
   "{date} 08:30, {date.day} 08:30 and 08:30 all mean the same."
 }
 
-// Makes the change, or fails with a Refusal and changes nothing. Returns the position of the spell
-// that it logged, if any.
-pub fn Form.apply(self, edit voyage: Voyage) -> Size? {
+// What a form did. If it logged a spell, `position` is where that now is in the log.
+pub data Applied { change: Change, position: Size? = none }
+
+// Makes the change, or fails with a Refusal and changes nothing.
+pub fn Form.apply(self, edit voyage: Voyage) -> Applied {
   claim if fails { voyage == old voyage }
 
   // A milestone's whole date is always logged as typed. Without one, it never gets an earlier date
@@ -122,48 +124,35 @@ pub fn Form.apply(self, edit voyage: Voyage) -> Size? {
   }
 
   match @target {
-    :term(term) => term.set(edit voyage.terms, @inputs[0].text)
-    :point(party, point) => point.set(edit voyage.reading(party), @inputs[0].text)
-    :milestone(milestone) => voyage.log.set_time(milestone, @inputs[0].milestone_time(@nearby))
+    :term(term) => {
+      term.set(edit voyage.terms, @inputs[0].text)
+      Applied { change: Change.of_term(term) }
+    }
+    :point(party, point) => {
+      point.set(edit voyage.reading(party), @inputs[0].text)
+      Applied { change: Change.of_point(party, point) }
+    }
+    :milestone(milestone) => {
+      verb: Verb = if voyage.log.time_of(milestone) is none { :added } else { :changed }
+      voyage.log.set_time(milestone, @inputs[0].milestone_time(@nearby))
+      Applied { change: Change.of_milestone(verb, milestone) }
+    }
     :spell(kind, replaces) => {
       spell = @draft(kind).spell(@nearby, voyage.terms.cranes)
-      return log_spell(edit voyage.log, spell, replaces)
-    }
-  }
-
-  none
-}
-
-// What `apply` did, given the log before and after it, and the position that it returned.
-pub fn Form.change(self, before: PortLog, after: PortLog, logged: Size?) -> Change {
-  match @target {
-    :term(term) => Change { verb: :changed, subject: :term(term) }
-    :point(party, point) => Change { verb: :changed, subject: :point(party, point) }
-    :milestone(milestone) => Change {
-      verb: if before.time_of(milestone) is none { :added } else { :changed },
-      subject: :milestone(milestone),
-    }
-    :spell(_, some(position)) => Change { verb: :changed, subject: :spell(before.spells[position]) }
-    :spell(_, none) => Change {
-      verb: :added,
-      subject: :spell(after.spells[logged else panic("a spell's form logs one")]),
+      log_spell(edit voyage.log, spell, replaces)
     }
   }
 }
 
-// Returns the spell's position.
-fn log_spell(edit log: PortLog, take spell: Spell, replaces: Size?) -> Size {
-  if replaces is some(position) {
-    // A spell that keeps its start keeps its place, among others that start then too.
-    if log.spells[position].from == spell.from {
-      log.spells[position] = spell
-      return position
-    }
-
-    _ = log.spells.remove(position)
+fn log_spell(edit log: PortLog, take spell: Spell, replaces: Size?) -> Applied {
+  position = replaces else {
+    change = Change.of_spell(:added, spell)
+    return Applied { change, position: log.add(spell) }
   }
 
-  log.add(spell)
+  // A spell that was changed is named as it was before, which is how undo leaves it.
+  change = Change.of_spell(:changed, log.spells[position])
+  Applied { change, position: log.replace(position, spell) }
 }
 
 // A day alone that reads as an earlier date may well mean next month's, as after a long wait at

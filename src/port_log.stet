@@ -66,6 +66,18 @@ pub fn PortLog.add(edit self, take spell: Spell) -> Size {
   at
 }
 
+// Returns the new spell's position. One that keeps the old one's start keeps its place, among
+// others that start then too.
+pub fn PortLog.replace(edit self, position: Size, take spell: Spell) -> Size {
+  if @spells[position].from == spell.from {
+    @spells[position] = spell
+    return position
+  }
+
+  _ = @spells.remove(position)
+  @add(spell)
+}
+
 pub fn PortLog.stoppage(self, position: Size) -> read Stoppage {
   :stoppage(stoppage) = @spells[position].cause else panic("that spell is a stoppage")
   stoppage

@@ -63,9 +63,9 @@ pub fn Workbook.undo(edit self) -> Change? {
 
 test "undo goes back through real changes, with their statements" {
   var book = Workbook(Voyage {})
-  real = Change { verb: :changed, subject: :term(:ship) }
+  real = Change.of_term(:ship)
   book.replace(Voyage.example(), real)
-  book.replace(Voyage.example(), Change { verb: :changed, subject: :term(:port) })
+  book.replace(Voyage.example(), Change.of_term(:port))
   expect book.outcome.value is :ready(_)
   expect book.undo() == real and book.outcome.value == :incomplete(:missing(:notice))
   expect book.undo() is none

@@ -1,8 +1,11 @@
-// Runs the view with no terminal.
+// Types into the interface with no terminal, and reads back what the analyst sees, on the screen or
+// in print.
 import extra/term_ui as ui
 import ./app { App, Screen }
 import ./model_words { squeezed }
 import ./port_log { Spell }
+import ./report
+import ./statement
 import ./view
 import ./voyage { Voyage }
 
@@ -16,10 +19,28 @@ pub const delete = "\x1b[3~"
 pub const clear = "\x15"
 pub const escape = "\x1b"
 
+// Opens the terms, and renames the ship.
+pub const rename_to_tern = "2\r\x15Tern\r"
+
 pub data Driver { app: App, session: ui.Session }
 
 pub fn Driver.new(take voyage: Voyage = Voyage.example()) -> Driver {
   Driver { app: App(voyage), session: ui.Session.new((80, 24)) }
+}
+
+// Opens a screen on a terminal that is large enough to show all of it.
+pub fn Driver.large(take voyage: Voyage, screen: Screen) -> Driver {
+  var driver = Driver { app: App(voyage), session: ui.Session.new((120, 72)) }
+  driver.app.open(screen)
+  driver
+}
+
+// Types these times into a new voyage's rows, from the top.
+pub fn Driver.with_times(times: [Str]) -> Driver {
+  var driver = Driver(Voyage {})
+  for time in times { _ = driver.press("\r{time}\r") }
+  expect driver.app.form is none
+  driver
 }
 
 pub fn Driver.voyage(self) -> Voyage { @app.voyage() }
@@ -59,16 +80,39 @@ pub fn spell_keys(spell: Spell) -> Text {
   texts.map(text => "{clear}{text}\r").join("")
 }
 
-// Opens a screen on a terminal that is large enough to show all of it.
-pub fn Driver.large(take voyage: Voyage, screen: Screen) -> Driver {
-  var driver = Driver { app: App(voyage), session: ui.Session.new((120, 72)) }
-  driver.app.open(screen)
-  driver
-}
-
 // The words on each line of a screen, without the borders and the spacing.
 pub fn words_on(screen: Str) -> List<Text> {
   var text = Text(screen)
   for border in ["╭", "─", "╮", "│", "╰", "╯"] { text = text.replace(border, " ") }
   text.lines().map(squeezed)
 }
+
+// Types the keys, and returns the words on each line, without a scroll bar.
+pub fn Driver.lines_after(edit self, keys: Str) -> List<Text> {
+  words_on(@press(keys).replace("┃", " "))
+}
+
+pub fn Driver.expect_bills(edit self, owner: Str, charterer: Str) {
+  expect @lines_after("4{home}").has("Demurrage USD {owner} USD {charterer}")
+}
+
+pub fn printed(voyage: Voyage, is_short: Bool = false) -> Text {
+  report.full_text(voyage, statement.for_voyage(voyage), is_short)
+}
+
+// The price of the disagreement, from below its headings to its end, without the currency.
+fn prices_in(lines: [Text]) -> List<Text> {
+  heading =
+    lines.find("If the owner concedes This alone Each in turn") else panic("it has a heading")
+  below = lines[heading + 1..]
+  below[..below.find("") else panic("the table ends")].map(line => line.replace("USD ", ""))
+}
+
+pub fn Driver.prices_after(edit self, keys: Str) -> List<Text> { prices_in(@lines_after(keys)) }
+
+pub fn printed_prices(voyage: Voyage, is_short: Bool) -> List<Text> {
+  prices_in(words_on(printed(voyage, is_short)))
+}
+
+// The row of the price that the others add up to.
+pub fn total(amount: Str) -> Text { "Owner's bill less charterer's {amount}" }

@@ -32,6 +32,9 @@ pub fn prompt_stay(from: Str, to: Str, take spells: List<Spell> = []) -> Stay {
   }
 }
 
+// The four milestones of a stay, as they're typed.
+pub const first_to_fifth: [Str; 4] = ["2027-03-01 08:00", "0900", "10:00", "5 12:00"]
+
 // A stoppage that the owner counts in full and the charterer excuses, but not on demurrage.
 pub fn disputed(take name: Name, from: Str, to: Str) -> Spell {
   spell(stopped(name, owner: View { counts: 100 }), from, to)
@@ -49,4 +52,23 @@ pub fn five_days(take spells: List<Spell>) -> Voyage {
       spells,
     },
   }
+}
+
+// Shifting is worth 2,000.00. The survey is on demurrage, so it's worth nothing.
+pub fn shifting_and_survey() -> Voyage {
+  five_days([shifting(), disputed("Survey", "05 09:00", "05 12:00")])
+}
+
+pub fn shifting() -> Spell { disputed("Shifting", "01 10:00", "01 12:00") }
+
+// Disputed stoppages that each last `minutes`, with as long between them.
+pub fn hundred_trucks(first: Str, minutes: Int) -> List<Spell> {
+  List.filled_by(100, number => {
+    from = at(first) + 2 * minutes * number
+    Spell {
+      cause: stopped("Trucks", owner: View { counts: 100 }),
+      from: Time { minute: from },
+      to: Time { minute: from + minutes },
+    }
+  })
 }

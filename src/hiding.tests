@@ -1,31 +1,15 @@
 // Worked cases of z, typed at 80 by 24. Their figures were worked out by hand.
-import ./driver { Driver, clear, down, end, escape, home, spell_keys, words_on }
-import ./helpers { at, disputed, five_days, spell, stopped }
+import ./driver { Driver, clear, down, end, escape, home, spell_keys, total }
+import ./helpers {
+  disputed, five_days, hundred_trucks, shifting, shifting_and_survey, spell, stopped,
+}
 import ./port_log { Spell }
-import ./port_time { Time }
 import ./stoppage { View }
 import ./voyage { Voyage }
 
-// The lines of the price that are in view, from below its headings to the end of its panel.
-fn prices_after(edit tester: Driver, keys: Str) -> List<Text> {
-  lines = words_on(tester.press(keys).replace("┃", " ").replace("USD ", ""))
-  heading =
-    lines.find("If the owner concedes This alone Each in turn") else panic("it has a heading")
-  below = lines[heading + 1..]
-  below[..below.find("") else panic("the panel ends")]
-}
-
 fn prices_hiding(take spells: List<Spell>) -> List<Text> {
   var tester = Driver(five_days(spells))
-  prices_after(edit tester, "4z")
-}
-
-fn total(amount: Str) -> Text { "Owner's bill less charterer's {amount}" }
-
-fn shifting() -> Spell { disputed("Shifting", "01 10:00", "01 12:00") }
-
-fn shifting_and_survey() -> Driver {
-  Driver(five_days([shifting(), disputed("Survey", "05 09:00", "05 12:00")]))
+  tester.prices_after("4z")
 }
 
 const shifting_row = "Shifting, Mon 01 Mar 10:00 2,000.00 2,000.00"
@@ -45,27 +29,27 @@ test "with nothing in dispute, z leaves the headings and the total" {
 }
 
 test "z hides the clauses and stoppages that are worth nothing, and z brings them back" {
-  var tester = shifting_and_survey()
-  expect prices_after(edit tester, "4z") == [shifting_row, total("2,000.00"), "5 rows hidden"]
-  expect prices_after(edit tester, "z") == all_six
+  var tester = Driver(shifting_and_survey())
+  expect tester.prices_after("4z") == [shifting_row, total("2,000.00"), "5 rows hidden"]
+  expect tester.prices_after("z") == all_six
 }
 
 test "rows come and go with an edit and its undo, and hiding is neither undone nor saved" {
-  var tester = shifting_and_survey()
+  var tester = Driver(shifting_and_survey())
   _ = tester.press("4z1{home}{down.repeat(5)}\r{"\r".repeat(8)}{clear}yes\r")
-  expect prices_after(edit tester, "4") == [
+  expect tester.prices_after("4") == [
     shifting_row,
     "Survey, Fri 05 Mar 09:00 3,000.00 3,000.00",
     total("5,000.00"),
     "4 rows hidden",
   ]
   for _ in 0..2 {
-    expect prices_after(edit tester, "u") == [shifting_row, total("2,000.00"), "5 rows hidden"]
+    expect tester.prices_after("u") == [shifting_row, total("2,000.00"), "5 rows hidden"]
   }
 
   expect tester.screen().contains("nothing to undo")
   var reopened = Driver(Voyage.from_file(tester.voyage().to_file()))
-  expect prices_after(edit reopened, "4") == all_six
+  expect reopened.prices_after("4") == all_six
 }
 
 test "a negative price isn't nothing" {
@@ -94,35 +78,26 @@ test "the prices in turn that z leaves add up to the total" {
 
 test "the worked example has no row to hide, until a survey falls on demurrage" {
   var tester = Driver()
-  rows = prices_after(edit tester, "4")
+  rows = tester.prices_after("4")
   expect rows.size == 5 and rows[4] == total("33,338.54")
-  expect prices_after(edit tester, "z") == rows + ["No rows hidden"]
+  expect tester.prices_after("z") == rows + ["No rows hidden"]
   survey = spell_keys(disputed("Survey", "31 02:00", "31 04:00"))
-  expect prices_after(edit tester, "1s{survey}4") == rows + ["1 row hidden"]
+  expect tester.prices_after("1s{survey}4") == rows + ["1 row hidden"]
 }
 
 test "from the end of a hundred stoppages, z leaves what remains in view" {
   set_time_limit(120s)
-  trucks = List.filled_by(100, number => {
-    from = at("04 12:00") + 20 * number
-    Spell {
-      cause: stopped("Trucks", owner: View { counts: 100 }),
-      from: Time { minute: from },
-      to: Time { minute: from + 10 },
-    }
-  })
-
-  var tester = Driver(five_days([shifting()] + trucks))
+  var tester = Driver(five_days([shifting()] + hundred_trucks("04 12:00", minutes: 10)))
   expect not tester.press("4{end}").contains("Shifting")
-  expect prices_after(edit tester, "z") == [shifting_row, total("2,000.00"), "104 rows hidden"]
+  expect tester.prices_after("z") == [shifting_row, total("2,000.00"), "104 rows hidden"]
 }
 
 test "z does nothing on the other screens, or in the help" {
-  var tester = shifting_and_survey()
+  var tester = Driver(shifting_and_survey())
   before = tester.press(each("1", "2", "3", "4?"))
   expect tester.press("z") == before
   _ = tester.press(escape)
-  expect prices_after(edit tester, "4") == all_six
+  expect tester.prices_after("4") == all_six
 }
 
 test "in a form, z is just a letter" {
@@ -132,7 +107,7 @@ test "in a form, z is just a letter" {
 }
 
 test "z works while the log isn't ready" {
-  var tester = shifting_and_survey()
+  var tester = Driver(shifting_and_survey())
   expect tester.press("1{home}d4z").contains("Not ready")
-  expect prices_after(edit tester, "u") == [shifting_row, total("2,000.00"), "5 rows hidden"]
+  expect tester.prices_after("u") == [shifting_row, total("2,000.00"), "5 rows hidden"]
 }

@@ -1,6 +1,6 @@
 import random { Rng }
 import ./driver { Driver, clear, down, end, escape, home, spell_keys, words_on }
-import ./helpers { march, spell, stopped }
+import ./helpers { first_to_fifth, march, spell, stopped }
 import ./model { minute_of, misdated_voyage, random_stoppage, random_voyage }
 import ./model_words {
   length_words, mark_words, name_words, stoppage_words, time_words, view_words,
@@ -10,28 +10,13 @@ import ./port_time { Time }
 import ./stoppage { View }
 import ./voyage { Voyage }
 
-// Types the four milestones into a new voyage, for a stay from the 1st to the 5th.
-fn with_milestones() -> Driver {
-  var tester = Driver(Voyage {})
-  _ = tester.press("\r2027-03-01 08:00\r\r0900\r\r10:00\r\r5 12:00\r")
-  tester
-}
-
 test "a new log is typed in from the top, with short dates after the first" {
-  expect with_milestones().voyage().log == PortLog {
+  expect Driver.with_times(first_to_fifth).voyage().log == PortLog {
     notice: march("01 08:00"),
     berthed: march("01 09:00"),
     loading_began: march("01 10:00"),
     loading_ended: march("05 12:00"),
   }
-}
-
-// Types these times into a new voyage's rows, from the top.
-fn with_times(times: [Str]) -> Driver {
-  var tester = Driver(Voyage {})
-  for time in times { _ = tester.press("\r{time}\r") }
-  expect tester.app.form is none
-  tester
 }
 
 // Types over the selected row, and leaves its form open.
@@ -44,7 +29,7 @@ fn expect_refused(edit tester: Driver, typed: Str, read_as: Str) {
 }
 
 test "a long wait at anchor needs its whole date, and is then billed" {
-  var tester = with_times(["2027-03-01 09:00"])
+  var tester = Driver.with_times(["2027-03-01 09:00"])
   expect_refused(edit tester, "24 08:00", read_as: "2027-02-24")
   expect tester.voyage().log.berthed is none
 
@@ -56,59 +41,59 @@ test "a long wait at anchor needs its whole date, and is then billed" {
 
 test "a berthing even a day before the notice needs its whole date" {
   (typed, read_as) = each(("20 08:00", "2027-03-20"), ("24 23:00", "2027-03-24"))
-  var tester = with_times(["2027-03-25 09:00"])
+  var tester = Driver.with_times(["2027-03-25 09:00"])
   expect_refused(edit tester, typed, read_as)
   _ = tester.press("{clear}2027-03-24 23:00\r")
   expect tester.voyage().log.berthed == march("24 23:00")
 }
 
 test "a day alone reaches 15 days ahead, even into the next year" {
-  var tester = with_times(["2027-12-28 09:00"])
+  var tester = Driver.with_times(["2027-12-28 09:00"])
   expect_refused(edit tester, "13 08:00", read_as: "2027-12-13")
   _ = tester.press("{clear}12 08:00\r")
   expect tester.voyage().log.berthed == Time.read("2028-01-12 08:00")
 }
 
 test "a day 15 ahead needs its whole date if February's is nearer" {
-  var tester = with_times(["2027-03-01 09:00"])
+  var tester = Driver.with_times(["2027-03-01 09:00"])
   expect_refused(edit tester, "16 08:00", read_as: "2027-02-16")
   _ = tester.press("{clear}15 08:00\r")
   expect tester.voyage().log.berthed == march("15 08:00")
 }
 
 test "24:00 is judged by the date that it's logged on" {
-  var tester = with_times(["2027-03-25 09:00"])
+  var tester = Driver.with_times(["2027-03-25 09:00"])
   expect_refused(edit tester, "23 24:00", read_as: "2027-03-24 00:00")
   _ = tester.press("{clear}24 24:00\r")
   expect tester.voyage().log.berthed == march("25 00:00")
 }
 
 test "a berthing earlier on the day of the notice needs no date" {
-  tester = with_times(["2027-03-04 14:00", each("4 06:00", "0600")])
+  tester = Driver.with_times(["2027-03-04 14:00", each("4 06:00", "0600")])
   expect tester.voyage().log.berthed == march("04 06:00")
 }
 
 test "a long loading needs its whole date" {
-  var tester = with_times(["2027-02-20 09:00", "2 08:00", "1000"])
+  var tester = Driver.with_times(["2027-02-20 09:00", "2 08:00", "1000"])
   expect tester.voyage().log.loading_began == march("02 10:00")
   expect_refused(edit tester, "21 12:00", read_as: "2027-02-21")
 }
 
 test "a row that has a time isn't moved back from it by a day alone" {
-  var tester = with_times(["2027-03-24 08:00", "0800", "1000", "2027-04-02 12:00"])
+  var tester = Driver.with_times(["2027-03-24 08:00", "0800", "1000", "2027-04-02 12:00"])
   expect_refused(edit tester, "1 12:00", read_as: "2027-04-01")
   _ = tester.press("{clear}3 12:00\r")
   expect tester.voyage().log.loading_ended == Time.read("2027-04-03 12:00")
 }
 
 test "a spell's day may be before the end of loading that it's read from" {
-  var tester = with_times(["2027-03-04 14:00", "4 15:00", "1600", "9 17:20"])
+  var tester = Driver.with_times(["2027-03-04 14:00", "4 15:00", "1600", "9 17:20"])
   _ = tester.press("r5 22:15\r6 01:40\r\r")
   expect tester.voyage().log.spells == [spell(:rain, "05 22:15", "06 01:40")]
 }
 
 test "one key begins each kind of spell, and spells are listed in order" {
-  var tester = with_milestones()
+  var tester = Driver.with_times(first_to_fifth)
   _ = tester.press(
     "r3 22:00\r4 02:00\r\rh2 00:00\r24:00\r\rw0800\r1600\r\rc3\r09:00\r10:00\rWire\r"
   )
@@ -128,14 +113,14 @@ test "a spell that can't have happened is refused" {
     ("c5\r01:00\r02:00\r\r", "only 4 cranes"),
   )
 
-  var tester = with_milestones()
+  var tester = Driver.with_times(first_to_fifth)
   expect tester.press(keys).contains(reason)
   _ = tester.press(escape)
-  expect tester.voyage() == with_milestones().voyage()
+  expect tester.voyage() == Driver.with_times(first_to_fifth).voyage()
 }
 
 test "s adds a stoppage with short times, whose views start at 0% and no" {
-  var tester = with_milestones()
+  var tester = Driver.with_times(first_to_fifth)
   _ = tester.press("s")
   _ = tester.press(" Shifting \r3 22:00\r2300\r\r\r\r\r\r\r")
   view = View { counts: 0, still_applies: false }
@@ -158,14 +143,14 @@ test "a stoppage that is refused says why, stays open as typed, and changes noth
     "Strike", "2 10:00", "12:00", "cl. 14", "Dockers", "100", "N", "0%", "Yes",
   ]
   texts[input] = typed
-  var tester = with_milestones()
+  var tester = Driver.with_times(first_to_fifth)
   expect tester.press("s" + texts.map(text => "{clear}{text}\r").join("")).contains(reason)
   expect tester.app.form is some(form) and form.inputs.map(filled => filled.text) == texts
-  expect tester.voyage() == with_milestones().voyage()
+  expect tester.voyage() == Driver.with_times(first_to_fifth).voyage()
 }
 
 test "a stoppage's form opens with all that it holds" (seed: u32) {
-  var rng = random.new(seed), tester = with_milestones()
+  var rng = random.new(seed), tester = Driver.with_times(first_to_fifth)
   entry = Spell {
     ..spell(:stoppage(random_stoppage(edit rng)), "02 10:00", "04 12:00"),
     remark: "Tugs",
@@ -176,7 +161,7 @@ test "a stoppage's form opens with all that it holds" (seed: u32) {
 }
 
 test "a To whose day is taken for last month's says so" {
-  var tester = with_milestones()
+  var tester = Driver.with_times(first_to_fifth)
   expect tester.press("c1\r3 08:00\r20 10:00\r\r").contains("2027-02-20 10:00")
 }
 
@@ -214,7 +199,7 @@ test "d deletes a row, and u brings it back" {
 }
 
 test "a spell outside the stay is pointed out" {
-  var tester = with_milestones()
+  var tester = Driver.with_times(first_to_fifth)
   expect not tester.press("r5 11:00\r13:00\r\r").contains("outside the stay")
   expect tester.press("r5 12:00\r13:00\r\r").contains("outside the stay")
 }
@@ -275,7 +260,7 @@ test "the row under the cursor stays in sight, with both views if it's a stoppag
 }
 
 test "a long name or remark hides neither the mark of a dispute nor the views" {
-  var tester = with_milestones()
+  var tester = Driver.with_times(first_to_fifth)
   cause = stopped("Shore breakdown ".repeat(9), View {}, View { still_applies: true })
   entry = Spell { ..spell(cause, "02 10:00", "02 12:00"), remark: "Belt torn. ".repeat(50) }
   lines = words_on(tester.press("s{spell_keys(entry)}"))
@@ -304,7 +289,7 @@ test "a strike's views are shown while the ship still loads, and while the log i
     "Lasts 4h. Pickets",
   ]
 
-  var tester = with_times(["2027-03-01 08:00", "1200", "1400"])
+  var tester = Driver.with_times(["2027-03-01 08:00", "1200", "1400"])
   var lines = words_on(tester.press("sStrike\r2 08:00\r1200\rcl. 12\rPickets\r{clear}100\r\r\r\r"))
   expect lines[17..22] == ["The log needs a time for “Loading ended”."] + strike
 
@@ -370,7 +355,7 @@ test "whatever is wrong with the log, that and all about the spell under the cur
 }
 
 test "no remark is long enough to hide what's wrong with the log, or the views" {
-  var voyage = with_times(["2027-03-01 08:00"]).voyage()
+  var voyage = Driver.with_times(["2027-03-01 08:00"]).voyage()
   remark = "Belt torn. ".repeat(each(50, 120, 500))
   voyage.log.spells.push(Spell { ..spell(stopped("Conveyor"), "02 10:00", "02 12:00"), remark })
   var tester = Driver(voyage)

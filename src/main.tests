@@ -2,7 +2,8 @@
 import sockets { FakeSignals }
 import system { FakeDisk, FakeEnv, FakeLog, FakeStdin, FakeStdout }
 import unix { FakeTerminal }
-import ./helpers { disputed, five_days }
+import ./driver { printed, rename_to_tern }
+import ./helpers { shifting_and_survey }
 import ./model { random_voyage }
 
 with Env = FakeEnv.new(),
@@ -56,7 +57,7 @@ test "--statement prints all of the file's statement, or else the example's" (se
   }
 
   run_as_written()
-  expect main() == 0 and Stdout.out == report.full_text(voyage, statement.for_voyage(voyage))
+  expect main() == 0 and Stdout.out == printed(voyage)
 }
 
 test "--statement says why a file has none" {
@@ -75,22 +76,14 @@ test "--statement for a file that isn't there prints nothing, and creates none" 
   )
 }
 
-// Shifting is worth 2,000.00. The survey is on demurrage, so it's worth nothing.
-fn shifting_and_survey() -> Text {
-  five_days([
-    disputed("Shifting", "01 10:00", "01 12:00"),
-    disputed("Survey", "05 09:00", "05 12:00"),
-  ]).to_file()
-}
-
 test "--short shortens the price, and leaves the other sections whole" {
   run_as_written()
-  Fs.files["voyage.json"] = shifting_and_survey().into_bytes()
+  Fs.files["voyage.json"] = shifting_and_survey().to_file().into_bytes()
   Env.arguments = ["voyage.json", "--statement"]
   expect main() == 0
   whole = replace(edit Stdout.out, []).utf8_lossy()
   Env.arguments.push("--short")
-  expect main() == 0 and Fs.files["voyage.json"] == shifting_and_survey()
+  expect main() == 0 and Fs.files["voyage.json"] == shifting_and_survey().to_file()
 
   var sections: List<Text> = whole.split_text("\n\n").map(section => Text(section))
   sections[2] = """
@@ -105,11 +98,11 @@ test "--short shortens the price, and leaves the other sections whole" {
 }
 
 test "--short without --statement is refused, and opens nothing" {
-  Fs.files["voyage.json"] = shifting_and_survey().into_bytes()
+  Fs.files["voyage.json"] = shifting_and_survey().to_file().into_bytes()
   Env.arguments = each(["--short"], ["voyage.json", "--short"], ["--short", "new.json"])
   expect main() == 2 and Log.lines.any(line => line.contains("--short needs --statement"))
   expect Stdout.out.is_empty() and Terminal.mode is :normal
-  expect Fs.files.size == 1 and Fs.files["voyage.json"] == shifting_and_survey()
+  expect Fs.files.size == 1 and Fs.files["voyage.json"] == shifting_and_survey().to_file()
 }
 
 fn start_with_example_file() {
@@ -120,15 +113,12 @@ fn start_with_example_file() {
 
 fn saved_ship() -> Text { Voyage.from_file(Fs.files["voyage.json"]).terms.ship }
 
-// Opens the terms, and renames the ship.
-const rename = "2\r\x15Tern\r"
-
 test "a new file is created at the first change, and not before" {
   run_as_written()
   Env.arguments = ["voyage.json"]
   Stdin.after(1s, "q")
   expect main() == 0 and not Fs.files.has("voyage.json")
-  Stdin.after(1s, rename + "q")
+  Stdin.after(1s, rename_to_tern + "q")
   expect main() == 0 and saved_ship() == "Tern"
 }
 
@@ -150,7 +140,7 @@ test "z creates no file and changes none, and every row is back when it's opened
   expect main() == 0 and Fs.files.is_empty()
 
   // A save would drop the blank line.
-  contents = "\n" + shifting_and_survey()
+  contents = "\n" + shifting_and_survey().to_file()
   Fs.files["voyage.json"] = copy contents.bytes
   Stdin.after(1s, "4z")
   Stdin.after(2s, "q")
@@ -165,7 +155,7 @@ test "z creates no file and changes none, and every row is back when it's opened
 
 test "a change is saved when a signal comes at once" {
   start_with_example_file()
-  Stdin.after(1s, rename)
+  Stdin.after(1s, rename_to_tern)
   Signals.after(1001ms, :term)
   _ = main()
   expect saved_ship() == "Tern"
@@ -174,7 +164,7 @@ test "a change is saved when a signal comes at once" {
 test "a voyage that can't be saved is printed at the end" {
   start_with_example_file()
   Fs.free_bytes = 0
-  Stdin.after(1s, rename)
+  Stdin.after(1s, rename_to_tern)
   Stdin.after(2s, "q")
   expect main() == 1 and saved_ship() == "MV Alder Bay"
   expect Stdout.out.contains("Not saved") and Stdout.out.contains(`"ship": "Tern"`)
@@ -183,13 +173,13 @@ test "a voyage that can't be saved is printed at the end" {
 test "a file that isn't a voyage is left alone" {
   start_with_example_file()
   Fs.files["voyage.json"] = copy "shopping list".bytes
-  Stdin.after(1s, rename + "q")
+  Stdin.after(1s, rename_to_tern + "q")
   expect main() == 1 and Fs.files["voyage.json"] == "shopping list"
 }
 
 test "a change to the example is said not to be saved" {
   run_as_written()
-  Stdin.after(1s, rename)
+  Stdin.after(1s, rename_to_tern)
   Stdin.after(2s, "q")
   expect main() == 0 and Stdout.out.contains("aren't saved") and Fs.files.is_empty()
 }
@@ -197,7 +187,7 @@ test "a change to the example is said not to be saved" {
 test "a file that may not be read is refused, and not taken for a new voyage" {
   start_with_example_file()
   Fs.denied = ["voyage.json"]
-  Stdin.after(1s, rename + "q")
+  Stdin.after(1s, rename_to_tern + "q")
   expect main() == 1 and Log.lines.any(line => line.contains("can't read the voyage"))
   expect not Stdout.out.contains("Tern") and saved_ship() == "MV Alder Bay"
 }
@@ -205,7 +195,7 @@ test "a file that may not be read is refused, and not taken for a new voyage" {
 test "a change is printed if the disk is full when the terminal hangs up" {
   start_with_example_file()
   Fs.free_bytes = 0
-  Stdin.after(1s, rename)
+  Stdin.after(1s, rename_to_tern)
   Signals.after(2s, :hup)
   expect main() == 1 and Stdout.out.contains(`"ship": "Tern"`)
 }

@@ -1,20 +1,10 @@
 // Worked cases of misdated spells, typed at 80 by 24. Their figures were worked out by hand.
-import ./driver { Driver, clear, home, words_on }
+import ./driver { Driver, clear, printed, words_on }
 import ./helpers { five_days, march }
 import ./model_words { squeezed }
-import ./report
-
-fn expect_bills(edit tester: Driver, amount: Str) {
-  without_scroll_bar = tester.press("4{home}").replace("┃", " ")
-  expect words_on(without_scroll_bar).has("Demurrage USD {amount} USD {amount}")
-}
 
 // The row of the first spell, below the headings and the four milestones.
 fn first_spell(edit tester: Driver) -> Text { words_on(tester.press("1"))[6] }
-
-fn printed(voyage: Voyage, is_short: Bool) -> Text {
-  report.full_text(voyage, for_voyage(voyage), is_short)
-}
 
 // Both printed statements list these rows just before the time sheet.
 fn expect_listed(voyage: Voyage, rows: [Text]) {
@@ -40,12 +30,12 @@ test "rain that is read as last month's overruns the stay, until its From is put
   var tester = Driver(voyage)
   _ = tester.press("1r20 08:00\r2027-03-20 10:00\r\r")
   expect first_spell(edit tester) == "Rain Sat 20 Feb 2027 08:00 Sat 20 Mar 10:00 overruns the stay"
-  expect_bills(edit tester, "46,000.00")
+  tester.expect_bills("46,000.00", "46,000.00")
   expect tester.screen().contains("Check the dates of 1 entry in the Log.")
 
   _ = tester.press("1\r{clear}2027-03-20 08:00\r\r\r")
   expect first_spell(edit tester) == "Rain Sat 20 Mar 2027 08:00 Sat 20 Mar 10:00"
-  expect_bills(edit tester, "504,000.00")
+  tester.expect_bills("504,000.00", "504,000.00")
   expect_no_warning(edit tester)
 }
 
@@ -53,7 +43,7 @@ test "rain that ends next year overruns the stay" {
   var tester = Driver(five_days([]))
   _ = tester.press("1r2 08:00\r2028-03-02 10:00\r\r")
   expect first_spell(edit tester) == "Rain Tue 02 Mar 2027 08:00 Thu 02 Mar 10:00 overruns the stay"
-  expect_bills(edit tester, "0.00")
+  tester.expect_bills("0.00", "0.00")
   expect_listed(tester.voyage(), [
     "Rain Tue 02 Mar 2027 08:00 Thu 02 Mar 2028 10:00 overruns the stay",
   ])
@@ -71,7 +61,7 @@ test "a spell may reach 24 hours beyond the stay, and not a minute more" {
   var tester = Driver(five_days([]))
   _ = tester.press("1{keys}\r\r")
   expect first_spell(edit tester).ends_with(ending)
-  expect_bills(edit tester, bill)
+  tester.expect_bills(bill, bill)
 }
 
 test "the statement warns of a strike and rain in the wrong month, even as it hides their rows" {
@@ -82,7 +72,7 @@ test "the statement warns of a strike and rain in the wrong month, even as it hi
     expect tester.press(keys).contains("Check the dates of 2 entries in the Log.")
   }
 
-  expect_bills(edit tester, "48,000.00")
+  tester.expect_bills("48,000.00", "48,000.00")
   expect_listed(tester.voyage(), [
     "Strike Tue 02 Feb 2027 08:00 Tue 02 Feb 2027 20:00 outside the stay",
     "Rain Wed 03 Feb 2027 08:00 Wed 03 Feb 2027 10:00 outside the stay",
@@ -96,12 +86,12 @@ test "the worked example has no mark and no warning" {
 }
 
 test "in a stay that took no time, rain is outside the stay and the time sheet has no row" {
-  var tester = Driver(Voyage {})
-  _ = tester.press("\r2027-03-01 08:00\r".repeat(4) + "r0700\r0900\r\r")
+  var tester = Driver.with_times(["2027-03-01 08:00", "0800", "0800", "0800"])
+  _ = tester.press("r0700\r0900\r\r")
   expect first_spell(edit tester) == "Rain Mon 01 Mar 2027 07:00 Mon 01 Mar 09:00 outside the stay"
   expect tester.press("4").contains("Check the dates of 1 entry in the Log.")
 
-  sections = printed(tester.voyage(), is_short: false).split_text("\n\n").map(words_on)
+  sections = printed(tester.voyage()).split_text("\n\n").map(words_on)
   for title in ["Notice takes effect", "Clock starts", "Allowance runs out"] {
     expect sections[1].has("{title} not in this stay not in this stay")
   }

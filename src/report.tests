@@ -1,16 +1,13 @@
-import ./helpers { disputed, five_days, spell, stopped }
+import ./driver { printed, printed_prices, total }
+import ./helpers { disputed, five_days, shifting, spell, stopped }
 import ./model { misdated_voyage, model_clocks, random_voyage }
 import ./model_words as words { squeezed }
 import ./port_log { Spell }
 import ./stoppage { Stoppage, View }
 
-fn text_for(voyage: Voyage, is_short: Bool = false) -> Text {
-  full_text(voyage, statement.for_voyage(voyage), is_short)
-}
-
 // Whether a line of the example's statement has just these words, however they're spaced.
 fn has_line(expected: Str) -> Bool {
-  text_for(Voyage.example()).lines().any(line => squeezed(line) == expected)
+  printed(Voyage.example()).lines().any(line => squeezed(line) == expected)
 }
 
 // The owner has 4,040 minutes over and the charterer 1,445, each at 18,500 for 1,440.
@@ -48,7 +45,7 @@ test "text from a file can't send commands to the terminal" {
   })
 
   voyage.log.spells.push(spell(:stoppage(stoppage), "01 14:00", "01 16:00"))
-  expect not text_for(voyage).contains("\x1b")
+  expect not printed(voyage).contains("\x1b")
 }
 
 // The program chooses where its periods end, and the model says what each one has to show.
@@ -110,7 +107,7 @@ fn expect_statement_of_model(voyage: Voyage, is_short: Bool = false) {
     sections.insert(3, ("OUTSIDE THE STAY", ["Name From To Mark"] + marked))
   }
 
-  expect text_for(voyage, is_short).lines().map(squeezed).join("\n")
+  expect printed(voyage, is_short).lines().map(squeezed).join("\n")
     == sections.map(((title, lines)) => "{title}\n{lines.join("\n")}").join("\n\n")
 }
 
@@ -137,7 +134,7 @@ test "the example's statement matches the model, whichever party has the harsher
   expect_statement_of_model(voyage)
   swap(edit voyage.owner, edit voyage.charterer)
   expect_statement_of_model(voyage)
-  expect text_for(voyage).contains("USD -33,338.54")
+  expect printed(voyage).contains("USD -33,338.54")
 }
 
 test "the gap stands under the column that adds up to it" {
@@ -150,37 +147,25 @@ test "the gap stands under the column that adds up to it" {
   expect lines[5] == "Owner's bill less charterer's                 USD 33,338.54"
 }
 
-// The short statement's price, below its headings.
-fn short_prices(take spells: List<Spell>) -> List<Text> {
-  sections = text_for(five_days(spells), is_short: true).split_text("\n\n")
-  sections[2].lines()[2..].map(line => squeezed(line).replace("USD ", ""))
-}
-
 // The survey is on the owner's demurrage, until conceding the shifting brings it into the
 // allowance.
 test "a row that is worth nothing alone stays, if the total needs its price in turn" {
-  expect short_prices([
-    disputed("Shifting", "01 10:00", "01 12:00"),
-    disputed("Survey", "04 08:00", "04 09:00"),
-  ])
-    == [
-      "Shifting, Mon 01 Mar 10:00 2,000.00 2,000.00",
-      "Survey, Thu 04 Mar 08:00 0.00 1,000.00",
-      "Owner's bill less charterer's 3,000.00",
-      "4 rows hidden",
-    ]
+  voyage = five_days([shifting(), disputed("Survey", "04 08:00", "04 09:00")])
+  expect printed_prices(voyage, is_short: true) == [
+    "Shifting, Mon 01 Mar 10:00 2,000.00 2,000.00",
+    "Survey, Thu 04 Mar 08:00 0.00 1,000.00",
+    total("3,000.00"),
+    "4 rows hidden",
+  ]
 }
 
 // In turn, the survey is worth 500.00 and the strike -500.00.
 test "rows that are worth nothing alone are hidden, if their prices in turn cancel" {
-  expect short_prices([
-    disputed("Shifting", "01 10:00", "01 12:00"),
+  voyage = five_days([
+    shifting(),
     disputed("Survey", "04 08:00", "04 08:30"),
     spell(stopped("Strike", charterer: View { counts: 100 }), "04 09:00", "04 09:30"),
   ])
-    == [
-      "Shifting, Mon 01 Mar 10:00 2,500.00 2,500.00",
-      "Owner's bill less charterer's 2,500.00",
-      "6 rows hidden",
-    ]
+  expect printed_prices(voyage, is_short: true)
+    == ["Shifting, Mon 01 Mar 10:00 2,500.00 2,500.00", total("2,500.00"), "6 rows hidden"]
 }

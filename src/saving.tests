@@ -3,11 +3,9 @@ import extra/tui
 import server/scenarios {
   HostProcess, becomes_true, power_loss, read_file, set_disk_fault, start_command, wait, write_file,
 }
+import ./driver { rename_to_tern }
 import ./main
 import ./voyage { Voyage }
-
-// Opens the terms, and renames the ship.
-const rename = "2\r\x15Tern\r"
 
 fn screen(process: HostProcess) -> Text {
   var pane = tui.Pane.new(80, 24, 0)
@@ -31,8 +29,8 @@ test "of two copies that change one file at once, one saves and the other says s
     if each(true, false) { write_file("voyage.json", Voyage.example().to_file()) }
     tern = start_on_file()
     gull = start_on_file()
-    tern.type_text(rename)
-    gull.type_text(rename.replace("Tern", "Gull"))
+    tern.type_text(rename_to_tern)
+    gull.type_text(rename_to_tern.replace("Tern", "Gull"))
     wait(5s)
 
     (winner, loser, lost) = if ship_on_disk() == "Tern" {
@@ -55,7 +53,7 @@ test "a change is saved once a bad disk recovers, and outlasts a power cut" with
     write_file("voyage.json", Voyage.example().to_file())
     process = start_on_file()
     set_disk_fault(each(:full, :error, :error_after(1)))
-    process.type_text(rename)
+    process.type_text(rename_to_tern)
     expect becomes_true(1s, () => screen(process).contains("Not saved"))
     set_disk_fault(:ok)
     expect becomes_true(2100ms, () => not screen(process).contains("Not saved"))
@@ -69,7 +67,7 @@ test "whatever fails during a save, the file holds the old voyage or the new" wi
     write_file("voyage.json", Voyage.example().to_file())
     process = start_on_file()
     simulate(() => {
-      process.type_text(rename)
+      process.type_text(rename_to_tern)
       wait(100ms)
     })
 
@@ -82,13 +80,13 @@ test "a version that someone else has put back isn't overwritten" with scenarios
   scenarios.run(main.main, autostart: false, () => {
     write_file("voyage.json", Voyage.example().to_file())
     process = start_on_file()
-    process.type_text(rename)
+    process.type_text(rename_to_tern)
     expect becomes_true(1s, () => ship_on_disk() == "Tern")
     wait(1s)
 
     restored: Text = each(Voyage.example().to_file(), "no longer a voyage")
     write_file("voyage.json", restored)
-    process.type_text(rename.replace("Tern", "Gull"))
+    process.type_text(rename_to_tern.replace("Tern", "Gull"))
     wait(5s)
     expect screen(process).contains("Not saved: another program has changed the file")
     expect read_file("voyage.json") == restored
@@ -102,7 +100,7 @@ test "undoing a change whose save failed undoes it on disk too" with scenarios {
 
     // The new file takes the old one's place, and then the folder's sync fails.
     set_disk_fault(:error_after(1))
-    process.type_text(rename)
+    process.type_text(rename_to_tern)
     expect becomes_true(1s, () => screen(process).contains("Not saved"))
     expect ship_on_disk() == "Tern"
 

@@ -12,7 +12,7 @@ test "a broken crane's form opens with no number, and takes only one from 1 to 1
   expect tester.press("0\r2 08:00\r1600\rWire\r").contains("Cranes are numbered from 1 to 10.")
   expect words_on(tester.press("\t{clear}2\r\r\r\r"))[6]
     == "Crane 2 broken Tue 02 Mar 2027 08:00 Tue 02 Mar 16:00 Wire"
-  expect words_on(tester.press("4")).has("Demurrage USD 46,000.00 USD 46,000.00")
+  tester.expect_bills("46,000.00", "46,000.00")
 }
 
 test "a broken crane's form opens with what was logged, and takes only a crane that the ship has" {

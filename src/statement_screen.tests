@@ -1,4 +1,4 @@
-import ./driver { Driver, clear, down, end, words_on }
+import ./driver { Driver, clear, down, end, printed, words_on }
 import ./helpers { five_days, spell }
 import ./model { misdated_voyage, model_clocks, random_voyage }
 import ./model_words as words
@@ -66,6 +66,5 @@ test "a blank currency is left out, and a long one is cut short on the screen bu
   lines = words_on(tester.press("2{down.repeat(7)}\r{clear}{currency}\r4"))
   expect lines[0].ends_with("Gap {on_screen}0.00")
   expect lines.has("Demurrage {on_screen}48,000.00 {on_screen}48,000.00")
-  expect words_on(report.full_text(tester.voyage(), statement.for_voyage(tester.voyage())))
-    .has("Demurrage {in_print}48,000.00 {in_print}48,000.00")
+  expect words_on(printed(tester.voyage())).has("Demurrage {in_print}48,000.00 {in_print}48,000.00")
 }

@@ -38,5 +38,5 @@ test "deleting a milestone that has no time does nothing, so one u brings the ti
   expect words_on(tester.screen())[3] == "Ship berthed not entered yet"
   expect message_after(edit tester, "d") == keys and keys.ends_with("q quit")
   expect message_after(edit tester, "u") == "Undone: you deleted Ship berthed."
-  expect words_on(tester.press("4")).has("Demurrage USD 48,000.00 USD 48,000.00")
+  tester.expect_bills("48,000.00", "48,000.00")
 }

@@ -6,9 +6,9 @@ import ./contract { Excuse }
 import ./driver { Driver, clear, down, home, left, right, spell_keys, words_on }
 import ./fields { Field }
 import ./helpers { at, stopped }
-import ./model { random_stoppage }
 import ./model_words { name_words, terms_rows, time_words }
 import ./port_log { Cause, PortLog, Spell }
+import ./random_voyages { random_stoppage }
 
 // There are few times, so that spells often begin together.
 fn random_time(edit rng: Rng) -> Time { Time { minute: at("24 11:00") + rng.below(4) * 1380 } }

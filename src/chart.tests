@@ -1,7 +1,8 @@
 import ./contract { Party, Terms }
 import ./helpers { march, spell }
-import ./model { ModelMinute, is_during, model_clocks, random_voyage }
+import ./model { ModelMinute, is_during, model_clocks }
 import ./port_log { PortLog, Spell }
+import ./random_voyages { random_voyage }
 import ./statement
 import ./voyage { Voyage }
 

@@ -1,12 +1,13 @@
 import random { Rng }
 import ./driver { Driver, clear, down, end, escape, home, spell_keys, words_on }
 import ./helpers { first_to_fifth, march, spell, stopped }
-import ./model { minute_of, misdated_voyage, random_stoppage, random_voyage }
+import ./model { minute_of }
 import ./model_words {
   length_words, mark_words, name_words, stoppage_words, time_words, view_words,
 }
 import ./port_log { Milestone }
 import ./port_time { Time }
+import ./random_voyages { misdated_voyage, random_stoppage, random_voyage }
 import ./stoppage { View }
 import ./voyage { Voyage }
 

@@ -4,7 +4,7 @@ import system { FakeDisk, FakeEnv, FakeLog, FakeStdin, FakeStdout }
 import unix { FakeTerminal }
 import ./driver { printed, rename_to_tern }
 import ./helpers { shifting_and_survey }
-import ./model { random_voyage }
+import ./random_voyages { random_voyage }
 
 with Env = FakeEnv.new(),
   Fs, Disk = FakeDisk.new(),

@@ -1,153 +1,11 @@
-// Checks whole statements against a slow model, which works from SPEC.md's and README.md's words a
-// minute at a time, and calls none of the program's rules.
-import random { Rng }
-import ./clocks { Entry }
-import ./contract {
-  Clause, CraneTerms, Exception, HolidayTerms, Money, NoticeTerms, OfficeHours, Party, Reading,
-  Terms, Weekend,
-}
-import ./helpers { at, stopped }
-import ./port_log { Cause, PortLog, Spell }
+// A slow model of the calculation, which works from SPEC.md's and README.md's words a minute at a
+// time, and calls none of the program's rules.
+import ./contract { Clause, Exception, OfficeHours, Party, Reading }
+import ./port_log { Cause }
 import ./port_time { Time }
-import ./ruling { Ground, Phase, whole_minute }
-import ./statement { Dispute, Statement }
-import ./stoppage { Stoppage, View }
+import ./ruling { Ground }
+import ./stoppage { Stoppage }
 import ./voyage { Voyage }
-
-// Times fall on a coarse grid, so that events often overlap and tie.
-const step = 233
-
-fn random_exception(edit rng: Rng) -> Exception {
-  Exception {
-    counts: [0, 0, 33, 50, 50, 100][rng.below(6)],
-    applies_before_loading: toss(edit rng),
-    still_applies: toss(edit rng),
-  }
-}
-
-fn random_reading(edit rng: Rng) -> Reading {
-  opens = rng.below(12) * 60
-  office_hours = OfficeHours { opens, closes: opens + 60 + rng.below(13) * 60 }
-  Reading {
-    notice: NoticeTerms {
-      needs_berth: toss(edit rng),
-      office_hours: if toss(edit rng) { office_hours } else { none },
-      turn_time: rng.below(13) * 60,
-      starts_with_loading: toss(edit rng),
-    },
-    holidays: HolidayTerms {
-      exception: random_exception(edit rng),
-      weekend: Weekend.all[rng.below(Weekend.all.size)],
-      unless_worked: toss(edit rng),
-    },
-    rain: random_exception(edit rng),
-    cranes: CraneTerms { exception: random_exception(edit rng), is_pro_rata: toss(edit rng) },
-  }
-}
-
-fn random_view(edit rng: Rng) -> View {
-  View { counts: [0, 0, 33, 50, 50, 100][rng.below(6)], still_applies: toss(edit rng) }
-}
-
-// There are few names, so that stoppages often share one.
-pub fn random_stoppage(edit rng: Rng) -> Stoppage {
-  owner = random_view(edit rng)
-  Stoppage {
-    name: ["Shifting", "Strike", "Survey"][rng.below(3)],
-    clause: ["", "cl. 12", "cl. 14(b)"][rng.below(3)],
-    owner,
-    charterer: if rng.below(4) == 0 { owner } else { random_view(edit rng) },
-  }
-}
-
-fn toss(edit rng: Rng) -> Bool { rng.below(2) == 0 }
-
-// The values are drawn evenly, since generated ones lean toward quiet stays with no overlaps.
-pub fn random_voyage(seed: u32) -> Voyage {
-  var rng = random.new(seed)
-  first_day = at("01 00:00") + rng.below(7) * 1440
-  notice = first_day + rng.below(5) * step
-  berthed = first_day + rng.below(8) * step
-  began = berthed + rng.below(4) * step
-  cranes = 1 + rng.below(10)
-
-  var spells = List<Spell>()
-  for number in 0..rng.below(14) {
-    crane = 1 + rng.below(cranes)
-    causes: [Cause; 5] = [:rain, :holiday, :worked, :breakdown(crane), :breakdown(crane)]
-    from = first_day + (rng.below(24) - 2) * step
-    to = from + (1 + rng.below(8)) * step
-    spells.push(Spell {
-      cause: causes[rng.below(5)],
-      from: Time { minute: from },
-      to: Time { minute: to },
-      remark: "Entry {number}",
-    })
-  }
-
-  for number in 0..rng.below(6) {
-    from = first_day + (rng.below(20) - 2) * step
-    spells.insert(rng.below(spells.size + 1), Spell {
-      cause: :stoppage(random_stoppage(edit rng)),
-      from: Time { minute: from },
-      to: Time { minute: from + (1 + rng.below(8)) * step },
-      remark: "Stoppage {number}",
-    })
-  }
-
-  Voyage {
-    terms: Terms {
-      ..Voyage.example().terms,
-      currency: "EUR",
-      cranes,
-      allowance: rng.below(12) * step,
-      daily_rate: Money.units(rng.below(5_000_000)),
-    },
-    owner: random_reading(edit rng),
-    charterer: random_reading(edit rng),
-    log: PortLog {
-      notice: Time { minute: notice },
-      berthed: Time { minute: berthed },
-      loading_began: Time { minute: began },
-      loading_ended: Time { minute: max(began, notice) + rng.below(20) * step },
-      spells,
-    },
-  }
-}
-
-// A random voyage with a few more spells of any kind. Their ends are at the stay's, or a day, a
-// month or a year from them, give or take a minute.
-pub fn misdated_voyage(seed: u32) -> Voyage {
-  var voyage = random_voyage(seed), rng = random.new(seed)
-  for number in 0..1 + rng.below(4) {
-    [one, other] = [time_around(edit rng, voyage), time_around(edit rng, voyage)]
-    if one == other { continue }
-    causes: [Cause; 5] = [
-      :rain,
-      :holiday,
-      :worked,
-      :breakdown(voyage.terms.cranes),
-      :stoppage(random_stoppage(edit rng)),
-    ]
-    voyage.log.spells.insert(rng.below(voyage.log.spells.size + 1), Spell {
-      cause: causes[rng.below(5)],
-      from: Time { minute: min(one, other) },
-      to: Time { minute: max(one, other) },
-      remark: "Misdated {number}",
-    })
-  }
-
-  voyage
-}
-
-fn time_around(edit rng: Rng, voyage: Voyage) -> Int {
-  distance = [0, 1, 1, 1, 28, 366][rng.below(6)] * 1440 + rng.below(3) - 1
-  if toss(edit rng) {
-    beginning_of(voyage) - distance
-  } else {
-    minute_of(voyage.log.loading_ended) + distance
-  }
-}
 
 pub fn beginning_of(voyage: Voyage) -> Int {
   min(minute_of(voyage.log.notice), minute_of(voyage.log.berthed))
@@ -355,116 +213,10 @@ pub fn model_prices(voyage: Voyage) -> List<(Ground, Int, Int)> {
 }
 
 // Gives the owner the charterer's view of one entry, as an analyst would by editing it.
-fn with_conceded(take voyage: Voyage, position: Size) -> Voyage {
+pub fn with_conceded(take voyage: Voyage, position: Size) -> Voyage {
   if edit voyage.log.spells[position].cause is :stoppage(stoppage) {
     stoppage.owner = stoppage.charterer
   }
 
   voyage
-}
-
-// Converts the program's counted time to the model's parts, which has to leave nothing over.
-fn in_parts(voyage: Voyage, counted: Int) -> Int {
-  expect counted * parts_per_minute(voyage) % whole_minute == 0
-  counted * parts_per_minute(voyage) / whole_minute
-}
-
-test "every minute, both accounts and the gap match the model" (seed: u32) {
-  set_time_limit(120s)
-  voyage = random_voyage(seed)
-  actual = statement.for_voyage(voyage)
-  clocks = model_clocks(voyage)
-  for i, party in [Party.owner, :charterer] {
-    clock = clocks[i]
-    var minutes = List<(Ground, Int, Bool)>()
-    for period in actual.periods {
-      Entry { phase, ruling, used } = period.entry(party)
-      share = in_parts(voyage, ruling.share)
-      minutes.grow_by(period.to - period.from, (ruling.ground, share, phase == :on_demurrage))
-      expect in_parts(voyage, used) == clock.at(period.to - 1).used
-    }
-
-    expect minutes
-      == clock.minutes.map(minute => (minute.ground, minute.share, minute.is_on_demurrage))
-
-    account = actual.account(party)
-    expect account.notice_good == clock.notice_good and account.setting.start == clock.start
-    expect actual.runs_out(party) == clock.runs_out
-    expect in_parts(voyage, account.used) == clock.used
-    expect account.bill.units == model_cents(voyage, clock.used)
-  }
-
-  expect actual.gap().units
-    == model_cents(voyage, clocks[0].used) - model_cents(voyage, clocks[1].used)
-}
-
-test "a period ends wherever a stoppage begins or ends" (seed: u32) {
-  voyage = random_voyage(seed)
-  for period in statement.for_voyage(voyage).periods {
-    for spell in voyage.log.spells {
-      if spell.cause is not :stoppage(_) { continue }
-      expect [spell.from, spell.to].all(time => not period.from < time.minute < period.to)
-    }
-  }
-}
-
-test "each clause's and each stoppage's price matches the model" (seed: u32) {
-  set_time_limit(120s)
-  voyage = random_voyage(seed)
-  expect statement.for_voyage(voyage).disputes
-      .map(dispute => (dispute.ground, dispute.alone.units, dispute.in_turn.units))
-    == model_prices(voyage)
-}
-
-test "a stoppage's price alone is what editing it takes off the bill, and the prices in turn add up" (
-  seed: u32,
-) {
-  set_time_limit(120s)
-  voyage = random_voyage(seed)
-  actual = statement.for_voyage(voyage)
-  expect actual.disputes.sum(dispute => dispute.in_turn.units) == actual.gap().units
-  for dispute in actual.disputes {
-    :stoppage(position) = dispute.ground else continue
-    edited = statement.for_voyage(with_conceded(voyage, position))
-    expect dispute.alone == actual.owner.bill - edited.owner.bill
-  }
-}
-
-// What a party's clock does in each minute of the stay.
-fn minutes_of(result: Statement, party: Party) -> List<(Phase, Int)> {
-  result.periods.flat_map(period => {
-    entry = period.entry(party)
-    List.filled(period.to - period.from, (entry.phase, Int(entry.ruling.share)))
-  })
-}
-
-test "a stoppage that both parties count at 100% changes no clock, bill or price" (seed: u32) {
-  set_time_limit(120s)
-  var voyage = random_voyage(seed), rng = random.new(seed)
-  before = statement.for_voyage(voyage)
-  position = rng.below(voyage.log.spells.size + 1)
-  from = minute_of(voyage.log.berthed) + rng.below(3000) - 500
-  [owner, charterer] = [toss(edit rng), toss(edit rng)]
-  voyage.log.spells.insert(position, Spell {
-    cause: stopped(
-      "Void",
-      View { counts: 100, still_applies: owner },
-      View { counts: 100, still_applies: charterer },
-    ),
-    from: Time { minute: from },
-    to: Time { minute: from + 1 + rng.below(3000) },
-  })
-
-  after = statement.for_voyage(voyage)
-  for party in Party.all {
-    expect minutes_of(after, party) == minutes_of(before, party)
-    expect after.runs_out(party) == before.runs_out(party)
-    expect after.account(party).bill == before.account(party).bill
-  }
-
-  // It has a row of its own if its views differ about demurrage, and that's worth nothing.
-  own_row = Dispute { ground: :stoppage(position), alone: 0, in_turn: 0 }
-  expect after.disputes.has(own_row) == (owner != charterer)
-  expect after.disputes.filter(row => row != own_row).map(row => (row.alone, row.in_turn))
-    == before.disputes.map(row => (row.alone, row.in_turn))
 }

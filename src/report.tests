@@ -1,8 +1,9 @@
 import ./driver { printed, printed_prices, total }
 import ./helpers { disputed, five_days, shifting, spell, stopped }
-import ./model { misdated_voyage, model_clocks, random_voyage }
+import ./model { model_clocks }
 import ./model_words as words { squeezed }
 import ./port_log { Spell }
+import ./random_voyages { misdated_voyage, random_voyage }
 import ./stoppage { Stoppage, View }
 
 // Whether a line of the example's statement has just these words, however they're spaced.

@@ -1,7 +1,8 @@
 import ./driver { Driver, clear, down, end, printed, words_on }
 import ./helpers { five_days, spell }
-import ./model { misdated_voyage, model_clocks, random_voyage }
+import ./model { model_clocks }
 import ./model_words as words
+import ./random_voyages { misdated_voyage, random_voyage }
 import ./stoppage { Stoppage, View }
 import ./voyage { Voyage }
 

@@ -1,6 +1,6 @@
 import ./driver { Driver, clear, down, end, escape, left, right, words_on }
-import ./model { random_voyage }
 import ./model_words { terms_rows }
+import ./random_voyages { random_voyage }
 
 // Opens the terms, and selects a field.
 fn at_field(field: Field) -> Driver {

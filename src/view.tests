@@ -1,7 +1,7 @@
 import random
 import ./contract { Citations }
 import ./driver { Driver, clear, down, end, escape, left, right, screen_after, up, words_on }
-import ./model { random_voyage }
+import ./random_voyages { random_voyage }
 import ./voyage { Voyage }
 
 test "the statement has both bills and the price of the disagreement" {

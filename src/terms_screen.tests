@@ -39,13 +39,6 @@ test "accepting a term's form as it opens changes nothing" {
   expect tester.app.form is none and tester.press("u").contains("nothing to undo")
 }
 
-test "u undoes one change at a time" {
-  var tester = at_field(:read(:weekend))
-  _ = tester.press("  u")
-  expect tester.voyage().owner.holidays.weekend == :saturday_and_sunday
-  expect tester.press("uu").contains("nothing to undo") and tester.voyage() == Voyage.example()
-}
-
 test "the clocks stay inside the stay when a change leaves fewer periods" {
   var tester = at_field(:read(:turn_time))
   tester.app.open(:clocks)

@@ -1,14 +1,15 @@
-// Types entries into the example, and makes the same changes to a plain list of its versions. Each
-// entry has to change just what it names, and undo has to pass through every version, and say
-// what it took back.
+// Draws entries for a voyage. Each has the keys to type, and makes the same change by hand to a
+// plain copy of the voyage.
 import random { Rng }
-import ./contract { Excuse }
-import ./driver { Driver, clear, down, home, left, right, spell_keys, words_on }
+import ./contract { Excuse, Party }
+import ./driver { clear, down, home, left, right, spell_keys }
 import ./fields { Field }
 import ./helpers { at, stopped }
 import ./model_words { name_words, terms_rows, time_words }
 import ./port_log { Cause, PortLog, Spell }
+import ./port_time { Time }
 import ./random_voyages { random_stoppage }
+import ./voyage { Voyage }
 
 // There are few times, so that spells often begin together.
 fn random_time(edit rng: Rng) -> Time { Time { minute: at("24 11:00") + rng.below(4) * 1380 } }
@@ -29,7 +30,7 @@ fn random_spell(edit rng: Rng, cause: Cause) -> Spell {
 
 fn log_row_keys(row: Int) -> Text { "1{home}{down.repeat(row)}" }
 
-fn field_keys(party: Party, field: Field) -> Text {
+pub fn field_keys(party: Party, field: Field) -> Text {
   row = fields.all.find(field) else panic("every field is listed")
   "2{home}{down.repeat(row)}{if party == :owner { left } else { right }}"
 }
@@ -40,14 +41,14 @@ fn add_in_order(edit log: PortLog, take spell: Spell) {
 }
 
 // The keys that make an entry, and what undo has to say of it.
-data Entry { keys: Text, words: Text }
+pub data Entry { keys: Text, words: Text }
 
 fn spell_words(spell: Spell) -> Text {
   "{name_words(spell.cause)}, {time_words(spell.from.minute, has_year: false)}"
 }
 
 // A term is under the nearest line above it that is a clause's.
-fn term_words(party: Party, field: Field) -> Text {
+pub fn term_words(party: Party, field: Field) -> Text {
   rows = terms_rows(Voyage {})
   at = fields.all.find(field) else panic("every field is listed")
   whose = if rows[at].is_agreed {
@@ -141,7 +142,7 @@ fn changed_reading(edit rng: Rng, edit voyage: Voyage) -> Entry {
   Entry { keys: field_keys(party, field) + keys, words: "changed {term_words(party, field)}" }
 }
 
-fn random_entry(edit rng: Rng, edit voyage: Voyage) -> Entry {
+pub fn random_entry(edit rng: Rng, edit voyage: Voyage) -> Entry {
   has_spells = not voyage.log.spells.is_empty()
   match rng.below(6) {
     0 if has_spells => changed_spell(edit rng, edit voyage)
@@ -150,51 +151,4 @@ fn random_entry(edit rng: Rng, edit voyage: Voyage) -> Entry {
     3 | 4 => changed_reading(edit rng, edit voyage)
     else => new_spell(edit rng, edit voyage)
   }
-}
-
-fn expect_undone(edit tester: Driver, screen: Int, words: Str) {
-  expect words_on(tester.press("{screen}u"))[23] == "Undone: you {words}."
-}
-
-test "each entry changes just what it names, and u takes back and names one at a time" (seed: u32) {
-  set_time_limit(120s)
-  var tester = Driver(), rng = random.new(seed)
-  var voyage = Voyage.example(), earlier = List<(Voyage, Text)>()
-  for _ in 0..16 {
-    if rng.below(6) > 0 {
-      before = copy voyage
-      entry = random_entry(edit rng, edit voyage)
-      _ = tester.press(entry.keys)
-      if voyage != before { earlier.push((before, entry.words)) }
-    } else if earlier.pop() is some((previous, words)) {
-      voyage = previous
-      expect_undone(edit tester, 1 + rng.below(4), words)
-    } else {
-      expect tester.press("u").contains("nothing to undo")
-    }
-
-    expect tester.app.form is none and tester.voyage() == voyage
-  }
-
-  for (version, words) in reverse earlier {
-    expect_undone(edit tester, 1 + rng.below(4), words)
-    expect tester.voyage() == version
-  }
-
-  expect tester.press("u").contains("nothing to undo")
-}
-
-test "u names any term in full at 80 by 24" {
-  field = each(fields.all)
-  party = each(Party.all)
-  typed: Text = match field {
-    :read(point) if not point.is_typed() => ""
-    :read(:office_hours) => "{clear}01:00-02:00\r"
-    :read(:turn_time) | :agreed(:allowance) => "{clear}7h\r"
-    else => "{clear}7\r"
-  }
-
-  var tester = Driver()
-  _ = tester.press("{field_keys(party, field)}\r{typed}")
-  expect_undone(edit tester, 4, "changed {term_words(party, field)}")
 }

@@ -2,20 +2,19 @@
 //
 // The clocks jump from one change to the next. The claims say that this gives just what ruling on
 // each minute in turn would.
-import ./contract { Party, Reading }
+import ./contract { Party }
 import ./notice
 import ./port_log { Stay }
 import ./port_time { Minute, last_minute }
 import ./ruling { Phase, Ruling, due_share, is_right, rule, whole_minute }
-import ./stoppage { View }
+import ./stance { Stance }
 import ./timeline { Facts, Stretch, Timeline, is_true_to, logged_facts }
 
 // Counted time, in parts of a minute.
 pub type Counted = Int where 0 <= it <= last_minute * whole_minute
 
-// All that decides how one clock runs. `views` go by position in the log, and `start` is none if
-// the clock never starts.
-pub data Setting { reading: Reading, views: List<View?>, allowance: Minute, start: Minute? }
+// All that decides how one clock runs. `start` is none if the clock never starts.
+pub data Setting { stance: Stance, allowance: Minute, start: Minute? }
 
 // What one clock does in a period. `used` is what it shows when the period ends.
 pub data Entry { phase: Phase, ruling: Ruling, used: Counted }
@@ -35,26 +34,16 @@ pub fn Period.disputed(self) -> Int {
 
 pub data Clocks { periods: List<Period>, owner_used: Counted, charterer_used: Counted }
 
-pub spec fn due_setting(
-  stay: Stay,
-  reading: Reading,
-  views: List<View?>,
-  allowance: Minute,
-) -> Setting {
-  Setting { reading, views, allowance, start: notice.due_start(stay, reading) }
+pub spec fn due_setting(stay: Stay, stance: Stance, allowance: Minute) -> Setting {
+  Setting { stance, allowance, start: notice.due_start(stay, stance.reading) }
 }
 
-pub fn Setting.new(
-  timeline: Timeline,
-  reading: Reading,
-  views: List<View?>,
-  allowance: Minute,
-) -> Setting {
-  claim result == due_setting(timeline.stay, reading, views, allowance)
-  claim result.reading == reading and result.views == views and result.allowance == allowance
-  claim result.start == notice.clock_start(timeline, reading)
+pub fn Setting.new(timeline: Timeline, stance: Stance, allowance: Minute) -> Setting {
+  claim result == due_setting(timeline.stay, stance, allowance)
+  claim result.stance == stance and result.allowance == allowance
+  claim result.start == notice.clock_start(timeline, stance.reading)
 
-  Setting { reading, views, allowance, start: notice.clock_start(timeline, reading) }
+  Setting { stance, allowance, start: notice.clock_start(timeline, stance.reading) }
 }
 
 // A minute's phase goes by what the clock shows as that minute begins.
@@ -73,7 +62,7 @@ pub spec fn used_by(stay: Stay, setting: Setting, time: Int) -> Int {
   if time <= stay.beginning() or time > stay.loading_ended { return 0 }
   before = used_by(stay, setting, time - 1)
   phase = phase_of(setting, time - 1, before)
-  before + due_share(setting.reading, setting.views, logged_facts(stay, time - 1), phase)
+  before + due_share(setting.stance, logged_facts(stay, time - 1), phase)
 }
 
 // The entry is right for every minute from `from` to `to`.
@@ -86,13 +75,7 @@ pub spec fn is_faithful(
 ) -> Bool {
   entry.used == used_by(stay, setting, to) and every minute in from..to {
     entry.phase == phase_of(setting, minute, used_by(stay, setting, minute))
-      and is_right(
-        entry.ruling,
-        setting.reading,
-        setting.views,
-        logged_facts(stay, minute),
-        entry.phase,
-      )
+      and is_right(entry.ruling, setting.stance, logged_facts(stay, minute), entry.phase)
   }
 }
 
@@ -187,7 +170,7 @@ fn Setting.phase(self, minute: Minute, used: Counted) -> Phase {
 // A clock that shows `used` when the stretch begins keeps its phase until `to`.
 spec fn keeps_phase(setting: Setting, from: Int, to: Int, facts: Facts, used: Int) -> Bool {
   phase = phase_of(setting, from, used)
-  share = due_share(setting.reading, setting.views, facts, phase)
+  share = due_share(setting.stance, facts, phase)
   every minute in from..to {
     phase_of(setting, minute, used + share * (minute - from)) == phase
   }
@@ -203,7 +186,7 @@ fn Setting.phase_end(self, stretch: Stretch, from: Minute, used: Counted) -> Min
     :not_started => if @start is some(start) { min(start, stretch.to) } else { stretch.to }
     :on_demurrage => stretch.to
     :in_allowance => {
-      share = rule(@reading, @views, stretch.facts, :in_allowance).share
+      share = rule(@stance, stretch.facts, :in_allowance).share
       if share == 0 { return stretch.to }
       minutes_left = (@allowance * whole_minute - used).ceil_div(share)
       min(from + minutes_left, stretch.to)
@@ -228,11 +211,10 @@ fn Setting.advance(
   // While the facts and the phase last, each minute adds the same share.
   prove every time in from..=to {
     used_by(stay, self, time)
-      == used
-        + due_share(@reading, @views, stretch.facts, phase_of(self, from, used)) * (time - from)
+      == used + due_share(@stance, stretch.facts, phase_of(self, from, used)) * (time - from)
   }
 
   phase = @phase(from, used)
-  ruling = rule(@reading, @views, stretch.facts, phase)
+  ruling = rule(@stance, stretch.facts, phase)
   Entry { phase, ruling, used: used + ruling.share * (to - from) }
 }

@@ -1,12 +1,12 @@
-import ./contract { Exception, NoticeTerms }
+import ./contract { Exception, NoticeTerms, Reading }
 import ./helpers { at, prompt_stay, spell }
 
 fn run_both(take stay: Stay, allowance: Minute, owner: Reading, charterer: Reading) -> Clocks {
   timeline = Timeline(stay)
   run(
     timeline,
-    Setting(timeline, owner, [], allowance),
-    Setting(timeline, charterer, [], allowance),
+    Setting(timeline, Stance { reading: owner }, allowance),
+    Setting(timeline, Stance { reading: charterer }, allowance),
   )
 }
 

@@ -30,7 +30,7 @@ pub fn notes(
 
   var lines = List<Text>()
   for excuse in Excuse.all {
-    found = standing(excuse, account.setting.reading, period.facts, entry.phase)
+    found = standing(excuse, account.setting.stance.reading, period.facts, entry.phase)
     if reason_for(:clause(:exception(excuse)), found, entry) is some(reason) {
       lines.push("{subject(excuse)}: {reason}")
     }
@@ -38,7 +38,7 @@ pub fn notes(
 
   var named = List<Text>(), names_by_reason = Map<Text, List<Text>>()
   for position in period.facts.stoppages {
-    found = stoppage_standing(account.setting.views, position, entry.phase)
+    found = stoppage_standing(account.setting.stance.views, position, entry.phase)
     reason = reason_for(:stoppage(position), found, entry) else continue
     name = printf.replace_control_chars(log.stoppage(position).name)
     named.append(note_lines(name, reason, columns))

@@ -29,10 +29,10 @@ pub proof fn nothing_counts_before_the_start(stay: Stay, setting: Setting, time:
 pub proof fn once_on_demurrage_always(stay: Stay, setting: Setting, from: Int, to: Int) {
   require stay.beginning() <= from <= to <= stay.loading_ended
   require phase_of(setting, from, used_by(stay, setting, from)) == :on_demurrage
-  require not setting.reading.holidays.exception.still_applies
-  require not setting.reading.rain.still_applies
-  require not setting.reading.cranes.exception.still_applies
-  require every view in setting.views {
+  require not setting.stance.reading.holidays.exception.still_applies
+  require not setting.stance.reading.rain.still_applies
+  require not setting.stance.reading.cranes.exception.still_applies
+  require every view in setting.stance.views {
     if view is some(held) { not held.still_applies }
   }
 

@@ -1,5 +1,6 @@
 // How much of one minute counts under one reading, and which clause says so.
 import ./contract { Clause, Excuse, Reading, is_weekend }
+import ./stance { Stance }
 import ./stoppage { View }
 import ./timeline { Facts }
 
@@ -79,10 +80,11 @@ pub spec fn least_share(views: [View?], stoppages: [Size], phase: Phase) -> Int 
 }
 
 // Overlapping exceptions don't add up or multiply. The one that excuses most decides.
-pub spec fn due_share(reading: Reading, views: [View?], facts: Facts, phase: Phase) -> Int {
+pub spec fn due_share(stance: Stance, facts: Facts, phase: Phase) -> Int {
   claim 0 <= result <= whole_minute
 
   if phase == :not_started { return 0 }
+  Stance { reading, views } = stance
   min(
     min(share_alone(:holidays, reading, facts, phase), share_alone(:rain, reading, facts, phase)),
     min(share_alone(:cranes, reading, facts, phase), least_share(views, facts.stoppages, phase)),
@@ -91,13 +93,8 @@ pub spec fn due_share(reading: Reading, views: [View?], facts: Facts, phase: Pha
 
 // In a tie, the holiday is cited before rain, rain before the cranes, and then the stoppages from
 // the top of the log.
-spec fn wins_ties(
-  ruling: Ruling,
-  reading: Reading,
-  views: [View?],
-  facts: Facts,
-  phase: Phase,
-) -> Bool {
+spec fn wins_ties(ruling: Ruling, stance: Stance, facts: Facts, phase: Phase) -> Bool {
+  Stance { reading, views } = stance
   beats_holiday = ruling.share < share_alone(:holidays, reading, facts, phase)
   beats_rain = ruling.share < share_alone(:rain, reading, facts, phase)
   beats_cranes = ruling.share < share_alone(:cranes, reading, facts, phase)
@@ -114,38 +111,32 @@ spec fn wins_ties(
 }
 
 // The ruling counts what is due, and cites the first ground that accounts for that share.
-pub spec fn is_right(
-  ruling: Ruling,
-  reading: Reading,
-  views: [View?],
-  facts: Facts,
-  phase: Phase,
-) -> Bool {
-  ruling.share == due_share(reading, views, facts, phase)
-    and wins_ties(ruling, reading, views, facts, phase)
+pub spec fn is_right(ruling: Ruling, stance: Stance, facts: Facts, phase: Phase) -> Bool {
+  ruling.share == due_share(stance, facts, phase)
+    and wins_ties(ruling, stance, facts, phase)
     and match ruling.ground {
       :clause(:notice) => phase == :not_started
       :clause(:allowance) => phase == :in_allowance and ruling.share == whole_minute
       :clause(:demurrage) => phase == :on_demurrage and ruling.share == whole_minute
       :clause(:exception(excuse)) => phase != :not_started
         and ruling.share < whole_minute
-        and ruling.share == share_alone(excuse, reading, facts, phase)
+        and ruling.share == share_alone(excuse, stance.reading, facts, phase)
       :stoppage(position) => phase != :not_started
         and ruling.share < whole_minute
         and facts.stoppages.has(position)
-        and ruling.share == stoppage_share(views, position, phase)
+        and ruling.share == stoppage_share(stance.views, position, phase)
     }
 }
 
-pub fn rule(reading: Reading, views: [View?], facts: Facts, phase: Phase) -> Ruling {
-  claim is_right(result, reading, views, facts, phase)
+pub fn rule(stance: Stance, facts: Facts, phase: Phase) -> Ruling {
+  claim is_right(result, stance, facts, phase)
 
   // Once on demurrage, only an exception that is marked as still applying takes any time off.
   claim if phase == :on_demurrage and result.share < whole_minute {
     match result.ground {
-      :clause(:exception(excuse)) => reading.exception(excuse).still_applies
+      :clause(:exception(excuse)) => stance.reading.exception(excuse).still_applies
       :clause(_) => false
-      :stoppage(position) => view_at(views, position) is some(view) and view.still_applies
+      :stoppage(position) => view_at(stance.views, position) is some(view) and view.still_applies
     }
   }
 
@@ -156,13 +147,14 @@ pub fn rule(reading: Reading, views: [View?], facts: Facts, phase: Phase) -> Rul
   }
 
   for excuse in Excuse.all {
-    if standing(excuse, reading, facts, phase) is :in_force(share) and share < ruling.share {
+    if standing(excuse, stance.reading, facts, phase) is :in_force(share) and share < ruling.share {
       ruling = Ruling { ground: :clause(:exception(excuse)), share }
     }
   }
 
   for position in facts.stoppages {
-    if stoppage_standing(views, position, phase) is :in_force(share) and share < ruling.share {
+    if stoppage_standing(stance.views, position, phase) is :in_force(share)
+        and share < ruling.share {
       ruling = Ruling { ground: :stoppage(position), share }
     }
   }

@@ -6,6 +6,7 @@ import ./notice
 import ./port_log { PortLog, Stay, logged_stay }
 import ./port_time { Minute, minutes_per_day }
 import ./ruling { Ground, whole_minute }
+import ./stance { Stance }
 import ./stoppage { View }
 import ./timeline { Timeline }
 import ./voyage { Voyage }
@@ -134,23 +135,17 @@ pub fn price(terms: Terms, used: Counted) -> Money {
   Money.units(cents)
 }
 
-// The account is what this reading makes of the stay.
-spec fn is_right(
-  account: Account,
-  stay: Stay,
-  terms: Terms,
-  reading: Reading,
-  views: List<View?>,
-) -> Bool {
-  account.setting == due_setting(stay, reading, views, terms.allowance)
-    and account.notice_good == notice.due_notice(stay, reading)
+// The account is what this stance makes of the stay.
+spec fn is_right(account: Account, stay: Stay, terms: Terms, stance: Stance) -> Bool {
+  account.setting == due_setting(stay, stance, terms.allowance)
+    and account.notice_good == notice.due_notice(stay, stance.reading)
     and account.used == used_by(stay, account.setting, stay.loading_ended)
     and is_price(account.bill, terms, account.used)
 }
 
-// What the stay would cost under any one reading, in cents.
-pub spec fn due_cents(stay: Stay, terms: Terms, reading: Reading, views: List<View?>) -> Int {
-  used = used_by(stay, due_setting(stay, reading, views, terms.allowance), stay.loading_ended)
+// What the stay would cost under any one stance, in cents.
+pub spec fn due_cents(stay: Stay, terms: Terms, stance: Stance) -> Int {
+  used = used_by(stay, due_setting(stay, stance, terms.allowance), stay.loading_ended)
   over = max(used - terms.allowance * whole_minute, 0)
   (over * terms.daily_rate.units + whole_day / 2) / whole_day
 }
@@ -160,22 +155,21 @@ spec fn are_priced(
   disputes: [Dispute],
   stay: Stay,
   terms: Terms,
-  owner: Reading,
-  charterer: Reading,
-  views: List<View?>,
+  owner: Stance,
+  charterer: Stance,
 ) -> Bool {
   alone = [
-    Reading { ..owner, notice: charterer.notice },
-    Reading { ..owner, holidays: charterer.holidays },
-    Reading { ..owner, rain: charterer.rain },
-    Reading { ..owner, cranes: charterer.cranes },
+    Reading { ..owner.reading, notice: charterer.reading.notice },
+    Reading { ..owner.reading, holidays: charterer.reading.holidays },
+    Reading { ..owner.reading, rain: charterer.reading.rain },
+    Reading { ..owner.reading, cranes: charterer.reading.cranes },
   ]
   in_turn = [
-    owner,
-    Reading { ..owner, notice: charterer.notice },
-    Reading { ..charterer, rain: owner.rain, cranes: owner.cranes },
-    Reading { ..charterer, cranes: owner.cranes },
-    charterer,
+    owner.reading,
+    Reading { ..owner.reading, notice: charterer.reading.notice },
+    Reading { ..charterer.reading, rain: owner.reading.rain, cranes: owner.reading.cranes },
+    Reading { ..charterer.reading, cranes: owner.reading.cranes },
+    charterer.reading,
   ]
 
   disputes.map(dispute => dispute.ground) == [
@@ -186,23 +180,19 @@ spec fn are_priced(
   ]
     and every i in 0..4 {
       disputes[i].alone.units
-          == due_cents(stay, terms, owner, views) - due_cents(stay, terms, alone[i], views)
+          == due_cents(stay, terms, owner)
+            - due_cents(stay, terms, Stance { ..owner, reading: alone[i] })
         and disputes[i].in_turn.units
-          == due_cents(stay, terms, in_turn[i], views)
-            - due_cents(stay, terms, in_turn[i + 1], views)
+          == due_cents(stay, terms, Stance { ..owner, reading: in_turn[i] })
+            - due_cents(stay, terms, Stance { ..owner, reading: in_turn[i + 1] })
     }
 }
 
 // The owner's views, with the charterer's in their place from position `from` up to `to`.
-pub spec fn conceded_views(
-  owner: List<View?>,
-  charterer: List<View?>,
-  from: Int,
-  to: Int,
-) -> List<View?> {
-  require 0 <= from <= to <= owner.size and owner.size == charterer.size
+pub spec fn conceded_views(owner: Stance, charterer: Stance, from: Int, to: Int) -> List<View?> {
+  require 0 <= from <= to <= owner.views.size and owner.views.size == charterer.views.size
 
-  owner[..from] + charterer[from..to] + owner[to..]
+  owner.views[..from] + charterer.views[from..to] + owner.views[to..]
 }
 
 // The row is for a stoppage whose views differ, with what the owner would lose by conceding it:
@@ -212,21 +202,17 @@ pub spec fn is_stoppage_price(
   row: Dispute,
   stay: Stay,
   terms: Terms,
-  owner: Reading,
-  charterer: Reading,
-  ours: List<View?>,
-  theirs: List<View?>,
+  owner: Stance,
+  charterer: Stance,
 ) -> Bool {
-  row.ground is :stoppage(at)
-    and at < ours.size
-    and ours.size == theirs.size
-    and ours[at] != theirs[at]
-    and row.alone.units
-      == due_cents(stay, terms, owner, ours)
-        - due_cents(stay, terms, owner, conceded_views(ours, theirs, at, at + 1))
-    and row.in_turn.units
-      == due_cents(stay, terms, charterer, conceded_views(ours, theirs, 0, at))
-        - due_cents(stay, terms, charterer, conceded_views(ours, theirs, 0, at + 1))
+  :stoppage(at) = row.ground else return false
+  if at >= owner.views.size or owner.views.size != charterer.views.size { return false }
+  just_this = Stance { ..owner, views: conceded_views(owner, charterer, at, at + 1) }
+  before = Stance { ..charterer, views: conceded_views(owner, charterer, 0, at) }
+  after = Stance { ..charterer, views: conceded_views(owner, charterer, 0, at + 1) }
+  owner.views[at] != charterer.views[at]
+    and row.alone.units == due_cents(stay, terms, owner) - due_cents(stay, terms, just_this)
+    and row.in_turn.units == due_cents(stay, terms, before) - due_cents(stay, terms, after)
 }
 
 spec fn position_of(row: Dispute) -> Int {
@@ -234,12 +220,12 @@ spec fn position_of(row: Dispute) -> Int {
 }
 
 // Each of the first `count` spells whose views differ has one row, in the log's order.
-spec fn lists_disputed(rows: [Dispute], ours: [View?], theirs: [View?], count: Int) -> Bool {
-  count <= ours.size
-    and count <= theirs.size
+spec fn lists_disputed(rows: [Dispute], owner: Stance, charterer: Stance, count: Int) -> Bool {
+  count <= owner.views.size
+    and count <= charterer.views.size
     and (every i in 1..rows.size { position_of(rows[i - 1]) < position_of(rows[i]) })
     and every at in 0..count {
-      if ours[at] != theirs[at] {
+      if owner.views[at] != charterer.views[at] {
         any row in rows { position_of(row) == at }
       }
     }
@@ -268,23 +254,16 @@ pub fn for_voyage(voyage: Voyage) -> Statement {
   spec logged = logged_stay(voyage.log, voyage.terms.cranes)
   claim succeeds == (logged is not none)
 
-  // Each party gets the account of its own reading, and a clock that covers the whole stay.
+  // Each party gets the account of its own stance, and a clock that covers the whole stay.
   claim if succeeds and logged is some(stay) {
-    is_right(result.owner, stay, voyage.terms, voyage.owner, voyage.log.views(:owner))
-      and is_right(
-        result.charterer,
-        stay,
-        voyage.terms,
-        voyage.charterer,
-        voyage.log.views(:charterer),
-      )
+    is_right(result.owner, stay, voyage.terms, voyage.stance(:owner))
+      and is_right(result.charterer, stay, voyage.terms, voyage.stance(:charterer))
       and has_clocks_for(result, stay)
   }
 
   claim if succeeds and logged is some(stay) {
-    result.owner.bill.units == due_cents(stay, voyage.terms, voyage.owner, voyage.log.views(:owner))
-      and result.charterer.bill.units
-        == due_cents(stay, voyage.terms, voyage.charterer, voyage.log.views(:charterer))
+    result.owner.bill.units == due_cents(stay, voyage.terms, voyage.stance(:owner))
+      and result.charterer.bill.units == due_cents(stay, voyage.terms, voyage.stance(:charterer))
   }
 
   claim if succeeds and logged is some(stay) {
@@ -298,20 +277,22 @@ pub fn for_voyage(voyage: Voyage) -> Statement {
         result.disputes[..4],
         stay,
         voyage.terms,
-        voyage.owner,
-        voyage.charterer,
-        voyage.log.views(:owner),
+        voyage.stance(:owner),
+        voyage.stance(:charterer),
       )
   }
 
   // Below the clauses, there's a row for each disputed stoppage, and no other.
-  spec ours = voyage.log.views(:owner)
-  spec theirs = voyage.log.views(:charterer)
   claim if succeeds and logged is some(stay) {
     result.disputes.size >= 4
-      and lists_disputed(result.disputes[4..], ours, theirs, voyage.log.spells.size)
+      and lists_disputed(
+        result.disputes[4..],
+        voyage.stance(:owner),
+        voyage.stance(:charterer),
+        voyage.log.spells.size,
+      )
       and every row in result.disputes[4..] {
-        is_stoppage_price(row, stay, voyage.terms, voyage.owner, voyage.charterer, ours, theirs)
+        is_stoppage_price(row, stay, voyage.terms, voyage.stance(:owner), voyage.stance(:charterer))
       }
   }
 
@@ -321,9 +302,7 @@ pub fn for_voyage(voyage: Voyage) -> Statement {
   }
 
   // Parties who agree are never told that money is in dispute.
-  claim if succeeds
-      and voyage.owner == voyage.charterer
-      and voyage.log.views(:owner) == voyage.log.views(:charterer) {
+  claim if succeeds and voyage.stance(:owner) == voyage.stance(:charterer) {
     every dispute in result.disputes { dispute.alone == 0 and dispute.in_turn == 0 }
   }
 
@@ -334,36 +313,31 @@ pub fn for_voyage(voyage: Voyage) -> Statement {
     }
   }
 
-  Voyage { terms, owner, charterer, log } = voyage
-  timeline = Timeline(log.stay(terms.cranes))
-  (owner_views, charterer_views) = (log.views(:owner), log.views(:charterer))
+  terms = voyage.terms
+  timeline = Timeline(voyage.log.stay(terms.cranes))
+  (owner, charterer) = (voyage.stance(:owner), voyage.stance(:charterer))
   Statement {
     periods: clocks.run(
       timeline,
-      Setting(timeline, owner, owner_views, terms.allowance),
-      Setting(timeline, charterer, charterer_views, terms.allowance),
+      Setting(timeline, owner, terms.allowance),
+      Setting(timeline, charterer, terms.allowance),
     ).periods,
-    owner: account_under(timeline, terms, owner, owner_views),
-    charterer: account_under(timeline, terms, charterer, charterer_views),
-    disputes: price_clauses(timeline, terms, owner, charterer, owner_views)
-      + price_stoppages(timeline, terms, owner, charterer, owner_views, charterer_views),
+    owner: account_under(timeline, terms, owner),
+    charterer: account_under(timeline, terms, charterer),
+    disputes: price_clauses(timeline, terms, owner, charterer)
+      + price_stoppages(timeline, terms, owner, charterer),
   }
 }
 
-fn account_under(
-  timeline: Timeline,
-  terms: Terms,
-  reading: Reading,
-  views: List<View?>,
-) -> Account {
-  claim is_right(result, timeline.stay, terms, reading, views)
-  claim result.bill.units == due_cents(timeline.stay, terms, reading, views)
+fn account_under(timeline: Timeline, terms: Terms, stance: Stance) -> Account {
+  claim is_right(result, timeline.stay, terms, stance)
+  claim result.bill.units == due_cents(timeline.stay, terms, stance)
 
-  setting = Setting(timeline, reading, views, terms.allowance)
+  setting = Setting(timeline, stance, terms.allowance)
   used = setting.total(timeline)
   Account {
     setting,
-    notice_good: notice.takes_effect(timeline, reading),
+    notice_good: notice.takes_effect(timeline, stance.reading),
     used,
     bill: price(terms, used),
   }
@@ -381,19 +355,19 @@ const disputable: [Clause; 4] = [
 fn price_clauses(
   timeline: Timeline,
   terms: Terms,
-  owner: Reading,
-  charterer: Reading,
-  views: List<View?>,
+  owner: Stance,
+  charterer: Stance,
 ) -> List<Dispute> {
-  claim are_priced(result, timeline.stay, terms, owner, charterer, views)
+  claim are_priced(result, timeline.stay, terms, owner, charterer)
 
-  claimed = account_under(timeline, terms, owner, views).bill
-  var disputes = List<Dispute>(), reading = owner, remaining = claimed
+  claimed = account_under(timeline, terms, owner).bill
+  var disputes = List<Dispute>(), so_far = owner, just_this = owner, remaining = claimed
   for clause in disputable {
-    reading = conceding(reading, clause, charterer)
-    after = account_under(timeline, terms, reading, views).bill
-    alone =
-      claimed - account_under(timeline, terms, conceding(owner, clause, charterer), views).bill
+    so_far.reading = conceding(so_far.reading, clause, charterer.reading)
+    after = account_under(timeline, terms, so_far).bill
+
+    just_this.reading = conceding(owner.reading, clause, charterer.reading)
+    alone = claimed - account_under(timeline, terms, just_this).bill
     disputes.push(Dispute { ground: :clause(clause), alone, in_turn: remaining - after })
     remaining = after
   }
@@ -406,44 +380,38 @@ fn price_clauses(
 fn price_stoppages(
   timeline: Timeline,
   terms: Terms,
-  owner: Reading,
-  charterer: Reading,
-  owner_views: List<View?>,
-  charterer_views: List<View?>,
+  owner: Stance,
+  charterer: Stance,
 ) -> List<Dispute> {
-  proved require owner_views.size == charterer_views.size
-  claim lists_disputed(result, owner_views, charterer_views, owner_views.size)
+  proved require owner.views.size == charterer.views.size
+  claim lists_disputed(result, owner, charterer, owner.views.size)
   claim every row in result {
-    is_stoppage_price(row, timeline.stay, terms, owner, charterer, owner_views, charterer_views)
+    is_stoppage_price(row, timeline.stay, terms, owner, charterer)
   }
 
+  spec after_clauses = due_cents(timeline.stay, terms, Stance { ..charterer, views: owner.views })
   claim result.sum(row => row.in_turn.units)
-    == due_cents(timeline.stay, terms, charterer, owner_views)
-      - due_cents(timeline.stay, terms, charterer, charterer_views)
+    == after_clauses - due_cents(timeline.stay, terms, charterer)
 
-  claimed = account_under(timeline, terms, owner, owner_views).bill
-  var disputes = List<Dispute>(), views = owner_views
-  var remaining = account_under(timeline, terms, charterer, views).bill
-  for position, conceded in charterer_views {
-    invariant views == conceded_views(owner_views, charterer_views, 0, position)
-    invariant remaining.units == due_cents(timeline.stay, terms, charterer, views)
-    invariant disputes.sum(row => row.in_turn.units)
-      == due_cents(timeline.stay, terms, charterer, owner_views) - remaining.units
-    invariant lists_disputed(disputes, owner_views, charterer_views, position)
+  claimed = account_under(timeline, terms, owner).bill
+  var disputes = List<Dispute>(), so_far = Stance { ..charterer, views: owner.views }
+  var remaining = account_under(timeline, terms, so_far).bill
+  for position, conceded in charterer.views {
+    invariant so_far == Stance { ..charterer, views: conceded_views(owner, charterer, 0, position) }
+    invariant remaining.units == due_cents(timeline.stay, terms, so_far)
+    invariant disputes.sum(row => row.in_turn.units) == after_clauses - remaining.units
+    invariant lists_disputed(disputes, owner, charterer, position)
     invariant every row in disputes {
-      position_of(row) < position
-        and is_stoppage_price(
-          row, timeline.stay, terms, owner, charterer, owner_views, charterer_views,
-        )
+      position_of(row) < position and is_stoppage_price(row, timeline.stay, terms, owner, charterer)
     }
 
-    if conceded == owner_views[position] { continue }
-    views[position] = conceded
-    after = account_under(timeline, terms, charterer, views).bill
+    if conceded == owner.views[position] { continue }
+    so_far.views[position] = conceded
+    after = account_under(timeline, terms, so_far).bill
 
-    var just_this = owner_views
-    just_this[position] = conceded
-    alone = claimed - account_under(timeline, terms, owner, just_this).bill
+    var just_this = owner
+    just_this.views[position] = conceded
+    alone = claimed - account_under(timeline, terms, just_this).bill
     disputes.push(Dispute { ground: :stoppage(position), alone, in_turn: remaining - after })
     remaining = after
   }

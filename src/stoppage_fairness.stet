@@ -1,10 +1,11 @@
 // What a change to one stoppage does to a voyage's figures. Each rule compares two voyages.
 import ./clocks { Setting, due_setting, used_by }
-import ./contract { Reading, Terms }
+import ./contract { Terms }
 import ./notice { only_holidays_move_the_start }
 import ./port_log { PortLog, Spell, Stay, logged_stay }
 import ./port_time { Minute }
 import ./ruling { Phase, due_share, least_share, stoppage_share }
+import ./stance { Stance }
 import ./statement { conceded_views, due_cents, for_voyage }
 import ./stoppage { Stoppage, View }
 import ./timeline { differ_only_in_stoppages, logged_facts, logged_stoppages, same_other_facts }
@@ -42,15 +43,11 @@ pub proof fn conceding_costs_the_price_alone(voyage: Voyage, edited: Voyage, pos
   if for_voyage(voyage) returns before
       and logged_stay(voyage.log, voyage.terms.cranes) is some(stay)
       and logged_stay(edited.log, edited.terms.cranes) is some(other) {
-    views = edited.log.views(:owner)
-    prove views == conceded_views(
-      voyage.log.views(:owner),
-      voyage.log.views(:charterer),
-      position,
-      position + 1,
-    )
+    stance = edited.stance(:owner)
+    prove stance.views
+      == conceded_views(voyage.stance(:owner), voyage.stance(:charterer), position, position + 1)
     views_leave_the_facts(stay.spells, other.spells, position)
-    same_figures(stay, views, other, views, voyage.terms, voyage.owner)
+    same_figures(stay, stance, other, stance, voyage.terms)
     prove every i, row in before.disputes {
       if row.ground is :stoppage(_) { i >= 4 and row == before.disputes[4..][i - 4] }
     }
@@ -77,20 +74,21 @@ spec fn has_one_more<T: Exact>(items: [T], longer: [T], position: Size) -> Bool 
 // the clock at any time nor the bill. Every price is the difference between two such bills.
 pub proof fn full_count_changes_nothing(
   stay: Stay,
-  views: List<View?>,
+  stance: Stance,
   other: Stay,
-  more_views: List<View?>,
+  other_stance: Stance,
   position: Size,
   terms: Terms,
-  reading: Reading,
 ) {
-  require other == Stay { ..stay, spells: other.spells } and views.size == stay.spells.size
+  require other == Stay { ..stay, spells: other.spells } and other_stance.reading == stance.reading
+  require stance.views.size == stay.spells.size
   require has_one_more(stay.spells, other.spells, position)
-    and has_one_more(views, more_views, position)
+    and has_one_more(stance.views, other_stance.views, position)
   require other.spells[position].cause is :stoppage(_)
-  require more_views[position] is some(view) and view.counts == 100
-  claim are_counted_alike(stay, views, other, more_views, terms, reading)
+  require other_stance.views[position] is some(view) and view.counts == 100
+  claim are_counted_alike(stay, stance, other, other_stance, terms)
 
+  (views, more_views) = (stance.views, other_stance.views)
   prove every minute: Minute {
     every phase: Phase {
       stopped_share(stay, views, minute, phase) == stopped_share(other, more_views, minute, phase)
@@ -99,7 +97,7 @@ pub proof fn full_count_changes_nothing(
     full_count_adds_nothing(stay, views, other, more_views, position, minute, phase)
   }
 
-  same_figures(stay, views, other, more_views, terms, reading)
+  same_figures(stay, stance, other, other_stance, terms)
 }
 
 proof fn full_count_adds_nothing(
@@ -149,41 +147,33 @@ spec fn stops_alike(stay: Stay, views: List<View?>, other: Stay, other_views: Li
 // The two clocks start together, always show the same, and give the same bill.
 spec fn are_counted_alike(
   stay: Stay,
-  views: List<View?>,
+  stance: Stance,
   other: Stay,
-  other_views: List<View?>,
+  other_stance: Stance,
   terms: Terms,
-  reading: Reading,
 ) -> Bool {
-  setting = due_setting(stay, reading, views, terms.allowance)
-  other_setting = due_setting(other, reading, other_views, terms.allowance)
+  setting = due_setting(stay, stance, terms.allowance)
+  other_setting = due_setting(other, other_stance, terms.allowance)
   setting.start == other_setting.start
     and (every time: Int {
       used_by(stay, setting, time) == used_by(other, other_setting, time)
     })
-    and due_cents(stay, terms, reading, views) == due_cents(other, terms, reading, other_views)
+    and due_cents(stay, terms, stance) == due_cents(other, terms, other_stance)
 }
 
-proof fn same_figures(
-  stay: Stay,
-  views: List<View?>,
-  other: Stay,
-  other_views: List<View?>,
-  terms: Terms,
-  reading: Reading,
-) {
-  require other == Stay { ..stay, spells: other.spells }
+proof fn same_figures(stay: Stay, stance: Stance, other: Stay, other_stance: Stance, terms: Terms) {
+  require other == Stay { ..stay, spells: other.spells } and other_stance.reading == stance.reading
   require differ_only_in_stoppages(stay.spells, other.spells)
-  require stops_alike(stay, views, other, other_views)
-  claim are_counted_alike(stay, views, other, other_views, terms, reading)
+  require stops_alike(stay, stance.views, other, other_stance.views)
+  claim are_counted_alike(stay, stance, other, other_stance, terms)
 
-  only_holidays_move_the_start(stay, other, reading)
-  setting = due_setting(stay, reading, views, terms.allowance)
-  other_setting = due_setting(other, reading, other_views, terms.allowance)
+  only_holidays_move_the_start(stay, other, stance.reading)
+  setting = due_setting(stay, stance, terms.allowance)
+  other_setting = due_setting(other, other_stance, terms.allowance)
   prove every minute: Minute {
     every phase: Phase {
-      due_share(reading, views, logged_facts(stay, minute), phase)
-        == due_share(reading, other_views, logged_facts(other, minute), phase)
+      due_share(stance, logged_facts(stay, minute), phase)
+        == due_share(other_stance, logged_facts(other, minute), phase)
     }
   } by {
     same_other_facts(stay, other, minute)
@@ -201,8 +191,8 @@ proof fn same_clock(stay: Stay, setting: Setting, other: Stay, other_setting: Se
   require setting.start == other_setting.start and setting.allowance == other_setting.allowance
   require every minute: Minute {
     every phase: Phase {
-      due_share(setting.reading, setting.views, logged_facts(stay, minute), phase)
-        == due_share(other_setting.reading, other_setting.views, logged_facts(other, minute), phase)
+      due_share(setting.stance, logged_facts(stay, minute), phase)
+        == due_share(other_setting.stance, logged_facts(other, minute), phase)
     }
   }
 

@@ -2,6 +2,7 @@
 import json { Json }
 import ./contract { Party, Reading, Terms }
 import ./port_log { PortLog }
+import ./stance { Stance }
 
 const example_file: [u8] = embed "example.json"
 
@@ -26,4 +27,11 @@ pub fn Voyage.example() -> Voyage {
 
 pub fn Voyage.reading(self, party: Party) -> edit Reading {
   if party == :owner { @owner } else { @charterer }
+}
+
+pub fn Voyage.stance(self, party: Party) -> Stance {
+  claim result.reading == if party == :owner { @owner } else { @charterer }
+  claim result.views == @log.views(party)
+
+  Stance { reading: @reading(party), views: @log.views(party) }
 }

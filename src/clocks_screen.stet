@@ -11,7 +11,7 @@ import ./look
 import ./port_log { PortLog }
 import ./port_time { length_text }
 import ./ruling { whole_minute }
-import ./statement { Statement, price }
+import ./statement { Statement, bill_for }
 import ./timeline { Facts }
 import ./wording {
   counted_text, difference_text, facts_text, ground_text, money_text, period_text, share_text,
@@ -75,7 +75,7 @@ pub fn show(edit app: App, terms: Terms, log: PortLog, result: Statement) {
 }
 
 fn headline(terms: Terms, log: PortLog, period: Period) {
-  gap = price(terms, period.owner.used) - price(terms, period.charterer.used)
+  gap = bill_for(terms, period.owner.used) - bill_for(terms, period.charterer.used)
   ui.row(gap: 1, padding: (1, 0), () => {
     ui.label(period_text(period), style: look.strong)
     ui.with_size(
@@ -127,7 +127,7 @@ fn clock_panel(
     longest = max(allowed, max(result.owner.used, result.charterer.used))
     ui.canvas(height: :fixed(1), (edit frame) => draw_bar(edit frame, entry.used, allowed, longest))
 
-    owed = price(terms, entry.used)
+    owed = bill_for(terms, entry.used)
     ui.with_size(
       height: :fixed(1),
       (columns, _) => ui.label(

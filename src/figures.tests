@@ -10,7 +10,7 @@ import ./port_log { Spell }
 import ./port_time { Time }
 import ./random_voyages { random_voyage, toss }
 import ./ruling { Ground, Phase, whole_minute }
-import ./statement { Dispute, Statement }
+import ./statement { Price, Statement }
 import ./stoppage { View }
 import ./voyage { Voyage }
 
@@ -62,8 +62,9 @@ test "a period ends wherever a stoppage begins or ends" (seed: u32) {
 test "each clause's and each stoppage's price matches the model" (seed: u32) {
   set_time_limit(120s)
   voyage = random_voyage(seed)
-  expect statement.for_voyage(voyage).disputes
-      .map(dispute => (dispute.ground, dispute.alone.units, dispute.in_turn.units))
+  expect statement.for_voyage(voyage)
+      .prices()
+      .map(row => (row.ground, row.alone.units, row.in_turn.units))
     == model_prices(voyage)
 }
 
@@ -73,11 +74,11 @@ test "a stoppage's price alone is what editing it takes off the bill, and the pr
   set_time_limit(120s)
   voyage = random_voyage(seed)
   actual = statement.for_voyage(voyage)
-  expect actual.disputes.sum(dispute => dispute.in_turn.units) == actual.gap().units
-  for dispute in actual.disputes {
-    :stoppage(position) = dispute.ground else continue
+  expect actual.prices().sum(row => row.in_turn.units) == actual.gap().units
+  for row in actual.prices() {
+    :stoppage(position) = row.ground else continue
     edited = statement.for_voyage(with_conceded(voyage, position))
-    expect dispute.alone == actual.owner.bill - edited.owner.bill
+    expect row.alone == actual.owner.bill - edited.owner.bill
   }
 }
 
@@ -114,8 +115,8 @@ test "a stoppage that both parties count at 100% changes no clock, bill or price
   }
 
   // It has a row of its own if its views differ about demurrage, and that's worth nothing.
-  own_row = Dispute { ground: :stoppage(position), alone: 0, in_turn: 0 }
-  expect after.disputes.has(own_row) == (owner != charterer)
-  expect after.disputes.filter(row => row != own_row).map(row => (row.alone, row.in_turn))
-    == before.disputes.map(row => (row.alone, row.in_turn))
+  own_row = Price { ground: :stoppage(position), alone: 0, in_turn: 0 }
+  expect after.prices().has(own_row) == (owner != charterer)
+  expect after.prices().filter(row => row != own_row).map(row => (row.alone, row.in_turn))
+    == before.prices().map(row => (row.alone, row.in_turn))
 }

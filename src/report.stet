@@ -58,7 +58,7 @@ pub fn full_text(voyage: Voyage, result: Statement, is_short: Bool = false) -> T
 }
 
 pub fn summary(terms: Terms, log: PortLog, result: Statement, is_short: Bool) -> List<Summary> {
-  [bills(terms, result), disputes(terms, log, result, is_short)]
+  [bills(terms, result), price_table(terms, log, result, is_short)]
 }
 
 fn heading(terms: Terms) -> Section {
@@ -90,15 +90,15 @@ fn time_text(time: Minute?) -> Text {
   if time is some(minute) { long_text(minute) } else { "not in this stay" }
 }
 
-fn disputes(terms: Terms, log: PortLog, result: Statement, is_short: Bool) -> Summary {
-  shown = if is_short { result.short_disputes() } else { result.disputes }
+fn price_table(terms: Terms, log: PortLog, result: Statement, is_short: Bool) -> Summary {
+  shown = if is_short { result.short_prices() } else { result.prices() }
   var rows: List<Row> = [
     Row { words: "If the owner concedes", figures: ["This alone", "Each in turn"] },
   ]
-  for dispute in shown {
-    words = ground_text(dispute.ground, terms, log)
-    figures: List<Text> = [money_text(dispute.alone, terms), money_text(dispute.in_turn, terms)]
-    rows.push(match dispute.ground {
+  for price in shown {
+    words = ground_text(price.ground, terms, log)
+    figures: List<Text> = [money_text(price.alone, terms), money_text(price.in_turn, terms)]
+    rows.push(match price.ground {
       :clause(_) => Row { words, figures }
       :stoppage(position) => Row {
         words: "{words},",
@@ -113,7 +113,7 @@ fn disputes(terms: Terms, log: PortLog, result: Statement, is_short: Bool) -> Su
     figures: ["", money_text(result.gap(), terms)],
   })
 
-  footnote = if is_short { hidden_text(result.disputes.size - shown.size) } else { "" }
+  footnote = if is_short { hidden_text(result.prices().size - shown.size) } else { "" }
   Summary { title: "The price of the disagreement", rows, footnote }
 }
 

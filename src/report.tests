@@ -140,7 +140,7 @@ test "the example's statement matches the model, whichever party has the harsher
 
 test "the gap stands under the column that adds up to it" {
   voyage = Voyage.example()
-  lines = disputes(voyage.terms, voyage.log, statement.for_voyage(voyage), is_short: false)
+  lines = price_table(voyage.terms, voyage.log, statement.for_voyage(voyage), is_short: false)
     .section()
     .body()
     .lines()

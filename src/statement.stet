@@ -17,11 +17,11 @@ const whole_day = minutes_per_day * whole_minute
 pub data Account { setting: Setting, notice_good: Minute?, used: Counted, bill: Money }
 
 // What the owner's bill would fall by if the charterer's reading of one clause or stoppage won.
-pub data Dispute {
+pub data Price {
   ground: Ground,
   // With nothing else conceded.
   alone: Money,
-  // With the earlier disputes conceded too. They affect each other, so only these add up.
+  // With the rows above it conceded too. They affect each other, so only these add up.
   in_turn: Money,
 }
 
@@ -29,7 +29,17 @@ pub data Statement {
   periods: List<Period>,
   owner: Account,
   charterer: Account,
-  disputes: List<Dispute>,
+  // Every clause that the parties could read differently, whether or not they do.
+  clause_prices: List<Price>,
+  // Just the stoppages whose views differ, in the log's order.
+  stoppage_prices: List<Price>,
+}
+
+// The rows of the price of the disagreement, in the order that they're conceded.
+pub fn Statement.prices(self) -> List<Price> {
+  claim result == @clause_prices + @stoppage_prices
+
+  @clause_prices + @stoppage_prices
 }
 
 pub fn Statement.account(self, party: Party) -> read Account {
@@ -39,23 +49,24 @@ pub fn Statement.account(self, party: Party) -> read Account {
 // The price of the disagreement. It's negative if the charterer's reading gives the larger bill.
 pub fn Statement.gap(self) -> Money { @owner.bill - @charterer.bill }
 
-// The disputes that are left when those that are worth nothing are hidden.
-pub fn Statement.short_disputes(self) -> List<Dispute> {
+// The rows that are left when those that are worth nothing are hidden.
+pub fn Statement.short_prices(self) -> List<Price> {
   // They keep their order and figures. Those worth nothing alone go, unless the total needs them.
   spec lacking =
-    @gap().units - @disputes.filter(row => row.alone != 0).sum(row => row.in_turn.units)
-  claim result == @disputes.filter(row => row.alone != 0 or (row.in_turn != 0 and lacking != 0))
+    @gap().units - @prices().filter(row => row.alone != 0).sum(row => row.in_turn.units)
+  claim result == @prices().filter(row => row.alone != 0 or (row.in_turn != 0 and lacking != 0))
 
   // Whoever adds up the short table gets its total, as with the whole one.
-  claim if @disputes.sum(row => row.in_turn.units) == @gap().units {
+  claim if @prices().sum(row => row.in_turn.units) == @gap().units {
     result.sum(row => row.in_turn.units) == @gap().units
   }
 
-  worth_alone = @disputes.filter(dispute => dispute.alone != 0)
-  if worth_alone.sum(dispute => i128(dispute.in_turn.units)) == @gap().units { return worth_alone }
+  rows = @prices()
+  worth_alone = rows.filter(row => row.alone != 0)
+  if worth_alone.sum(row => i128(row.in_turn.units)) == @gap().units { return worth_alone }
 
   // Some are worth nothing alone but something in turn, and the column needs them to add up.
-  @disputes.filter(dispute => dispute.alone != 0 or dispute.in_turn != 0)
+  rows.filter(row => row.alone != 0 or row.in_turn != 0)
 }
 
 // The periods cover the stay, and follow each party's clock through every minute of it.
@@ -119,13 +130,13 @@ pub fn time_over(terms: Terms, used: Counted) -> Counted {
 
 // The bill is the daily rate for the time beyond the allowance, to the nearest cent, with half a
 // cent rounded up.
-spec fn is_price(bill: Money, terms: Terms, used: Int) -> Bool {
+spec fn is_bill_for(bill: Money, terms: Terms, used: Int) -> Bool {
   exact = max(used - terms.allowance * whole_minute, 0) * terms.daily_rate.units
   -whole_day < 2 * (bill.units * whole_day - exact) <= whole_day
 }
 
-pub fn price(terms: Terms, used: Counted) -> Money {
-  claim is_price(result, terms, used)
+pub fn bill_for(terms: Terms, used: Counted) -> Money {
+  claim is_bill_for(result, terms, used)
 
   // Nobody pays for time inside the allowance, and the owner never pays the charterer.
   claim result >= 0 and if used <= terms.allowance * whole_minute { result == 0 }
@@ -140,7 +151,7 @@ spec fn is_right(account: Account, stay: Stay, terms: Terms, stance: Stance) -> 
   account.setting == due_setting(stay, stance, terms.allowance)
     and account.notice_good == notice.due_notice(stay, stance.reading)
     and account.used == used_by(stay, account.setting, stay.loading_ended)
-    and is_price(account.bill, terms, account.used)
+    and is_bill_for(account.bill, terms, account.used)
 }
 
 // What the stay would cost under any one stance, in cents.
@@ -152,7 +163,7 @@ pub spec fn due_cents(stay: Stay, terms: Terms, stance: Stance) -> Int {
 
 // The four clauses are listed in order, each with what the owner would lose by conceding it.
 spec fn are_priced(
-  disputes: [Dispute],
+  rows: [Price],
   stay: Stay,
   terms: Terms,
   owner: Stance,
@@ -172,17 +183,17 @@ spec fn are_priced(
     charterer.reading,
   ]
 
-  disputes.map(dispute => dispute.ground) == [
+  rows.map(row => row.ground) == [
     :clause(:notice),
     :clause(:exception(:holidays)),
     :clause(:exception(:rain)),
     :clause(:exception(:cranes)),
   ]
-    and every i in 0..4 {
-      disputes[i].alone.units
+    and every i in 0..alone.size {
+      rows[i].alone.units
           == due_cents(stay, terms, owner)
             - due_cents(stay, terms, Stance { ..owner, reading: alone[i] })
-        and disputes[i].in_turn.units
+        and rows[i].in_turn.units
           == due_cents(stay, terms, Stance { ..owner, reading: in_turn[i] })
             - due_cents(stay, terms, Stance { ..owner, reading: in_turn[i + 1] })
     }
@@ -199,7 +210,7 @@ pub spec fn conceded_views(owner: Stance, charterer: Stance, from: Int, to: Int)
 // under the owner's own reading and other views, and after all four clauses and the stoppages above
 // it.
 pub spec fn is_stoppage_price(
-  row: Dispute,
+  row: Price,
   stay: Stay,
   terms: Terms,
   owner: Stance,
@@ -215,12 +226,12 @@ pub spec fn is_stoppage_price(
     and row.in_turn.units == due_cents(stay, terms, before) - due_cents(stay, terms, after)
 }
 
-spec fn position_of(row: Dispute) -> Int {
+spec fn position_of(row: Price) -> Int {
   if row.ground is :stoppage(position) { Int(position) } else { -1 }
 }
 
 // Each of the first `count` spells whose views differ has one row, in the log's order.
-spec fn lists_disputed(rows: [Dispute], owner: Stance, charterer: Stance, count: Int) -> Bool {
+spec fn lists_disputed(rows: [Price], owner: Stance, charterer: Stance, count: Int) -> Bool {
   count <= owner.views.size
     and count <= charterer.views.size
     and (every i in 1..rows.size { position_of(rows[i - 1]) < position_of(rows[i]) })
@@ -272,44 +283,42 @@ pub fn for_voyage(voyage: Voyage) -> Statement {
   }
 
   claim if succeeds and logged is some(stay) {
-    result.disputes.size >= 4
-      and are_priced(
-        result.disputes[..4],
-        stay,
-        voyage.terms,
-        voyage.stance(:owner),
-        voyage.stance(:charterer),
-      )
+    are_priced(
+      result.clause_prices,
+      stay,
+      voyage.terms,
+      voyage.stance(:owner),
+      voyage.stance(:charterer),
+    )
   }
 
   // Below the clauses, there's a row for each disputed stoppage, and no other.
   claim if succeeds and logged is some(stay) {
-    result.disputes.size >= 4
-      and lists_disputed(
-        result.disputes[4..],
-        voyage.stance(:owner),
-        voyage.stance(:charterer),
-        voyage.log.spells.size,
-      )
-      and every row in result.disputes[4..] {
+    lists_disputed(
+      result.stoppage_prices,
+      voyage.stance(:owner),
+      voyage.stance(:charterer),
+      voyage.log.spells.size,
+    )
+      and every row in result.stoppage_prices {
         is_stoppage_price(row, stay, voyage.terms, voyage.stance(:owner), voyage.stance(:charterer))
       }
   }
 
   claim if succeeds {
-    result.disputes.sum(dispute => dispute.in_turn.units) == result.gap().units
+    result.prices().sum(row => row.in_turn.units) == result.gap().units
       and result.gap().units == result.owner.bill.units - result.charterer.bill.units
   }
 
   // Parties who agree are never told that money is in dispute.
   claim if succeeds and voyage.stance(:owner) == voyage.stance(:charterer) {
-    every dispute in result.disputes { dispute.alone == 0 and dispute.in_turn == 0 }
+    every row in result.prices() { row.alone == 0 and row.in_turn == 0 }
   }
 
   // Money is never put on a clause or a stoppage that the parties read alike.
   claim if succeeds {
-    every dispute in result.disputes {
-      if is_agreed(dispute.ground, voyage) { dispute.alone == 0 and dispute.in_turn == 0 }
+    every row in result.prices() {
+      if is_agreed(row.ground, voyage) { row.alone == 0 and row.in_turn == 0 }
     }
   }
 
@@ -324,8 +333,8 @@ pub fn for_voyage(voyage: Voyage) -> Statement {
     ).periods,
     owner: account_under(timeline, terms, owner),
     charterer: account_under(timeline, terms, charterer),
-    disputes: price_clauses(timeline, terms, owner, charterer)
-      + price_stoppages(timeline, terms, owner, charterer),
+    clause_prices: price_clauses(timeline, terms, owner, charterer),
+    stoppage_prices: price_stoppages(timeline, terms, owner, charterer),
   }
 }
 
@@ -339,7 +348,7 @@ fn account_under(timeline: Timeline, terms: Terms, stance: Stance) -> Account {
     setting,
     notice_good: notice.takes_effect(timeline, stance.reading),
     used,
-    bill: price(terms, used),
+    bill: bill_for(terms, used),
   }
 }
 
@@ -357,22 +366,25 @@ fn price_clauses(
   terms: Terms,
   owner: Stance,
   charterer: Stance,
-) -> List<Dispute> {
+) -> List<Price> {
   claim are_priced(result, timeline.stay, terms, owner, charterer)
+  claim result.sum(row => row.in_turn.units)
+    == due_cents(timeline.stay, terms, owner)
+      - due_cents(timeline.stay, terms, Stance { ..charterer, views: owner.views })
 
   claimed = account_under(timeline, terms, owner).bill
-  var disputes = List<Dispute>(), so_far = owner, just_this = owner, remaining = claimed
+  var rows = List<Price>(), so_far = owner, just_this = owner, remaining = claimed
   for clause in disputable {
     so_far.reading = conceding(so_far.reading, clause, charterer.reading)
     after = account_under(timeline, terms, so_far).bill
 
     just_this.reading = conceding(owner.reading, clause, charterer.reading)
     alone = claimed - account_under(timeline, terms, just_this).bill
-    disputes.push(Dispute { ground: :clause(clause), alone, in_turn: remaining - after })
+    rows.push(Price { ground: :clause(clause), alone, in_turn: remaining - after })
     remaining = after
   }
 
-  disputes
+  rows
 }
 
 // With all four clauses conceded, moves from the owner's views to the charterer's, a stoppage at a
@@ -382,7 +394,7 @@ fn price_stoppages(
   terms: Terms,
   owner: Stance,
   charterer: Stance,
-) -> List<Dispute> {
+) -> List<Price> {
   proved require owner.views.size == charterer.views.size
   claim lists_disputed(result, owner, charterer, owner.views.size)
   claim every row in result {
@@ -394,14 +406,14 @@ fn price_stoppages(
     == after_clauses - due_cents(timeline.stay, terms, charterer)
 
   claimed = account_under(timeline, terms, owner).bill
-  var disputes = List<Dispute>(), so_far = Stance { ..charterer, views: owner.views }
+  var rows = List<Price>(), so_far = Stance { ..charterer, views: owner.views }
   var remaining = account_under(timeline, terms, so_far).bill
   for position, conceded in charterer.views {
     invariant so_far == Stance { ..charterer, views: conceded_views(owner, charterer, 0, position) }
     invariant remaining.units == due_cents(timeline.stay, terms, so_far)
-    invariant disputes.sum(row => row.in_turn.units) == after_clauses - remaining.units
-    invariant lists_disputed(disputes, owner, charterer, position)
-    invariant every row in disputes {
+    invariant rows.sum(row => row.in_turn.units) == after_clauses - remaining.units
+    invariant lists_disputed(rows, owner, charterer, position)
+    invariant every row in rows {
       position_of(row) < position and is_stoppage_price(row, timeline.stay, terms, owner, charterer)
     }
 
@@ -412,11 +424,11 @@ fn price_stoppages(
     var just_this = owner
     just_this.views[position] = conceded
     alone = claimed - account_under(timeline, terms, just_this).bill
-    disputes.push(Dispute { ground: :stoppage(position), alone, in_turn: remaining - after })
+    rows.push(Price { ground: :stoppage(position), alone, in_turn: remaining - after })
     remaining = after
   }
 
-  disputes
+  rows
 }
 
 // Returns `reading` with the other party's view of one clause.

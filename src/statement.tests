@@ -25,14 +25,13 @@ const late_start = Reading { notice: NoticeTerms { turn_time: 180 } }
 test "a late start is worth more than its hours if it keeps the rain inside the allowance" {
   statement = for_voyage(wet_voyage(Reading {}, late_start))
   expect statement.owner.bill == 1200 and statement.charterer.bill == 0
-  expect statement.disputes.map(dispute => dispute.in_turn.text())
-    == ["1200.00", "0.00", "0.00", "0.00"]
+  expect statement.prices().map(row => row.in_turn.text()) == ["1200.00", "0.00", "0.00", "0.00"]
 }
 
 test "a clause can be worth something alone and nothing in turn" {
   charterer = Reading { ..late_start, rain: Exception { still_applies: true } }
-  expect for_voyage(wet_voyage(Reading {}, charterer)).disputes[2]
-    == Dispute { ground: :clause(:exception(:rain)), alone: 1000, in_turn: 0 }
+  expect for_voyage(wet_voyage(Reading {}, charterer)).prices()[2]
+    == Price { ground: :clause(:exception(:rain)), alone: 1000, in_turn: 0 }
 }
 
 test "a stoppage is priced after the clauses, and only if its views differ" {
@@ -40,8 +39,8 @@ test "a stoppage is priced after the clauses, and only if its views differ" {
   strike = stopped("Strike", View {}, View { still_applies: true })
   voyage.log.spells.push(spell(stopped("Survey"), "03 00:00", "03 01:00"))
   voyage.log.spells.push(spell(strike, "03 01:00", "03 04:00"))
-  expect for_voyage(voyage).disputes[4..]
-    == [Dispute { ground: :stoppage(2), alone: 300, in_turn: 100 }]
+  expect for_voyage(voyage).stoppage_prices
+    == [Price { ground: :stoppage(2), alone: 300, in_turn: 100 }]
 }
 
 test "the gap is negative if the charterer's reading is the harsher one" {
@@ -60,10 +59,10 @@ test "the allowance runs out when the clock reaches it, even as loading ends" {
 
 test "half a cent is rounded up" {
   terms = Terms { allowance: 0, daily_rate: 0.01 }
-  expect price(terms, whole_day / 2) == 0.01 and price(terms, whole_day / 2 - 1) == 0
+  expect bill_for(terms, whole_day / 2) == 0.01 and bill_for(terms, whole_day / 2 - 1) == 0
 }
 
 test "the largest bill can be worked out" {
   terms = Terms { allowance: 0, daily_rate: 100_000_000_000 }
-  expect price(terms, last_minute * whole_minute).text() == "8400599930555555.56"
+  expect bill_for(terms, last_minute * whole_minute).text() == "8400599930555555.56"
 }

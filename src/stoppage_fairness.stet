@@ -33,24 +33,20 @@ pub proof fn conceding_costs_the_price_alone(voyage: Voyage, edited: Voyage, pos
   require share_the_rest(voyage, edited)
     and concedes(voyage.log.spells, edited.log.spells, position)
   claim if for_voyage(voyage) returns before and for_voyage(edited) returns after {
-    every row in before.disputes {
+    every row in before.prices() {
       if row.ground == :stoppage(position) {
         row.alone.units == before.owner.bill.units - after.owner.bill.units
       }
     }
   }
 
-  if for_voyage(voyage) returns before
-      and logged_stay(voyage.log, voyage.terms.cranes) is some(stay)
+  if logged_stay(voyage.log, voyage.terms.cranes) is some(stay)
       and logged_stay(edited.log, edited.terms.cranes) is some(other) {
     stance = edited.stance(:owner)
     prove stance.views
       == conceded_views(voyage.stance(:owner), voyage.stance(:charterer), position, position + 1)
     views_leave_the_facts(stay.spells, other.spells, position)
     same_figures(stay, stance, other, stance, voyage.terms)
-    prove every i, row in before.disputes {
-      if row.ground is :stoppage(_) { i >= 4 and row == before.disputes[4..][i - 4] }
-    }
   }
 }
 

@@ -1,5 +1,6 @@
 // How much of one minute counts under one reading, and which clause says so.
 import ./contract { Clause, Excuse, Reading, is_weekend }
+import ./port_time { minutes_per_day }
 import ./stance { Stance }
 import ./stoppage { View }
 import ./timeline { Facts }
@@ -7,6 +8,7 @@ import ./timeline { Facts }
 // Counted time is kept in parts of a minute. This many parts divide evenly into hundredths, and
 // then among 1 to 10 cranes, so no share is ever rounded.
 pub const whole_minute = 100 * 2520
+pub const whole_day = minutes_per_day * whole_minute
 pub type Share = Int where 0 <= it <= whole_minute
 
 pub type Phase = not_started | in_allowance | on_demurrage

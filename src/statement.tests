@@ -2,6 +2,7 @@ import ./contract { Exception, NoticeTerms }
 import ./helpers { march, spell, stopped }
 import ./port_log { PortLog }
 import ./port_time { last_minute }
+import ./stoppage { View }
 
 // A day and a half, with one day allowed, at 100 an hour. It rains for the last ten hours.
 fn wet_voyage(owner: Reading, charterer: Reading) -> Voyage {

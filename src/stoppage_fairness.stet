@@ -6,7 +6,8 @@ import ./port_log { PortLog, Spell, Stay, logged_stay }
 import ./port_time { Minute }
 import ./ruling { Phase, due_share, least_share, stoppage_share }
 import ./stance { Stance }
-import ./statement { conceded_views, due_cents, for_voyage }
+import ./statement { for_voyage }
+import ./statement_spec { conceded_views, due_cents }
 import ./stoppage { Stoppage, View }
 import ./timeline { differ_only_in_stoppages, logged_facts, logged_stoppages, same_other_facts }
 import ./voyage { Voyage }

@@ -3,6 +3,7 @@ import unicode
 import extra/term_ui as ui
 import extra/tui { Frame }
 import ./app { App }
+import ./billing { bill_for }
 import ./chart
 import ./clocks { Counted, Entry, Period }
 import ./contract { Party, Terms }
@@ -11,7 +12,7 @@ import ./look
 import ./port_log { PortLog }
 import ./port_time { length_text }
 import ./ruling { whole_minute }
-import ./statement { Statement, bill_for }
+import ./statement { Statement }
 import ./timeline { Facts }
 import ./wording {
   counted_text, difference_text, facts_text, ground_text, money_text, period_text, share_text,

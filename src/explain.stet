@@ -1,12 +1,12 @@
 // Says why a clock did what it did in a period, where the cited clause alone doesn't.
 import printf
 import unicode
+import ./billing { Account }
 import ./clocks { Entry, Period }
 import ./contract { Excuse, Party }
 import ./port_log { PortLog }
 import ./port_time { Minute, short_text }
 import ./ruling { Ground, Standing, standing, stoppage_standing, whole_minute }
-import ./statement { Account }
 
 // What a panel has room for at 80 by 24. That's a line for each of the three exceptions, and two
 // for each of the four reasons that a stoppage can have.

@@ -1,4 +1,5 @@
 import ./helpers { at }
+import ./statement
 import ./voyage { Voyage }
 
 fn notes_at(party: Party, time: Str) -> Text {

@@ -1,5 +1,6 @@
 // What must never happen to either party, whatever the log and the reading. The first few are
 // said of `used_by`, which `clocks.run` is proved to follow, and the rest of a voyage's statement.
+import ./allowance_end { runs_out }
 import ./clocks { Setting, phase_of, used_by }
 import ./contract { Party }
 import ./port_log { Stay, logged_stay }
@@ -59,7 +60,7 @@ pub proof fn more_rain_never_adds_time(dry: Stay, wet: Stay, setting: Setting, t
 // From the moment that the statement gives as "Allowance runs out", an owner loses time only to an
 // exception that this party's own reading, or its own view of a stoppage, marks as still applying.
 pub proof fn only_marked_exceptions_outlast_the_allowance(voyage: Voyage, party: Party) {
-  claim if for_voyage(voyage) returns shown and shown.runs_out(party) is some(moment) {
+  claim if for_voyage(voyage) returns shown and runs_out(shown, party) is some(moment) {
     every period in shown.periods {
       ruling = period.entry(party).ruling
       if period.to > moment and ruling.share < whole_minute {
@@ -75,7 +76,7 @@ pub proof fn only_marked_exceptions_outlast_the_allowance(voyage: Voyage, party:
   }
 
   if for_voyage(voyage) returns shown
-      and shown.runs_out(party) is some(moment)
+      and runs_out(shown, party) is some(moment)
       and logged_stay(voyage.log, voyage.terms.cranes) is some(stay) {
     setting = shown.account(party).setting
 
@@ -98,7 +99,7 @@ pub proof fn only_marked_exceptions_outlast_the_allowance(voyage: Voyage, party:
 
 // A charterer is never billed by a statement which says that the allowance didn't run out.
 pub proof fn no_bill_until_the_allowance_runs_out(voyage: Voyage, party: Party) {
-  claim if for_voyage(voyage) returns shown and shown.runs_out(party) is none {
+  claim if for_voyage(voyage) returns shown and runs_out(shown, party) is none {
     shown.account(party).bill == 0
   }
 

@@ -1,5 +1,6 @@
 // Checks the figures of random voyages, against the model and against each other.
 import random
+import ./allowance_end { runs_out }
 import ./clocks { Entry }
 import ./contract { Party }
 import ./helpers { stopped }
@@ -8,9 +9,10 @@ import ./model {
 }
 import ./port_log { Spell }
 import ./port_time { Time }
+import ./pricing { Price }
 import ./random_voyages { random_voyage, toss }
 import ./ruling { Ground, Phase, whole_minute }
-import ./statement { Price, Statement }
+import ./statement { Statement }
 import ./stoppage { View }
 import ./voyage { Voyage }
 
@@ -40,7 +42,7 @@ test "every minute, both accounts and the gap match the model" (seed: u32) {
 
     account = actual.account(party)
     expect account.notice_good == clock.notice_good and account.setting.start == clock.start
-    expect actual.runs_out(party) == clock.runs_out
+    expect runs_out(actual, party) == clock.runs_out
     expect in_parts(voyage, account.used) == clock.used
     expect account.bill.units == model_cents(voyage, clock.used)
   }
@@ -110,7 +112,7 @@ test "a stoppage that both parties count at 100% changes no clock, bill or price
   after = statement.for_voyage(voyage)
   for party in Party.all {
     expect minutes_of(after, party) == minutes_of(before, party)
-    expect after.runs_out(party) == before.runs_out(party)
+    expect runs_out(after, party) == runs_out(before, party)
     expect after.account(party).bill == before.account(party).bill
   }
 

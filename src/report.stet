@@ -1,12 +1,15 @@
 // The statement as text. Its tables replace any control characters in what the analyst entered.
 import unicode
+import ./allowance_end { runs_out }
+import ./billing { time_over }
 import ./clocks { Entry }
 import ./contract { Party, Terms, clause_title }
 import ./fields
+import ./hiding
 import ./marks
 import ./port_log { PortLog }
 import ./port_time { Minute, length_text, long_text, short_text }
-import ./statement { Statement, time_over }
+import ./statement { Statement }
 import ./voyage { Voyage }
 import ./wording {
   counted_text, difference_text, facts_text, ground_text, money_text, period_text, share_text,
@@ -71,7 +74,7 @@ fn bills(terms: Terms, result: Statement) -> Summary {
     Row { words: "", figures: ["Owner", "Charterer"] },
     row_for_both("Notice takes effect", party => time_text(result.account(party).notice_good)),
     row_for_both("Clock starts", party => time_text(result.account(party).setting.start)),
-    row_for_both("Allowance runs out", party => time_text(result.runs_out(party))),
+    row_for_both("Allowance runs out", party => time_text(runs_out(result, party))),
     row_for_both("Time counted", party => counted_text(result.account(party).used)),
     row_for_both("Time allowed", _ => length_text(terms.allowance)),
     row_for_both("Time over", party => counted_text(time_over(terms, result.account(party).used))),
@@ -91,7 +94,7 @@ fn time_text(time: Minute?) -> Text {
 }
 
 fn price_table(terms: Terms, log: PortLog, result: Statement, is_short: Bool) -> Summary {
-  shown = if is_short { result.short_prices() } else { result.prices() }
+  shown = if is_short { hiding.short_prices(result) } else { result.prices() }
   var rows: List<Row> = [
     Row { words: "If the owner concedes", figures: ["This alone", "Each in turn"] },
   ]

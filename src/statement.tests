@@ -1,7 +1,6 @@
-import ./contract { Exception, NoticeTerms }
+import ./contract { Exception, NoticeTerms, Reading, Terms }
 import ./helpers { march, spell, stopped }
 import ./port_log { PortLog }
-import ./port_time { last_minute }
 import ./stoppage { View }
 
 // A day and a half, with one day allowed, at 100 an hour. It rains for the last ten hours.
@@ -50,20 +49,10 @@ test "the gap is negative if the charterer's reading is the harsher one" {
 
 test "the allowance runs out when the clock reaches it, even as loading ends" {
   var voyage = wet_voyage(Reading {}, late_start)
-  expect for_voyage(voyage).runs_out(:owner) == march("03 00:00").minute
-  expect for_voyage(voyage).runs_out(:charterer) is none
+  expect runs_out(for_voyage(voyage), :owner) == march("03 00:00").minute
+  expect runs_out(for_voyage(voyage), :charterer) is none
   voyage.log.loading_ended = march("03 00:00")
-  expect for_voyage(voyage).runs_out(:owner) == march("03 00:00").minute
+  expect runs_out(for_voyage(voyage), :owner) == march("03 00:00").minute
   voyage.terms.allowance = 0
-  expect for_voyage(voyage).runs_out(:charterer) == march("02 03:00").minute
-}
-
-test "half a cent is rounded up" {
-  terms = Terms { allowance: 0, daily_rate: 0.01 }
-  expect bill_for(terms, whole_day / 2) == 0.01 and bill_for(terms, whole_day / 2 - 1) == 0
-}
-
-test "the largest bill can be worked out" {
-  terms = Terms { allowance: 0, daily_rate: 100_000_000_000 }
-  expect bill_for(terms, last_minute * whole_minute).text() == "8400599930555555.56"
+  expect runs_out(for_voyage(voyage), :charterer) == march("02 03:00").minute
 }

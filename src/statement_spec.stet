@@ -1,13 +1,15 @@
-// What a right statement is, in terms for the claims to use. Nothing here calls the code that works
-// one out, and it has to stay that way, or one slip would change both.
+// What a right statement is, in terms for the claims to use. Nothing here may call the code that it
+// checks, or one slip would change both.
+import ./billing { Account }
 import ./clocks { Setting, are_faithful, due_setting, tiles, used_by }
 import ./contract { Money, Reading, Terms }
 import ./notice
 import ./port_log { PortLog, Stay }
 import ./port_time { Minute }
+import ./pricing { Price }
 import ./ruling { Ground, whole_day, whole_minute }
 import ./stance { Stance }
-import ./statement { Account, Price, Statement }
+import ./statement { Statement }
 import ./stoppage { View }
 import ./voyage { Voyage }
 

@@ -1,6 +1,6 @@
 // Points out the spells that most likely have a mistyped date. A mark is only a warning: it's read
 // off a finished statement, and no figure depends on it.
-import ./port_log { Spell, logged_stay }
+import ./port_log { PortLog, Spell, logged_stay }
 import ./port_time { minutes_per_day }
 import ./statement { Statement, for_voyage }
 import ./voyage { Voyage }
@@ -22,6 +22,16 @@ pub fn of_spell(spell: Spell, result: Statement) -> Mark? {
   }
 
   none
+}
+
+// Each spell that has a mark, by its position in the log.
+pub fn in_log(log: PortLog, result: Statement) -> List<(Size, Mark)> {
+  var marked = List<(Size, Mark)>()
+  for position, spell in log.spells {
+    if of_spell(spell, result) is some(mark) { marked.push((position, mark)) }
+  }
+
+  marked
 }
 
 // A spell's mark says how it lies against the times in the log, whatever the terms and readings.

@@ -139,11 +139,7 @@ test "the example's statement matches the model, whichever party has the harsher
 }
 
 test "the gap stands under the column that adds up to it" {
-  voyage = Voyage.example()
-  lines = price_table(voyage.terms, voyage.log, statement.for_voyage(voyage), is_short: false)
-    .section()
-    .body()
-    .lines()
+  lines = printed(Voyage.example()).split_text("\n\n")[2].lines()[1..]
   expect lines[0] == "If the owner concedes             This alone   Each in turn"
   expect lines[5] == "Owner's bill less charterer's                 USD 33,338.54"
 }

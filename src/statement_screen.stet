@@ -7,12 +7,12 @@ import ./contract { Terms }
 import ./look
 import ./marks
 import ./port_log { PortLog }
-import ./report { Row }
+import ./report { Section }
 import ./statement { Statement }
 
 pub fn show(terms: Terms, log: PortLog, result: Statement, is_hiding: Bool) {
   // This is above what scrolls, so that it's always in view.
-  marked = log.spells.count(spell => marks.of_spell(spell, result) is not none)
+  marked = marks.in_log(log, result).size
   if marked > 0 {
     ui.label(
       " Check the dates of {marked.with_noun("entry", "entries")} in the Log.",
@@ -23,7 +23,7 @@ pub fn show(terms: Terms, log: PortLog, result: Statement, is_hiding: Bool) {
   ui.scroll("statement", () => {
     for section in report.summary(terms, log, result, is_short: is_hiding) {
       ui.panel(section.title, padding: (1, 0), () => {
-        show_table(section.rows)
+        show_table(section)
         if not section.footnote.is_empty() { ui.label(section.footnote, style: look.muted) }
       })
     }
@@ -44,27 +44,28 @@ pub fn take_keys(edit app: App) {
 }
 
 // Where a row doesn't fit, its title is cut short, and its figures are kept.
-fn show_table(rows: [Row]) {
-  titles = unicode.format_table(rows.map(row => List.filled(1, row.title())), [])
-  figures = unicode.format_table(rows.map(row => row.figures), [:right, :right])
+fn show_table(section: Section) {
+  rows = section.rows
+  titles = unicode.format_table(rows.map(row => copy row[..1]), [])
+  figures = unicode.format_table(rows.map(row => copy row[1..]), section.alignments[1..])
   ui.with_size(height: :fixed(rows.size), (columns, _) => {
     title_width = min(width_of(titles), max(columns - width_of(figures) - 2, 0))
-    for i, line in figures.lines() {
+    figure_lines = figures.lines()
+    for i, title in titles.lines() {
+      cut = cut_title(title.trim_end(), section.kept_endings.get(i) else "", title_width)
+
       // A table begins with its headings, and ends with its result.
       style = Style { dim: i == 0, bold: i == rows.size - 1 }
-      ui.label("{unicode.fit(cut_title(rows[i], title_width), title_width)}  {line}", style: style)
+      ui.label("{unicode.fit(cut, title_width)}  {figure_lines[i]}", style: style)
     }
   })
 }
 
 // A stoppage's name and clause are cut before its From, and then the weekday before the time.
-fn cut_title(row: Row, columns: Int) -> Text {
-  // A table's cell replaces any control characters, as in the printed statement.
-  words = unicode.format_table([[row.words]], []).trim_end()
-  if row.from.is_empty() { return words }
-  room = columns - row.from.size - 1
-  if room < 1 { return unicode.truncate_start(row.from, columns) }
-  "{unicode.truncate(words, room)} {row.from}"
+fn cut_title(title: Str, ending: Str, columns: Int) -> Text {
+  room = columns - ending.size
+  if room < 1 { return unicode.truncate_start(ending.trim_start(), columns) }
+  unicode.truncate(title.trim_suffix(ending), room) + ending
 }
 
 fn width_of(text: Str) -> Int { text.lines().map(unicode.display_width).max() else 0 }

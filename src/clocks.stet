@@ -32,15 +32,12 @@ pub fn Period.disputed(self) -> Int {
   (@owner.ruling.share - @charterer.ruling.share) * (@to - @from)
 }
 
-pub data Clocks { periods: List<Period>, owner_used: Counted, charterer_used: Counted }
-
 pub spec fn due_setting(stay: Stay, stance: Stance, allowance: Minute) -> Setting {
   Setting { stance, allowance, start: notice.due_start(stay, stance.reading) }
 }
 
 pub fn Setting.new(timeline: Timeline, stance: Stance, allowance: Minute) -> Setting {
   claim result == due_setting(timeline.stay, stance, allowance)
-  claim result.stance == stance and result.allowance == allowance
   claim result.start == notice.clock_start(timeline, stance.reading)
 
   Setting { stance, allowance, start: notice.clock_start(timeline, stance.reading) }
@@ -99,11 +96,9 @@ pub spec fn are_faithful(
   }
 }
 
-pub fn run(timeline: Timeline, owner: Setting, charterer: Setting) -> Clocks {
-  claim tiles(result.periods, timeline.stay.beginning(), timeline.stay.loading_ended)
-  claim are_faithful(result.periods, timeline.stay, owner, charterer)
-  claim result.owner_used == used_by(timeline.stay, owner, timeline.stay.loading_ended)
-  claim result.charterer_used == used_by(timeline.stay, charterer, timeline.stay.loading_ended)
+pub fn run(timeline: Timeline, owner: Setting, charterer: Setting) -> List<Period> {
+  claim tiles(result, timeline.stay.beginning(), timeline.stay.loading_ended)
+  claim are_faithful(result, timeline.stay, owner, charterer)
 
   spec stay = timeline.stay
   var periods = List<Period>(), owner_used: Counted = 0, charterer_used: Counted = 0
@@ -136,7 +131,7 @@ pub fn run(timeline: Timeline, owner: Setting, charterer: Setting) -> Clocks {
     }
   }
 
-  Clocks { periods, owner_used, charterer_used }
+  periods
 }
 
 // What one clock shows when loading ends. Each price needs this twice, so it keeps no periods.

@@ -106,7 +106,7 @@ pub fn for_voyage(voyage: Voyage) -> Statement {
       timeline,
       Setting(timeline, owner, terms.allowance),
       Setting(timeline, charterer, terms.allowance),
-    ).periods,
+    ),
     owner: account_under(timeline, terms, owner),
     charterer: account_under(timeline, terms, charterer),
     clause_prices: price_clauses(timeline, terms, owner, charterer),

@@ -95,16 +95,7 @@ fn headline(terms: Terms, log: PortLog, period: Period) {
 fn facts_within(facts: Facts, log: PortLog, columns: Int) -> Text {
   whole = facts_text(facts, log)
   if unicode.display_width(whole) <= columns { return whole }
-  first = Facts {
-    ..facts,
-    is_holiday: false,
-    is_worked: false,
-    is_raining: false,
-    has_loading_begun: true,
-  }
-
-  rest = Facts { ..facts, cranes_down: 0, stoppages: [] }
-  [facts_text(first, log), facts_text(rest, log)].filter(text => not text.is_empty()).join(", ")
+  facts_text(facts, log, are_stops_first: true)
 }
 
 fn clock_panel(

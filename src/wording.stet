@@ -53,17 +53,20 @@ pub fn period_text(period: Period) -> Text {
   "{day_text(period.from)} {clock_text(period.from % minutes_per_day)}-{clock_text(to)}"
 }
 
-// As in "holiday, rain, 2 cranes down, Shifting".
-pub fn facts_text(facts: Facts, log: PortLog) -> Text {
-  var parts = List<Text>()
-  if facts.is_holiday { parts.push("holiday") }
-  if facts.is_worked { parts.push("worked") }
-  if facts.is_raining { parts.push("rain") }
+// As in "holiday, rain, 2 cranes down, Shifting". With `are_stops_first`, the broken cranes and the
+// stoppages come before the day and the weather.
+pub fn facts_text(facts: Facts, log: PortLog, are_stops_first: Bool = false) -> Text {
+  var conditions = List<Text>(), stops = List<Text>()
+  if facts.is_holiday { conditions.push("holiday") }
+  if facts.is_worked { conditions.push("worked") }
+  if facts.is_raining { conditions.push("rain") }
   if facts.cranes_down > 0 {
-    parts.push("{facts.cranes_down.with_noun("crane", "cranes")} down")
+    stops.push("{facts.cranes_down.with_noun("crane", "cranes")} down")
   }
 
-  for position in facts.stoppages { parts.push(log.stoppage(position).name) }
+  for position in facts.stoppages { stops.push(log.stoppage(position).name) }
+
+  var parts = if are_stops_first { stops + conditions } else { conditions + stops }
   if not facts.has_loading_begun { parts.push("waiting") }
   parts.join(", ")
 }

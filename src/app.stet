@@ -196,7 +196,7 @@ pub fn App.next_dispute(edit self) {
       and every i in old @period + 1..@period { not is_disputed(periods[i]) }
   }
 
-  later = @periods()[@period + 1..].find_where(period => period.disputed() != 0)
+  later = @periods()[@period + 1..].find_where(period => period.difference() != 0)
   if later is some(offset) { return @go_to(@period + 1 + offset) }
   @message = Message { words: "The parties count every later period alike." }
 }
@@ -211,7 +211,7 @@ pub fn App.previous_dispute(edit self) {
       and every i in @period + 1..old @period { not is_disputed(periods[i]) }
   }
 
-  earlier = @periods()[..@period].find_last_where(period => period.disputed() != 0)
+  earlier = @periods()[..@period].find_last_where(period => period.difference() != 0)
   if earlier is some(period) { return @go_to(period) }
   @message = Message { words: "The parties count every earlier period alike." }
 }

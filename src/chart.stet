@@ -43,14 +43,14 @@ pub fn draw(edit frame: Frame, periods: [Period], current: Size) {
     period = periods[shown]
     dim = shown > current
     column = margin + cell
-    frame.put(column, 1, facts_mark(period.facts), Style { dim })
-    frame.put(column, 2, entry_mark(period.owner), Style { ..look.of_entry(period.owner), dim })
-    frame.put(column, 3, entry_mark(period.charterer), Style {
+    frame.put(column, 1, facts_symbol(period.facts), Style { dim })
+    frame.put(column, 2, entry_symbol(period.owner), Style { ..look.of_entry(period.owner), dim })
+    frame.put(column, 3, entry_symbol(period.charterer), Style {
       ..look.of_entry(period.charterer),
       dim,
     })
 
-    if period.disputed() != 0 {
+    if period.difference() != 0 {
       frame.put(column, 4, "≠", Style { color: look.disputed.color, dim })
     }
   }
@@ -67,7 +67,7 @@ fn period_in(periods: [Period], scale: Scale, cell: Int) -> Size {
   end = periods.partition_point(period => period.from < to)
   best = periods[first..end].find_max_by(
     period => (
-      period.disputed() != 0 and period.from >= from,
+      period.difference() != 0 and period.from >= from,
       min(period.to, to) - max(period.from, from),
     )
   )
@@ -88,7 +88,7 @@ fn draw_days(edit frame: Frame, scale: Scale) {
   }
 }
 
-fn facts_mark(facts: Facts) -> Str {
+fn facts_symbol(facts: Facts) -> Str {
   if facts.is_raining { return "/" }
   if facts.cranes_down > 0 { return "c" }
   if not facts.stoppages.is_empty() { return "s" }
@@ -97,7 +97,7 @@ fn facts_mark(facts: Facts) -> Str {
   if facts.has_loading_begun { "-" } else { "~" }
 }
 
-fn entry_mark(entry: Entry) -> Str {
+fn entry_symbol(entry: Entry) -> Str {
   if entry.phase == :not_started { return " " }
   if entry.ruling.share == 0 { return "·" }
   if entry.ruling.share < whole_minute { return "▄" }

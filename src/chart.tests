@@ -45,7 +45,7 @@ test "the chart fits any width, even one with more cells than minutes" {
   expect chart_of([], each(-5, 0, 1, 5000)) succeeds
 }
 
-fn model_facts_mark(voyage: Voyage, minute: Int) -> Str {
+fn model_facts_symbol(voyage: Voyage, minute: Int) -> Str {
   if is_during(voyage, :rain, minute) { return "/" }
   if model.broken_cranes(voyage, minute) > 0 { return "c" }
   if not model.stoppages_during(voyage, minute).is_empty() { return "s" }
@@ -54,7 +54,7 @@ fn model_facts_mark(voyage: Voyage, minute: Int) -> Str {
   if minute < model.minute_of(voyage.log.loading_began) { "~" } else { "-" }
 }
 
-fn model_clock_mark(minute: ModelMinute) -> Str {
+fn model_clock_symbol(minute: ModelMinute) -> Str {
   match minute.ground {
     :clause(:notice) => " "
     :clause(:allowance) => "█"
@@ -73,9 +73,9 @@ test "with a cell for each minute, the chart matches the model" (seed: u32) {
   var rows: List<Text> = [" In port   ", " Owner     ", " Charterer ", " Disputed  "]
   for minute in owner.beginning..owner.beginning + owner.minutes.size {
     is_disputed = owner.at(minute).share != charterer.at(minute).share
-    rows[0].add(model_facts_mark(voyage, minute))
-    rows[1].add(model_clock_mark(owner.at(minute)))
-    rows[2].add(model_clock_mark(charterer.at(minute)))
+    rows[0].add(model_facts_symbol(voyage, minute))
+    rows[1].add(model_clock_symbol(owner.at(minute)))
+    rows[2].add(model_clock_symbol(charterer.at(minute)))
     rows[3].add(if minute == periods[0].to - 1 { "▲" } else if is_disputed { "≠" } else { " " })
   }
 

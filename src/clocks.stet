@@ -28,7 +28,7 @@ pub fn Period.entry(self, party: Party) -> Entry {
 }
 
 // How much more of the period the owner counts than the charterer does.
-pub fn Period.disputed(self) -> Int {
+pub fn Period.difference(self) -> Int {
   (@owner.ruling.share - @charterer.ruling.share) * (@to - @from)
 }
 

@@ -29,7 +29,7 @@ test "rain after the allowance runs out stops only the clock whose exception sti
   stay = prompt_stay("02 08:00", "02 20:00", [spell(:rain, "02 15:00", "02 17:00")])
   lasting = Reading { rain: Exception { still_applies: true } }
   expect run_both(stay, 360, Reading {}, lasting)
-      .map(period => (period.to, period.disputed() / whole_minute))
+      .map(period => (period.to, period.difference() / whole_minute))
     == [(at("02 14:00"), 0), (at("02 15:00"), 0), (at("02 17:00"), 120), (at("02 20:00"), 0)]
   expect total_of(stay, 360, Reading {}) == 720 * whole_minute
   expect total_of(stay, 360, lasting) == 600 * whole_minute

@@ -107,7 +107,7 @@ fn clock_panel(
   notes: [Text],
 ) {
   entry = period.entry(party)
-  border = if period.disputed() == 0 { look.plain } else { look.disputed }
+  border = if period.difference() == 0 { look.plain } else { look.disputed }
   ui.panel(party.title, width: :fill, padding: (1, 0), border_style: border, () => {
     ui.row(gap: 1, () => {
       ui.label(counted_text(entry.used), style: look.strong)
@@ -180,7 +180,7 @@ fn period_cell(terms: Terms, log: PortLog, period: Period, column: Size) {
     0 => ui.label(period_text(period))
     1 => ruling_cell(terms, log, period.owner)
     2 => ruling_cell(terms, log, period.charterer)
-    else => ui.label(difference_text(period.disputed()), style: look.disputed, align: :right)
+    else => ui.label(difference_text(period.difference()), style: look.disputed, align: :right)
   }
 }
 

@@ -5,8 +5,8 @@ import ./app { App, Screen }
 import ./model_words { squeezed }
 import ./port_log { Spell }
 import ./report
+import ./screens
 import ./statement
-import ./view
 import ./voyage { Voyage }
 
 pub const up = "\x1b[A"
@@ -46,7 +46,9 @@ pub fn Driver.with_times(times: [Str]) -> Driver {
 pub fn Driver.voyage(self) -> Voyage { @app.voyage() }
 
 pub fn Driver.screen(edit self) -> Text {
-  @session.render((edit provider) => with ui.View = edit provider { view.show(edit @app) }).text()
+  @session
+    .render((edit provider) => with ui.View = edit provider { screens.show(edit @app) })
+    .text()
 }
 
 // Types the keys, and returns the text on the screen.

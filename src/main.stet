@@ -10,8 +10,8 @@ import terminal
 import extra/term_ui as ui
 import ./app { App }
 import ./report
+import ./screens
 import ./statement
-import ./view
 import ./voyage { Voyage }
 import ./voyage_file { ChangedElsewhere, VoyageFile }
 
@@ -82,26 +82,26 @@ fn save(edit state: State) {
 fn autosave(edit state: State) {
   file = state.file else {
     if state.app.book.has_changes() {
-      view.show_warning("Changes to the example aren't saved. To keep your work, open a FILE.")
+      screens.show_warning("Changes to the example aren't saved. To keep your work, open a FILE.")
     }
 
     return
   }
 
   if file.holds(state.app.voyage()) { return }
-  if state.save_failure is some(reason) { view.show_warning("Not saved: {reason}") }
+  if state.save_failure is some(reason) { screens.show_warning("Not saved: {reason}") }
   if ui.every("save", if state.save_failure is none { save_delay } else { retry_delay }) {
     state.save_failure = none
     save(edit state) catch failure { state.save_failure = "{failure.message}" }
   }
 }
 
-// Takes over the terminal, runs the view until it ends, and then puts the terminal back. Returns
-// the exit code.
+// Takes over the terminal, runs the screens until they end, and then puts the terminal back.
+// Returns the exit code.
 fn run_on_screen(edit state: State) -> u8 {
   (ending, received) = terminal.full_screen(time_to_stop, screen => with ScreenIo = screen.io() {
     ui.run(edit state, (edit draft, edit provider) => with ui.View = edit provider {
-      view.show(edit draft.app)
+      screens.show(edit draft.app)
       autosave(edit draft)
     })
   }) catch e {

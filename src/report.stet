@@ -143,7 +143,7 @@ fn time_sheet(terms: Terms, log: PortLog, result: Statement) -> Section {
   for period in result.periods {
     var row: List<Text> = [period_text(period), facts_text(period.facts, log)]
     for party in Party.all { row.append(entry_cells(terms, log, period.entry(party))) }
-    row.push(difference_text(period.disputed()))
+    row.push(difference_text(period.difference()))
     rows.push(row)
   }
 

@@ -33,12 +33,13 @@ fn field_row(voyage: Voyage, field: Field, cursor: Party?) {
     is_heading = field is :agreed(:citation(_))
     ui.label(" {field.title()}", style: Style { bold: is_heading }, width: :fixed(title_width))
     match field {
-      :agreed(term) => ui.label(marked(term.value(voyage.terms), cursor is not none), width: :fill)
+      :agreed(term) =>
+        ui.label(with_cursor(term.value(voyage.terms), cursor is not none), width: :fill)
       :read(point) => {
         is_disputed = point.value(voyage.owner) != point.value(voyage.charterer)
         style = if is_disputed { look.disputed } else { look.plain }
         for party in Party.all {
-          value = marked(point.value(voyage.reading(party)), cursor == party)
+          value = with_cursor(point.value(voyage.reading(party)), cursor == party)
           ui.label(value, style: style, width: :fixed(value_width))
         }
 
@@ -48,6 +49,6 @@ fn field_row(voyage: Voyage, field: Field, cursor: Party?) {
   })
 }
 
-fn marked(value: Str, has_cursor: Bool) -> Text {
+fn with_cursor(value: Str, has_cursor: Bool) -> Text {
   if has_cursor { "[{value}]" } else { " {value}" }
 }

@@ -43,7 +43,7 @@ fn show_message(message: Message) {
   }))
 }
 
-// Adds a line below the view.
+// Adds a line below the screen's keys.
 pub fn show_warning(warning: Str) { ui.label(warning, style: look.warning) }
 
 fn title_bar(edit app: App) {

@@ -1,103 +1,111 @@
 # The Port Time Clock
-A bulk ship's hirer, the charterer, is allowed a set time for loading, and pays the owner a daily charge, demurrage, beyond it. Enter the port's log and each party's reading of the contract. Two clocks then step through the stay, citing the clause that counts or excuses each period, and a statement puts a price on the disagreement.
+A bulk ship's hirer, the charterer, is allowed a set time for loading, and pays the owner a daily charge, called demurrage, beyond it. The two often disagree about which hours count. This program runs a clock for each of them through the ship's stay in port, cites the clause that counts or excuses each period, and puts a price on the disagreement.
 
-    stet build                                # writes tmp/main
-    tmp/main                                  # opens a worked example, which isn't saved
-    tmp/main voyage.json                      # opens or creates a voyage, and saves each change
-    tmp/main voyage.json --statement          # prints its statement and time sheet
-    tmp/main voyage.json --statement --short  # the same, without the rows worth nothing
+- The **notice of readiness** is the ship's message that it's ready to load. The clocks start from it.
+- A **milestone** happens once in every stay. There are four: the notice, the berthing, and the beginning and the end of loading.
+- A **spell** is anything else in the port's log, and has a From and a To. It's rain, a holiday, a day off that was worked, a broken crane, or any other **stoppage**, such as a strike.
+- A **reading** is what one party takes the contract to say about the notice, holidays, rain and cranes. Each party also has its own **view** of each stoppage.
 
-This is the example, on a terminal of 80 by 24:
+## From a new file to two bills
+In this voyage, a ship stays five days and is allowed three. It rains for six hours after the allowance has run out, and only the charterer says that this stops the clock. Build the program, and open a file that doesn't exist yet. Each change is saved as you make it.
+
+    stet build
+    tmp/main voyage.json
+
+1. The Log opens on "Notice given". Press Enter, type `2027-03-01 08:00`, and press Enter. The cursor moves on to the next milestone.
+2. In the same way, enter `1200` for "Ship berthed", `1400` for "Loading began" and `6 08:00` for "Loading ended".
+3. Press `r` for rain. Type `5 09:00` and Enter for From, and `1500` and Enter for To. Press Enter again to leave the remark empty.
+4. Press `2` for the Terms, where 3 days are already allowed. Press ↓ 6 times, to "Charge for each day over". Press Enter, clear the line with Ctrl-U, type `24000`, and press Enter.
+5. Press ↓ 16 times, to "Still applies on demurrage" under "Rain clause". Press → for the charterer's reading, and Enter to make it "yes".
+6. Press `3` for the Clocks, and `n` to go to the disputed rain. Press `4` to see both bills, and `q` to quit.
+
+Now `tmp/main voyage.json --statement` prints the statement. It has these figures, followed by a time sheet of every period and by the terms.
 
 ```
- 1 Log  2 Terms  3 Clocks  4 Statement      MV Alder Bay      Gap USD 33,338.54
- Tue 30 Mar 17:00-19:00 rain, 2 cranes down            Gap so far USD 32,760.42
-╭ Owner ───────────────────────────────╮╭ Charterer ───────────────────────────╮
-│ 5d 3h of 3d allowed                  ││ 3d 8h 30m of 3d allowed              │
-│ ██████████████████┃████████████░░░░░ ││ ██████████████████┃██░░░░░░░░░░░░░░░ │
-│ Owed so far: USD 39,312.50           ││ Owed so far: USD 6,552.08            │
-│ Counts: Demurrage cl. 11             ││ Counts 50%: Cranes cl. 9             │
-│ Rain: not excused on demurrage       ││ Rain: not excused on demurrage       │
-│ Cranes: not excused on demurrage     ││ Cranes: still applies on demurrage   │
-│                                      ││                                      │
-╰──────────────────────────────────────╯╰──────────────────────────────────────╯
-             ▏Wed 24 ▏Thu 25  ▏Fri 26  ▏Sat 27  ▏Sun 28  ▏Mon 29  ▏Tue 30
- In port   ~~~~~~//~------/----HHHHHHH//---ccc-----www-------///----cccc///----
- Owner       █████████████·████·········███▄▄▄██···███▓▓▓▓▓▓▓▓▓▓▓▓▓▓▓▓▓▓▓▓▓▓▓▓▓
- Charterer        ·███████·████·········███▄▄▄██·········████···████▄▄▄▄▄▄▓▓▓▓▓
- Disputed    ≠≠≠≠≠≠                                ≠≠≠≠≠≠    ≠≠≠    ≠≠≠≠▲≠
-Period                 Owner counts            Charterer counts        Disputed
-Tue 30 Mar 14:00-17:00 100% Demurrage cl. 11    50% Cranes cl. 9        +1h 30m
-Tue 30 Mar 17:00-19:00 100% Demurrage cl. 11    50% Cranes cl. 9            +1h
-Tue 30 Mar 19:00-22:00 100% Demurrage cl. 11    75% Cranes cl. 9           +45m
-Tue 30 Mar 22:00-24:00 100% Demurrage cl. 11   100% Demurrage cl. 11
-Wed 31 Mar 00:00-01:00 100% Demurrage cl. 11   100% Demurrage cl. 11
-Wed 31 Mar 01:00-11:20 100% Demurrage cl. 11   100% Demurrage cl. 11           ┃
-space play  n next dispute  p previous  u undo  ? help  q quit
+THE TWO BILLS
+                                     Owner              Charterer
+Notice takes effect  Mon 01 Mar 2027 08:00  Mon 01 Mar 2027 08:00
+Clock starts         Mon 01 Mar 2027 08:00  Mon 01 Mar 2027 08:00
+Allowance runs out   Thu 04 Mar 2027 08:00  Thu 04 Mar 2027 08:00
+Time counted                            5d                 4d 18h
+Time allowed                            3d                     3d
+Time over                               2d                 1d 18h
+Daily rate                   USD 24,000.00          USD 24,000.00
+Demurrage                    USD 48,000.00          USD 42,000.00
+
+THE PRICE OF THE DISAGREEMENT
+If the owner concedes            This alone  Each in turn
+Notice                             USD 0.00      USD 0.00
+Holidays                           USD 0.00      USD 0.00
+Rain                           USD 6,000.00  USD 6,000.00
+Cranes                             USD 0.00      USD 0.00
+Owner's bill less charterer's                USD 6,000.00
 ```
 
-| Screen | What it's for | Keys |
-|-|-|-|
-| `1` Log | The notice, the berthing, the loading, and what interrupted it | `r` rain, `h` holiday, `c` broken crane, `w` day off worked, `s` other stoppage, Enter edit, `d` delete |
-| `2` Terms | The agreed terms, and the two readings side by side | ← → choose the party, Enter change |
-| `3` Clocks | Both clocks, a period at a time | Arrows step, Space play, `n` `p` next and previous dispute |
-| `4` Statement | Both bills, and what each disputed clause and stoppage is worth | Arrows, Home and End scroll, `z` hide or show the rows worth nothing |
+Add `--short` to leave out the rows that are worth nothing. Without a file, `tmp/main` opens a larger worked example, which isn't saved.
 
-`u` undoes, and says what it took back, as in "Undone: you deleted Strike, Wed 03 Mar 08:00." A spell that was changed is named as undo restores it. There's no redo. `?` explains the chart, and `q` quits. Type a time as `2027-03-04 08:30`, and after the first, as `4 08:30`, which is on the nearest 4th, or `0830`. For the notice, the berthing and the ends of loading, a day alone never goes backward: if the nearest such day is before the row's own date, or else that of the nearest entry above it, it's refused.
+## The other keys
+| Screen | Keys |
+|-|-|
+| `1` Log | `r` adds rain, `h` a holiday, `c` a broken crane, `w` a day off worked and `s` a stoppage. Enter edits a row, and `d` deletes it. |
+| `2` Terms | ← and → choose the party, and Enter changes a term. |
+| `3` Clocks | The arrows step through the periods, and Space plays them. `n` and `p` go to the next and the previous dispute. |
+| `4` Statement | The arrows, Home and End scroll. `z` hides the rows that are worth nothing, or shows them again. |
+| Any screen | `u` undoes a change, and says what it took back. `?` opens the help, and `q` quits. |
+| A form | Enter goes to the next line, and accepts the form on the last. Ctrl-U clears the whole line, and Esc cancels. |
 
-To enter shifting, a strike, a shore breakdown or a survey, press `s` on the Log. Type its name, From and To, and a clause and a remark if you like. Then give each party's view of that one entry: the share of its time that counts, and `yes` or `no` for whether it still applies on demurrage. Both views start at `0%` and `no`. In this form and every other, Ctrl-U clears the cursor's whole line. Enter goes to the next line, and on the last one accepts the form. The Log marks a stoppage with ≠ if the views differ, and shows both when the cursor is on it, even while the log is incomplete or out of order.
+Type a time as `2027-03-04 08:30`. After the first, `4 08:30` is on the nearest 4th, and `0830` is on the same day.
 
-The Log marks a spell whose date is probably mistyped. It's "outside the stay" if none of it is in the stay. Otherwise it "overruns the stay" if it begins more than 24 hours before the stay, or ends more than 24 hours after it. A mark is only a warning, and the spell is saved and counted like any other. The Statement screen's top line says how many entries to check, and the printed statement, whole or short, lists them under OUTSIDE THE STAY, just before the time sheet.
+A stoppage has a name, an optional clause, and each party's view of it: the share of its time that counts, and whether it still applies on demurrage. Both views start at `0%` and `no`. The Log shows both for the stoppage under the cursor, and puts ≠ beside one whose views differ.
 
-On the Statement screen, `z` hides each row of the price whose "This alone" is 0.00, and a line below the total counts them. Another `z` brings them back. Such a row can still have a price in turn, and then it stays if the second column wouldn't otherwise add up to the total. Hiding isn't saved or undone. `--statement --short` prints the same rows and the same line, with every other section whole.
+The Log warns of a date that's probably mistyped by marking the spell "outside the stay" or "overruns the stay". The Statement screen counts the marked spells, and the printed statement lists them.
 
 ## How time is counted
-- **Notice.** A reading says whether the notice of readiness is good before the ship berths, or outside office hours on a working day. The clock starts after a set wait, or when loading begins if the reading says so and that's sooner.
-- **Holidays, rain and cranes.** For each, a reading says what share of the time still counts, whether it applies before loading begins, and whether it still applies on demurrage. Weekend days can be holidays, and time worked on one can count. A broken crane loses its own share of the time, or all of it.
+- **The notice.** A reading says whether the notice is good before the ship berths, or outside office hours on a working day. The clock starts after a set wait, or when loading begins if the reading says so and that's sooner.
+- **Holidays, rain and cranes.** For each of these exceptions, a reading says what share of the time still counts, whether it applies before loading begins, and whether it still applies on demurrage. Weekend days can be holidays, and time worked on one can count. A broken crane loses its own share of the time, or all of it.
 - **Stoppages.** Each is one more exception, under that party's view of it. It applies before loading begins and on a day off that was worked, but it doesn't delay the start of a clock.
-- **Overlaps.** A minute is excused once, by the exception that excuses most.
-- **The price.** Each clause is priced by how far the owner's bill would fall if the owner conceded it: alone, and in turn after the rows above it. So is each stoppage whose views differ, below the clauses. The second column adds up to the gap between the bills. The printed statement lists all of the stoppages after the time sheet.
+- **Overlaps.** A minute is excused once, by the exception that excuses most. In a tie the holiday is cited, then rain, then the cranes, and then the stoppage that's highest in the log.
+- **The price.** Each clause is priced by how far the owner's bill would fall if the owner conceded it: alone, and in turn after the rows above it. So is each stoppage whose views differ, below the clauses and in the log's order. The prices in turn add up to the gap, which is the owner's bill less the charterer's.
 
 ## Limits
+- Dates are from 1970 to 2199, a ship has 1 to 10 cranes, shares are whole percentages, and the daily rate is at most 100 billion.
+- Times are the port's own. There's no summer time, so every day has 24 hours.
 - A day alone reaches 15 days ahead at most, so a longer wait needs its whole date.
-- A wrong date isn't pointed out if the spell still meets the stay, and reaches no more than 24 hours beyond either end of it.
+- A wrong date isn't marked if the spell still meets the stay, and reaches no more than 24 hours beyond either end of it.
+- At 80 by 24, a remark of about 1,240 characters hides the Log's list while the cursor is on it.
 - A clock's panel has room for 11 lines of notes. If more stoppages overlap than that can name, it counts those that share a reason.
-- With 100 disputed stoppages an edit shows within a second, even if they all overlap for a year. If they all overlap for the 230 years that dates allow, it takes about 7 seconds.
-- There's no summer time, so every day has 24 hours.
+- With 100 disputed stoppages an edit shows within a second, even if they all overlap for a year. If they overlap for the 230 years that dates allow, it takes about 7 seconds.
+- Undo goes back to the start of the session, and there's no redo.
+- There's no rescue file. If a save fails, the screen says "Not saved", and what's still unsaved at exit is printed. A terminal that's gone can't show that print, and a signal stops the program after 5 seconds, even if it's still working out an edit.
 - Quitting doesn't check the file again, so it won't tell you if another program has replaced or deleted it since the last save.
-- There's no rescue file: the screen's "Not saved" is the warning, and nothing is written anywhere but the voyage's own file.
 
 ## What's proved
-These hold for the statement that the program works out from any voyage's own log, terms, two readings and views of its stoppages.
+These hold for the statement of any voyage.
 - A log is refused only if it lacks a milestone, has them in an impossible order, or names a crane that the ship doesn't have.
 - The periods cover the stay with no gap or overlap. Each clock shows just what ruling on every minute once would give, and never runs backward or faster than real time.
-- Each period counts the share that the party's reading and views give every minute in it, with the right days as its weekend. It cites a clause or a stoppage that accounts for that share, and in a tie the holiday, then rain, then the cranes, then the stoppage that's highest in the log.
-- The notice takes effect in the first minute that the reading accepts it, and the clock starts at the minute that the notice terms give, whatever stoppages there are. Nothing counts before that. From the same start, more rain never adds time to a clock.
-- The allowance runs out at the first minute when the running clock shows all of it. From then on, only an exception or a stoppage that the party marks as still applying takes any time off. With none marked, every later minute counts in full.
+- Each period counts the share that the party's reading and views give every minute in it. It cites a clause or a stoppage that accounts for that share, and settles a tie as described above.
+- The notice takes effect in the first minute that the reading accepts it, and the clock starts when the reading says, whatever stoppages there are. Nothing counts before that. From the same start, more rain never adds time to a clock.
+- The allowance runs out at the first minute when the running clock shows all of it. From then on, only an exception that the party says still applies takes any time off.
 - A bill is the daily rate for the time over, to the nearest cent. It's zero inside the allowance, and whenever the statement says that the allowance didn't run out.
-- The gap is the owner's bill less the charterer's.
-- Each of the four clauses is priced at just what the owner's bill would fall by, alone and in turn, with the owner's views of the stoppages. A clause that the parties read alike is priced at zero.
-- Below them is one row for each stoppage whose views differ, in the log's order, and no other. Its price alone is just what the owner's bill falls by if that entry is edited to give the owner the charterer's view. Its price in turn is the fall after the clauses and the stoppages above it are conceded.
-- The prices in turn, of clauses and stoppages together, add up to the gap.
-- The rows that hiding leaves keep their order and their figures, and their prices in turn still add up to the gap. A row that's worth something alone always stays. A row that's worth something only in turn stays just when the others wouldn't add up. That `z` and `--short` show these rows, and count the rest, is only tested.
-- Adding a stoppage that counts at 100% changes no clock and no bill, under any reading and any views of the others. That it leaves the rows of the price as they were is only tested.
-- A spell gets the mark "outside the stay" just when it has no minute in the stay, and "overruns the stay" just when it has one and reaches more than 24 hours beyond either end. That the screens and the printed statements show those marks is only tested.
+- The price has a row for each of the four clauses and each stoppage whose views differ, and no other. Each row is just what the owner's bill would fall by, alone and in turn, and the prices in turn add up to the gap. A clause that the parties read alike is priced at zero.
+- The rows that hiding leaves keep their order and figures, and still add up to the gap. A row that's worth something alone always stays. One that's worth something only in turn stays just when the others wouldn't add up.
+- Adding a stoppage that counts at 100% changes no clock and no bill.
+- A spell is "outside the stay" just when it has no minute in the stay. It "overruns the stay" just when it has one, and reaches more than 24 hours beyond either end.
 
-And in a session:
+These hold in any session.
 - The statement that the screens draw from is never out of date after an edit or an undo.
-- The form for the notice, the berthing or an end of loading never refuses a time with its whole date. Without the whole date, it never logs an earlier date than the entry that it reads from. Which entry that is, and which date a day or a time alone stands for, are only tested.
+- A milestone's form never refuses a time with its whole date. Without one, it never logs an earlier date than the entry that it reads from.
 - A form that's refused changes nothing, and stays open with what was typed.
-- The undo history keeps every version that it's given, and undo brings back the one just before, along with the description that was given for that edit. That the description is right, and is shown, is only tested.
-- Going to the next or previous dispute never skips a period in which the parties count different shares, and stops at no other.
-- When the screen closes, even if the terminal failed, either a last save succeeds or something is printed. That it's the voyage which is saved or printed is only tested. A terminal that's gone can't show the print, and a signal stops the program after 5 seconds, even if it's still working out an edit and hasn't saved it.
-- Only a save changes a file, and `--statement` changes none. A file that's there but can't be read as a voyage is never opened as a new one.
+- The undo history keeps every version that it's given. Undo brings back the one just before, with the description that was given for that edit.
+- Going to the next or the previous dispute never skips a period in which the parties count different shares, and stops at no other.
+- When the screen closes, even if the terminal failed, either a last save succeeds or something is printed.
+- Only a save changes a file, and `--statement` changes none. A file that can't be read as a voyage is never opened as a new one.
 
-The proofs don't cover putting the figures into words or on screen, naming what's happening in port, or reading keys, typed text and files. That each accepted edit reaches the voyage and its undo history is only tested. Nor do the proofs rule out a panic.
+The proofs don't rule out a panic. Ranges are checked as values are typed or read from a file, and an index or a sum that isn't proved safe panics rather than give a wrong figure.
 
 ## What's only tested
-- **What the analyst reads.** On random stays, with either party's reading the harsher one, every word of the printed statement and the figures on all four screens are compared with a separate minute-by-minute model, which has its own wording. So are the short statement, the Statement screen with hiding on, the chart at a cell to a minute, and that a period ends wherever a stoppage begins or ends. So are the marks on the Log, their count on the Statement screen and their list in both printed statements, with spells that reach a day, a month or a year beyond the stay. Those stays are short and all in one month. Other dates, narrower charts and the longest stay are tried on a few examples, and colors aren't tested. At 80 by 24, no ship, currency, citation or stoppage's name is long enough to push a figure off its line on the Clocks or Statement screen, and keys reach every row of 100 disputed stoppages.
-- **What the analyst enters.** Reading times, lengths, amounts and a stoppage's form, which key does what, Ctrl-U from anywhere in any form, that an entry changes just what it names, and that undo names just what it took back, on every screen.
-- **Saving.** That a voyage reads back as it was saved, that `z` saves nothing, that a save never overwrites someone else's, and that what can't be saved is printed at exit. The tests include a failing disk, power cuts, signals and two copies on one file.
-
-## What's checked as it runs
-Ranges are checked as values are typed or read from a file. An index or a sum that isn't proved safe is checked each time, and panics rather than give a wrong figure.
+- **The screens and the printed statement.** On random stays, every printed word and the figures on all four screens are compared with a separate minute-by-minute model. That includes the chart, where periods end, the marks, and the rows that `z` and `--short` show and count. Those stays are short and all in one month, so other dates and the longest stay have only a few examples. Colors aren't tested.
+- **The layout.** At 80 by 24, no name, citation or currency pushes a figure off its line on the Clocks or the Statement screen, and keys reach every row of 100 disputed stoppages.
+- **A stoppage that counts at 100%** leaves the other rows of the price as they were.
+- **Typing.** Tests cover which key does what, how times, lengths and amounts are read, and which entry and date a day or a time alone is read from. They check that an accepted entry changes just what it names and reaches the undo history, and that undo names what it took back.
+- **Saving.** A voyage reads back as it was saved, `z` saves nothing, and a save never overwrites someone else's. What's saved or printed at exit is the voyage. These tests include a failing disk, power cuts, signals and two copies on one file.

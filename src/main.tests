@@ -2,7 +2,7 @@
 import sockets { FakeSignals }
 import system { FakeDisk, FakeEnv, FakeLog, FakeStdin, FakeStdout }
 import unix { FakeTerminal }
-import ./driver { printed, rename_to_tern }
+import ./driver { clear, down, printed, rename_to_tern, right }
 import ./helpers { shifting_and_survey }
 import ./random_voyages { random_voyage }
 
@@ -120,6 +120,45 @@ test "a new file is created at the first change, and not before" {
   expect main() == 0 and not Fs.files.has("voyage.json")
   Stdin.after(1s, rename_to_tern + "q")
   expect main() == 0 and saved_ship() == "Tern"
+}
+
+test "README.md's voyage goes from a new file to two different bills" {
+  run_as_written()
+  Env.arguments = ["voyage.json"]
+  steps: List<Text> = [
+    "\r2027-03-01 08:00\r",
+    "\r1200\r\r1400\r\r6 08:00\r",
+    "r5 09:00\r1500\r\r",
+    "2{down.repeat(6)}\r{clear}24000\r",
+    "{down.repeat(16)}{right}\r",
+    "3n4q",
+  ]
+  Stdin.after(1s, steps.join(""))
+  expect main() == 0
+
+  Stdout.out.clear()
+  Env.arguments.push("--statement")
+  expect main() == 0
+  expect Stdout.out.utf8_lossy().split_text("\n\n")[1..3].join("\n\n") == """
+    THE TWO BILLS
+                                         Owner              Charterer
+    Notice takes effect  Mon 01 Mar 2027 08:00  Mon 01 Mar 2027 08:00
+    Clock starts         Mon 01 Mar 2027 08:00  Mon 01 Mar 2027 08:00
+    Allowance runs out   Thu 04 Mar 2027 08:00  Thu 04 Mar 2027 08:00
+    Time counted                            5d                 4d 18h
+    Time allowed                            3d                     3d
+    Time over                               2d                 1d 18h
+    Daily rate                   USD 24,000.00          USD 24,000.00
+    Demurrage                    USD 48,000.00          USD 42,000.00
+
+    THE PRICE OF THE DISAGREEMENT
+    If the owner concedes            This alone  Each in turn
+    Notice                             USD 0.00      USD 0.00
+    Holidays                           USD 0.00      USD 0.00
+    Rain                           USD 6,000.00  USD 6,000.00
+    Cranes                             USD 0.00      USD 0.00
+    Owner's bill less charterer's                USD 6,000.00
+    """
 }
 
 test "a stoppage is saved, and is priced when the file is opened again" {

@@ -4,7 +4,7 @@ import ./allowance_end { runs_out }
 import ./clocks { Setting, phase_of, used_by }
 import ./contract { Party }
 import ./port_log { Stay, logged_stay }
-import ./ruling { whole_minute }
+import ./ruling { is_right, whole_minute }
 import ./statement { for_voyage }
 import ./timeline { Facts, logged_facts }
 import ./voyage { Voyage }
@@ -79,6 +79,7 @@ pub proof fn only_marked_exceptions_outlast_the_allowance(voyage: Voyage, party:
       and runs_out(shown, party) is some(moment)
       and logged_stay(voyage.log, voyage.terms.cranes) is some(stay) {
     setting = shown.account(party).setting
+    prove setting.stance == voyage.stance(party)
 
     // A clock never goes backward, so it stays on demurrage.
     prove every time in moment..stay.loading_ended {
@@ -92,6 +93,18 @@ pub proof fn only_marked_exceptions_outlast_the_allowance(voyage: Voyage, party:
         period.to <= stay.loading_ended
           and period.entry(party).phase
             == phase_of(setting, period.to - 1, used_by(stay, setting, period.to - 1))
+      }
+    }
+
+    // So each later period is ruled on as demurrage, under the party's own stance.
+    prove every period in shown.periods {
+      if period.to > moment {
+        is_right(
+          period.entry(party).ruling,
+          setting.stance,
+          logged_facts(stay, period.to - 1),
+          :on_demurrage,
+        )
       }
     }
   }

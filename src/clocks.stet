@@ -38,6 +38,8 @@ pub spec fn due_setting(stay: Stay, stance: Stance, allowance: Minute) -> Settin
 
 pub fn Setting.new(timeline: Timeline, stance: Stance, allowance: Minute) -> Setting {
   claim result == due_setting(timeline.stay, stance, allowance)
+
+  // This carries what `clock_start` claims about the wait after the notice over to the clock.
   claim result.start == notice.clock_start(timeline, stance.reading)
 
   Setting { stance, allowance, start: notice.clock_start(timeline, stance.reading) }

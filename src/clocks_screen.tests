@@ -1,7 +1,7 @@
 import ./contract { Exception }
 import ./driver { Driver, down, end, left, right, screen_after, words_on }
 import ./helpers { march, spell, stopped }
-import ./model { ModelClock, ModelMinute, is_during, minute_of, model_clocks, parts_per_minute }
+import ./model { ModelClock, is_during, minute_of, model_clocks, parts_per_minute }
 import ./model_words as words { squeezed }
 import ./port_log { Cause, Milestone }
 import ./random_voyages { random_voyage }
